@@ -1,0 +1,131 @@
+// Every word and phrase that the jury knows.
+import ./facts { Deed, Gender, Link, Thing }
+
+// A word's place in its clause: before the verb, or after it.
+pub type Place = subject | object
+
+// The three pronouns that change with their place have a row for each.
+pub table Pronoun | gender: Gender | place: Place? {
+  he              | :male          | :subject
+  him             | :male          | :object
+  she             | :female        | :subject
+  her             | :female        | :object
+  it              | :neuter        | none
+  they            | :plural        | :subject
+  them            | :plural        | :object
+}
+
+pub type Article = the | a | my
+
+// A turned verb tells a deed from the other side, so "I fled the dog" means that the dog chased me,
+// and "I got it from Doris" that Doris gave it to me.
+pub data Verb { deed: Deed, is_turned: Bool = false }
+
+pub fn Verb.link(self) -> Link? {
+  if @is_turned and @deed.link is not none { :from } else { @deed.link }
+}
+
+pub type Meaning =
+  | name(Thing)
+  | pronoun(Pronoun)
+  | verb(Verb)
+  | article(Article)
+  | link(Link)
+  | conjunction
+  | comma
+  | stop
+  | flourish
+  | unknown
+
+// Each list of synonyms runs from the longest to the briefest.
+pub table names_for(thing: Thing) -> List<Text> {
+  :speaker => ["your humble petitioner", "me", "I"]
+  :kleon   => ["Kleon son of Kleonymos", "Kleon the tanner", "Kleon"]
+  :timon   => ["Timon the misanthrope", "old Timon", "Timon"]
+  :doris   => ["Doris the cheesemonger", "Doris"]
+  :myrto   => ["Myrto the priestess", "Myrto"]
+  :guards  => ["Scythian archers", "constables", "guards"]
+  :goat    => ["bleating quadruped", "nanny goat", "goat"]
+  :dog     => ["Molossian hound", "hound", "dog"]
+  :mule    => ["beast of burden", "pack animal", "mule"]
+  :geese   => ["honking waterfowl", "waterfowl", "geese"]
+  :figs    => ["fruits of the orchard", "dried fruits", "figs"]
+  :cheese  => ["wheel of cheese", "cheese", "feta"]
+  :jar     => ["earthenware vessel", "amphora", "jar"]
+  :cloak   => ["woollen garment", "cloak", "cape"]
+  :lyre    => ["stringed instrument", "kithara", "lyre"]
+  :cart    => ["wheeled conveyance", "wagon", "cart"]
+  :coins   => ["silver drachmas", "drachmas", "coins"]
+}
+
+table plain_verbs_for(deed: Deed) -> List<Text> {
+  :steal => ["made off with", "purloined", "stole", "took"]
+  :eat   => ["made a meal of", "devoured", "ate"]
+  :bite  => ["sank teeth into", "nipped", "bit"]
+  :chase => ["gave chase to", "pursued", "chased"]
+  :hit   => ["dealt a blow to", "struck", "hit"]
+  :see   => ["caught sight of", "observed", "saw"]
+  :smash => ["made smithereens of", "shattered", "broke"]
+  :kiss  => ["bestowed a kiss upon", "smooched", "kissed"]
+  :ride  => ["climbed astride", "mounted", "rode"]
+  :wake  => ["disturbed the sleep of", "awakened", "woke"]
+  :sell  => ["auctioned off", "peddled", "sold"]
+  :give  => ["handed over", "presented", "gave"]
+  :hide  => ["secreted away", "concealed", "hid"]
+  :throw => ["catapulted", "hurled", "threw"]
+}
+
+table turned_verbs_for(deed: Deed) -> List<Text> {
+  :chase => ["took flight from", "ran from", "fled"]
+  :ride  => ["transported", "carried", "bore"]
+  :sell  => ["purchased", "bought"]
+  :give  => ["received", "got"]
+  else   => []
+}
+
+// This is empty for a deed that can't be turned round.
+pub fn Verb.synonyms(self) -> List<Text> {
+  if @is_turned { turned_verbs_for(@deed) } else { plain_verbs_for(@deed) }
+}
+
+// These cost water and tell the jury nothing. None of them names anything, so that none can change
+// what a pronoun means.
+const flourishes: List<Text> = [
+  "alas", "as is well known", "at dead of night", "believe it or not", "beloved", "blameless",
+  "brazenly", "enormous", "finally", "furthermore", "greedily", "hear this", "in broad daylight",
+  "indeed", "innocent", "meanwhile", "most", "naturally", "needless to say", "poor", "priceless",
+  "promptly", "quite rightly", "shamelessly", "thereupon", "truly", "very", "wicked",
+  "without shame", "worse still", "wretched",
+]
+
+const dictionary = build_dictionary()
+
+// No phrase has more words than this.
+pub const longest_phrase = 4
+
+// The phrase has to be in lower case, with single spaces.
+pub fn meaning_of(phrase: Str) -> Meaning? { dictionary.get(phrase) }
+
+fn build_dictionary() -> Map<Text, Meaning> {
+  Map.of(entries(), ((phrase, meaning)) => (phrase.lower_ascii(), meaning))
+}
+
+fn entries() -> List<(Text, Meaning)> {
+  var entries: List<(Text, Meaning)> = [("an", :article(:a))]
+  for thing in Thing.all {
+    for name in names_for(thing) { entries.push((name, :name(thing))) }
+  }
+
+  for deed in Deed.all {
+    for verb in [Verb { deed }, Verb { deed, is_turned: true }] {
+      for synonym in verb.synonyms() { entries.push((synonym, :verb(verb))) }
+    }
+  }
+
+  for pronoun in Pronoun.all { entries.push((pronoun.name, :pronoun(pronoun))) }
+  for article in Article.all { entries.push((article.name, :article(article))) }
+  for link in Link.all { entries.push((link.word(), :link(link))) }
+  for word in ["and", "but", "then"] { entries.push((word, :conjunction)) }
+  for flourish in flourishes { entries.push((flourish, :flourish)) }
+  entries
+}

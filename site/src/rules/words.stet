@@ -1,0 +1,64 @@
+// Cuts a speech into the words and phrases of the lexicon.
+import unicode
+import ./lexicon { Meaning, longest_phrase, meaning_of }
+
+// A word, a known phrase or a punctuation mark. It was typed at the bytes from..to, and `text` is
+// what's there, in lower case and with single spaces.
+pub data Word { from: Int, to: Int, text: Text, meaning: Meaning }
+
+// Where phrases overlap the longest wins, so "gave chase to" has nothing to do with giving.
+pub fn split_words(speech: Str) -> List<Word> {
+  tokens = split_tokens(speech)
+  var words = List<Word>(), at = 0
+  while at < tokens.size {
+    (word, length) = longest_match(tokens[at..])
+    words.push(word)
+    at += length
+  }
+
+  words
+}
+
+// Returns the word that the tokens begin with, and how many of them it takes up.
+fn longest_match(tokens: [Word]) -> (Word, Int) {
+  for length in reverse 1..=min(longest_phrase, tokens.size) {
+    text = tokens[..length].map(token => token.text).join(" ")
+    if meaning_of(text) is some(meaning) {
+      return (Word { from: tokens[0].from, to: tokens[length - 1].to, text, meaning }, length)
+    }
+  }
+
+  (tokens[0], 1)
+}
+
+// Splits at spaces and punctuation. Anything else belongs to a word, so that a stray digit or
+// symbol is reported and not skipped.
+fn split_tokens(speech: Str) -> List<Word> {
+  var tokens = List<Word>(), start = 0
+  for (at, character) in unicode.char_indices(speech) {
+    mark = punctuation(character)
+    if mark is none and not is_gap(character) { continue }
+    if start < at { tokens.push(token(speech, start, at, :unknown)) }
+    start = at + character.utf8_size()
+    if mark is some(meaning) { tokens.push(token(speech, at, start, meaning)) }
+  }
+
+  if start < speech.size { tokens.push(token(speech, start, speech.size, :unknown)) }
+  tokens
+}
+
+fn token(speech: Str, from: Int, to: Int, meaning: Meaning) -> Word {
+  Word { from, to, text: speech[from..to].lower_ascii(), meaning }
+}
+
+fn punctuation(character: Char) -> Meaning? {
+  match character {
+    '.' | '!' | '?' | ';' | ':' | '…' | '\n' => :stop
+    ',' | '—' | '–' => :comma
+    else => none
+  }
+}
+
+fn is_gap(character: Char) -> Bool {
+  character.is_space() or character is '\u{a0}' | '-' | '"' | '“' | '”' | '(' | ')'
+}
