@@ -28,6 +28,9 @@ pub table Thing | label: Str | gender: Gender | kind: Kind | is_mine: Bool {
 // "Kleon" and "me" stand alone, but "goat" and "guards" need a word such as "the".
 pub fn Thing.needs_article(self) -> Bool { @kind != :person or @gender == :plural }
 
+// "A goat" could be any goat, so it won't do for the speaker's own.
+pub fn Thing.can_take_a(self) -> Bool { @gender == :neuter and not @is_mine }
+
 // The little word that brings in a third party, as in "sold the goat to Doris".
 pub type Link = to | from | inside | at
 

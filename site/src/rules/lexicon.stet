@@ -111,7 +111,12 @@ fn build_dictionary() -> Map<Text, Meaning> {
 }
 
 fn entries() -> List<(Text, Meaning)> {
-  var entries: List<(Text, Meaning)> = [("an", :article(:a))]
+  var entries: List<(Text, Meaning)> = [
+    ("an", :article(:a)),
+    ("and", :conjunction),
+    ("but", :conjunction),
+    ("then", :comma),
+  ]
   for thing in Thing.all {
     for name in names_for(thing) { entries.push((name, :name(thing))) }
   }
@@ -125,7 +130,6 @@ fn entries() -> List<(Text, Meaning)> {
   for pronoun in Pronoun.all { entries.push((pronoun.name, :pronoun(pronoun))) }
   for article in Article.all { entries.push((article.name, :article(article))) }
   for link in Link.all { entries.push((link.word(), :link(link))) }
-  for word in ["and", "but", "then"] { entries.push((word, :conjunction)) }
   for flourish in flourishes { entries.push((flourish, :flourish)) }
   entries
 }

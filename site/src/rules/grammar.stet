@@ -1,0 +1,156 @@
+// The second half of the grammar, which finds the clauses in a sentence. It deals only in the
+// positions of words, so it has no say in what a pronoun means.
+//
+//     sentence  = doers predicate (joint [doers] predicate)*
+//     predicate = verbs targets [link noun]  |  verb noun targets
+import ./facts { Deed, Link }
+import ./lexicon { Place, Verb }
+import ./muddles { Muddle, Trouble }
+import ./parts { Part }
+
+// Lists multiply one another, so this also keeps a short speech from making millions of clauses.
+const longest_list = 5
+
+// The doer, the target and the third party are positions of words.
+pub data Clause { doer: Int, deed: Deed, target: Int, third: Int? }
+
+// If the jury gets lost, it keeps the clauses that it had already followed.
+pub fn parse(sentence: [Part]) -> (List<Clause>, Muddle?) {
+  require not sentence.is_empty()
+
+  var reader = Reader { parts: sentence }
+  reader.read_sentence() catch muddle { return (reader.clauses, muddle) }
+  (reader.clauses, none)
+}
+
+type Reader { parts: [Part], next: Int = 0, clauses: List<Clause> = [] }
+
+fn Reader.read_sentence(edit self) {
+  var doers = @read_doers()
+  loop {
+    @read_predicate(doers)
+    if @next == @parts.size { return }
+    if @parts[@next].joint == :tight { fail @muddle(:join_missing) }
+
+    // Where no new doer is named, the last one carries on.
+    if not @is_verb(@next) { doers = @read_doers() }
+  }
+}
+
+fn Reader.read_doers(edit self) -> List<Int> {
+  if not @is_noun(@next) { fail @muddle(:doer_missing) }
+  doers = @read_nouns(@end_of_run(@next), :subject)
+  if not @is_verb(@next) or @follows_and() { fail @muddle(:verb_missing) }
+  doers
+}
+
+fn Reader.read_predicate(edit self, doers: [Int]) {
+  verbs = @read_verbs()
+  link = verbs[verbs.size - 1].link()
+  var third: Int? = none
+
+  // In "sold Doris the goat", the third party comes first and needs no "to".
+  if link == some(:to) and @is_noun(@next + 1) and @parts[@next + 1].joint == :tight {
+    third = @read_object()
+  }
+
+  targets = @read_targets()
+  if third is none and link is some(needed) { third = @read_third(needed) }
+  for doer in doers {
+    for verb in verbs {
+      for target in targets { @clauses.push(clause(doer, verb, target, third)) }
+    }
+  }
+}
+
+fn clause(subject: Int, verb: Verb, object: Int, third: Int?) -> Clause {
+  deed = verb.deed
+  other = if deed.link is none { none } else { third }
+  if not verb.is_turned {
+    return Clause { doer: subject, deed, target: object, third: other }
+  }
+
+  match other {
+    some(source) => Clause { doer: source, deed, target: object, third: subject }
+    none => Clause { doer: object, deed, target: subject, third: none }
+  }
+}
+
+// Verbs can share their targets, as in "stole and sold it". One that needs a link has to be last.
+fn Reader.read_verbs(edit self) -> List<Verb> {
+  var verbs = List<Verb>()
+  start = @next
+  while @parts.get(@next)?.sort is some(:verb(verb)) {
+    verbs.push(verb)
+    @next += 1
+    if verb.link() is not none { break }
+  }
+
+  @check_list(start, @next)
+  verbs
+}
+
+// The targets run as far as the last "and". But a noun that has a verb right after it begins a new
+// clause, so in "Kleon hit me and Doris saw him", Doris isn't hit.
+fn Reader.read_targets(edit self) -> List<Int> {
+  if not @is_noun(@next) or @follows_and() { fail @muddle(:target_missing) }
+  var end = @end_of_run(@next)
+  if end > @next + 1 and @is_verb(end) and @parts[end].joint == :tight { end -= 1 }
+  while end > @next + 1 and @parts[end - 1].joint != :conjunction { end -= 1 }
+  @read_nouns(end, :object)
+}
+
+fn Reader.read_third(edit self, link: Link) -> Int {
+  if @parts.get(@next)?.sort != some(:link(link)) or @follows_and() {
+    fail @muddle(:link_missing(link))
+  }
+
+  @next += 1
+  @read_object()
+}
+
+fn Reader.read_object(edit self) -> Int {
+  if not @is_noun(@next) or @follows_and() { fail @muddle(:target_missing) }
+  @read_nouns(@next + 1, :object)[0]
+}
+
+fn Reader.read_nouns(edit self, end: Int, place: Place) -> List<Int> {
+  nouns = @parts[@next..end]
+  for noun in nouns {
+    if noun.sort is :noun(some(form)) and form != place {
+      fail Muddle { at: noun.at, trouble: :wrong_form }
+    }
+  }
+
+  @check_list(@next, end)
+  positions = nouns.map(noun => noun.at)
+  @next = end
+  positions
+}
+
+fn Reader.check_list(self, start: Int, end: Int) {
+  last = @parts[end - 1]
+  if end - start > longest_list { fail Muddle { at: last.at, trouble: :list_too_long } }
+  if end - start > 1 and last.joint != :conjunction {
+    fail Muddle { at: last.at, trouble: :and_missing }
+  }
+}
+
+// Where the nouns that are joined on to the one at `start` come to an end.
+fn Reader.end_of_run(self, start: Int) -> Int {
+  var end = start + 1
+  while @is_noun(end) and @parts[end].joint != :tight { end += 1 }
+  end
+}
+
+fn Reader.is_noun(self, at: Int) -> Bool { @parts.get(at)?.sort is some(:noun(_)) }
+fn Reader.is_verb(self, at: Int) -> Bool { @parts.get(at)?.sort is some(:verb(_)) }
+fn Reader.follows_and(self) -> Bool { @parts.get(@next)?.joint == some(:conjunction) }
+
+// Blames the next part, or the last if the sentence has run out. A part that's broken in itself
+// gives the better explanation.
+fn Reader.muddle(self, trouble: Trouble) -> Muddle {
+  part = @parts[min(@next, @parts.size - 1)]
+  if part.sort is :broken(own) { return Muddle { at: part.at, trouble: own } }
+  Muddle { at: part.at, trouble }
+}

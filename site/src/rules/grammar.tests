@@ -1,0 +1,91 @@
+import ./parts { split_sentences }
+import ./words { split_words }
+
+// Each clause as "doer deed target third", in the words that were typed.
+fn clauses(speech: Str) -> List<Text> {
+  words = split_words(speech)
+  split_sentences(words).flat_map(sentence => parse(sentence).0).map(found => {
+    third = found.third.map(at => " {words[at].text}") else ""
+    "{words[found.doer].text} {found.deed.name} {words[found.target].text}{third}"
+  })
+}
+
+// The first muddle, and the word that it blames.
+fn trouble(speech: Str) -> (Text, Trouble)? {
+  words = split_words(speech)
+  muddle = try split_sentences(words).filter_map(sentence => parse(sentence).1).first()
+  (words[muddle.at].text, muddle.trouble)
+}
+
+test "sentences, with or without flourishes" {
+  expect clauses("Kleon stole my goat. It bit him") == ["kleon steal goat", "it bite him"]
+  ornate = "And then, alas, Kleon, most shamelessly, stole my poor, innocent goat, indeed!"
+  expect clauses(ornate) == ["kleon steal goat"] and trouble(ornate) is none
+  expect clauses("Alas! ... ,") == [] and trouble("Alas! ... ,") is none
+}
+
+test "a joined clause keeps its doer, until another is named" {
+  expect clauses("Kleon hit Timon and took a jar") == ["kleon hit timon", "kleon steal jar"]
+  expect clauses("I saw it, rode it then hit it") == ["i see it", "i ride it", "i hit it"]
+  expect clauses("Kleon hit me and Doris saw him, bit him")
+    == ["kleon hit me", "doris see him", "doris bite him"]
+}
+
+test "lists of doers, verbs and targets" {
+  expect clauses("Kleon and I saw it") == ["kleon see it", "i see it"]
+  expect clauses("I took, rode and sold it to her") == ["i steal it", "i ride it", "i sell it her"]
+  expect clauses("I hit it, him and her, saw them")
+    == ["i hit it", "i hit him", "i hit her", "i see them"]
+  expect clauses("I hit it, he and she saw me") == ["i hit it", "he see me", "she see me"]
+}
+
+test "four ways to tell of a sale" {
+  expect clauses("Kleon sold it to Doris") == ["kleon sell it doris"]
+  expect clauses("Kleon sold Doris it") == ["kleon sell it doris"]
+  expect clauses("Doris bought it from Kleon") == ["kleon sell it doris"]
+  expect clauses("Kleon sold her it and them") == ["kleon sell it her", "kleon sell them her"]
+}
+
+test "a turned verb swaps the doer and the target, and its subject carries on" {
+  expect clauses("I fled the dog, hit it") == ["dog chase i", "i hit it"]
+}
+
+test "what came before a muddle, and the sentences after it, are still understood" {
+  expect clauses("I saw it and zonked it, hit it. He bit me") == ["i see it", "he bite me"]
+}
+
+test "articles" {
+  expect trouble("I saw goat") == some(("goat", :article_missing))
+  expect trouble("The Kleon saw me") == some(("kleon", :article_unwanted))
+  expect trouble("I saw the") == some(("the", :article_dangling))
+  expect trouble("I saw my dog") == some(("dog", :not_mine))
+  expect trouble("I saw a goat") == some(("goat", :not_just_any))
+  expect trouble("I saw a geese") == some(("geese", :not_just_any))
+  expect trouble("I saw a dog. I hit a hound") == some(("hound", :not_just_any))
+  expect trouble("I saw a dog. I hit the hound") is none
+}
+
+test "a briefer form can't stand in the wrong place" {
+  expect trouble("Kleon hit I") == some(("i", :wrong_form))
+  expect trouble("I hit he") == some(("he", :wrong_form))
+  expect trouble("Her hit me") == some(("her", :wrong_form))
+  expect trouble("I gave he it") == some(("he", :wrong_form))
+  expect trouble("I threw it at they") == some(("they", :wrong_form))
+}
+
+test "missing pieces" {
+  expect trouble("I saw the unicorn") == some(("unicorn", :unknown_word))
+  expect trouble("I saw it. Hit it") == some(("hit", :doer_missing))
+  expect trouble("Kleon") == some(("kleon", :verb_missing))
+  expect trouble("Kleon and hit me") == some(("hit", :verb_missing))
+  expect trouble("Kleon stole") == some(("stole", :target_missing))
+  expect trouble("Kleon sold it") == some(("it", :link_missing(:to)))
+  expect trouble("Kleon hid it at the jar") == some(("at", :link_missing(:inside)))
+  expect trouble("Kleon hid the jar it") == some(("it", :link_missing(:inside)))
+  expect trouble("I saw it he hit me") == some(("he", :join_missing))
+  expect trouble("I saw, hit it") == some(("hit", :and_missing))
+  expect trouble("Kleon, I hit it") == some(("i", :and_missing))
+  expect trouble("I saw it and") == some(("and", :and_dangling))
+  expect trouble("I saw it, it, it, it and him") is none
+  expect trouble("I saw it, it, it, it, it and him") == some(("him", :list_too_long))
+}

@@ -1,0 +1,87 @@
+// The first half of the grammar. It boils each sentence down to its nouns, verbs and links, and
+// notes how each is joined to the one before.
+import ./facts { Link, Thing }
+import ./lexicon { Article, Place, Verb }
+import ./muddles { Trouble }
+import ./words { Word }
+
+pub type Joint = tight | comma | conjunction
+
+// A noun is a name or a pronoun, and holds the place that its form ties it to, if any.
+pub type Sort = noun(Place?) | verb(Verb) | link(Link) | broken(Trouble)
+
+// `at` is the position of the part's main word.
+pub data Part { at: Int, sort: Sort, joint: Joint }
+
+pub fn split_sentences(words: [Word]) -> List<List<Part>> {
+  var sentences = List<List<Part>>(), start = 0
+  for end in 0..=words.size {
+    if end < words.size and words[end].meaning != :stop { continue }
+    parts = parts_of(words[..end], start)
+    if not parts.is_empty() { sentences.push(parts) }
+    start = end + 1
+  }
+
+  sentences
+}
+
+// The sentence runs from `start` to the end of `words`.
+fn parts_of(words: [Word], start: Int) -> List<Part> {
+  var parts = List<Part>(), joint = Joint.tight, article: Article? = none
+  for at in start..words.size {
+    sort: Sort = match words[at].meaning {
+      :flourish | :stop => continue
+      :comma => {
+        if joint == :tight and article is none { joint = :comma }
+        continue
+      }
+      :conjunction if leads_on(words[at + 1..]) => {
+        joint = :conjunction
+        continue
+      }
+      :article(given) if next_meant(words[at + 1..])?.meaning is some(:name(_) | :unknown) => {
+        article = given
+        continue
+      }
+      :conjunction => :broken(:and_dangling)
+      :article(_) => :broken(:article_dangling)
+      :name(thing) => name_sort(words[..at], words[at].text, thing, article)
+      :pronoun(pronoun) => :noun(pronoun.place)
+      :verb(verb) => :verb(verb)
+      :link(link) => :link(link)
+      :unknown => :broken(:unknown_word)
+    }
+
+    parts.push(Part { at, sort, joint })
+    joint = :tight
+    article = none
+  }
+
+  parts
+}
+
+fn leads_on(words: [Word]) -> Bool { next_meant(words) is not none }
+
+fn next_meant(words: [Word]) -> Word? {
+  words.first_where(word => word.meaning is not :flourish | :comma)
+}
+
+fn name_sort(earlier: [Word], text: Str, thing: Thing, article: Article?) -> Sort {
+  is_new = not earlier.any(word => word.meaning == :name(thing))
+  if article_trouble(thing, article, is_new) is some(trouble) { return :broken(trouble) }
+  match text {
+    "i" => :noun(:subject)
+    "me" => :noun(:object)
+    else => :noun(none)
+  }
+}
+
+fn article_trouble(thing: Thing, article: Article?, is_new: Bool) -> Trouble? {
+  given = article else return if thing.needs_article() { :article_missing } else { none }
+  if not thing.needs_article() { return :article_unwanted }
+  match given {
+    :my if not thing.is_mine => :not_mine
+    :a if not (is_new and thing.can_take_a()) => :not_just_any
+    else => none
+  }
+}
