@@ -1,0 +1,53 @@
+import random
+import ./facts { fact }
+
+expect hear("Kleon stole my goat. It bit him.").beliefs()
+  == [fact(:kleon, :steal, :goat), fact(:goat, :bite, :kleon)]
+
+test "a careless pronoun is pictured just as it was said" {
+  expect hear("Kleon hid the cheese in the cart and ate it.").beliefs()[1]
+    == fact(:kleon, :eat, :cart)
+  expect hear("Kleon hit him.").beliefs() == [fact(:kleon, :hit, :kleon)]
+}
+
+test "a joined clause keeps a doer that a pronoun would lose" {
+  expect hear("Kleon woke Timon. He took a jar.").beliefs()[1] == fact(:timon, :steal, :jar)
+  expect hear("Kleon woke Timon and took a jar.").beliefs()[1] == fact(:kleon, :steal, :jar)
+}
+
+test "a pronoun that stands for nothing loses its clause, and is reported once" {
+  hearing = hear("Doris saw HIM. I hit her. It")
+  expect hearing.beliefs() == [fact(:speaker, :hit, :doris)]
+  expect hearing.muddles.map(muddle => hearing.advice_on(muddle))
+    == ["Nothing that fits “HIM” has been named yet.", "Nothing that fits “It” has been named yet."]
+}
+
+expect hear("I saw Kleon. I observed him.").beliefs() == [fact(:speaker, :see, :kleon)]
+
+const babble: List<Text> = [
+  "Kleon", "Doris", "I", "me", "my goat", "a dog", "the geese", "he", "him", "her", "it", "them",
+  "hit", "fled", "sold", "got", "hid", "to", "from", "in", "and", ",", ".", "alas", "the", "zonk",
+]
+
+// Most babble is muddled, so this starts each speech off well and tries a great many.
+test "a speech that the jury follows has no noun left out of its thoughts" {
+  var rng = random.new(1), followed = 0
+  for _ in 0..5000 {
+    tail = rng.sample(babble, 1 + rng.below(6)).join(" ")
+    hearing = hear("Kleon saw my goat {tail}")
+    if not hearing.muddles.is_empty() { continue }
+    followed += 1
+    roles = hearing.thoughts.flat_map(thought => thought.roles())
+    for at, word in hearing.words {
+      expect word.meaning is not :unknown
+      if word.meaning is :name(_) | :pronoun(_) { expect roles.any(role => role.at == at) }
+    }
+  }
+
+  expect followed > 100
+}
+
+test "any text at all can be heard and advised on" (speech: Text) {
+  hearing = hear(speech)
+  for muddle in hearing.muddles { expect not hearing.advice_on(muddle).is_empty() }
+}
