@@ -38,6 +38,8 @@ pub type Hearing {
   claim every thought in @thoughts { is_faithful(thought, @words) }
 
 pub fn hear(speech: Str) -> Hearing {
+  claim result.speech == speech
+
   words = split_words(speech)
   var clauses = List<Clause>(), muddles = stray_pronouns(words)
   for sentence in split_sentences(words) {

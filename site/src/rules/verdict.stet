@@ -1,0 +1,40 @@
+// Whether a speech wins.
+import ./facts { Fact }
+import ./jury { Hearing }
+import ./water { drops }
+
+// A winning speech fits the pot and conveys every required fact. It also mustn't lose the jury, or
+// have it believe anything else.
+pub spec fn wins(hearing: Hearing, facts: [Fact], pot: Int) -> Bool {
+  drops(hearing.speech) <= pot
+    and hearing.muddles.is_empty()
+    and (every fact in facts {
+      any thought in hearing.thoughts { thought.fact() == fact }
+    })
+    and (every thought in hearing.thoughts { facts.has(thought.fact()) })
+}
+
+pub data Verdict {
+  // This is negative if the speech is too long.
+  drops_left: Int,
+  untold: List<Fact>,
+  mistaken: List<Fact>,
+  is_muddled: Bool,
+}
+
+pub fn Verdict.is_won(self) -> Bool {
+  @drops_left >= 0 and @untold.is_empty() and @mistaken.is_empty() and not @is_muddled
+}
+
+pub fn judge(hearing: Hearing, facts: [Fact], pot: Size) -> Verdict {
+  claim result.is_won() == wins(hearing, facts, pot)
+  claim result.drops_left == pot - drops(hearing.speech)
+
+  beliefs = hearing.beliefs()
+  Verdict {
+    drops_left: pot - drops(hearing.speech),
+    untold: facts.filter(fact => not beliefs.has(fact)),
+    mistaken: beliefs.filter(belief => not facts.has(belief)),
+    is_muddled: not hearing.muddles.is_empty(),
+  }
+}
