@@ -50,7 +50,7 @@ pub table names_for(thing: Thing) -> List<Text> {
   :mule    => ["beast of burden", "pack animal", "mule"]
   :geese   => ["honking waterfowl", "waterfowl", "geese"]
   :figs    => ["fruits of the orchard", "dried fruits", "figs"]
-  :cheese  => ["wheel of cheese", "cheese", "feta"]
+  :cheese  => ["wheel of cheese", "cheese"]
   :jar     => ["earthenware vessel", "amphora", "jar"]
   :cloak   => ["woollen garment", "cloak", "cape"]
   :lyre    => ["stringed instrument", "kithara", "lyre"]

@@ -1,0 +1,136 @@
+// The story of the goat, in eight cases. Each teaches one way to save water.
+import ./cases { Case, prepare }
+import ./facts { fact }
+
+// This is worked out when the page is built, so a case that can't be won stops the build.
+pub const docket: List<Case> = [
+  prepare(
+    "The Stolen Goat",
+    "Every letter costs one drop, but spaces and punctuation are free. Cut the flourishes, and "
+      + "swap long words for briefer ones.",
+    [fact(:kleon, :steal, :goat), fact(:doris, :see, :kleon), fact(:goat, :bite, :kleon)],
+    "Hear this! At dead of night, Kleon son of Kleonymos shamelessly made off with my beloved "
+      + "nanny goat. Doris the cheesemonger caught sight of Kleon. My poor bleating quadruped, "
+      + "quite rightly, sank teeth into him.",
+    spare: 10,
+  ),
+  prepare(
+    "The Crooked Sale",
+    "Once you've named someone, “he”, “she” or “it” will do. Jurors take a pronoun to mean the "
+      + "most recently named thing that fits.",
+    [
+      fact(:kleon, :sell, :goat, third: :doris),
+      fact(:goat, :bite, :doris),
+      fact(:doris, :see, :speaker),
+      fact(:doris, :hit, :kleon),
+    ],
+    "In broad daylight, Kleon the tanner auctioned off my nanny goat to Doris the cheesemonger. "
+      + "Naturally, my nanny goat sank teeth into Doris. Doris caught sight of your humble "
+      + "petitioner. Thereupon Doris dealt a blow to Kleon.",
+    spare: 8,
+  ),
+  prepare(
+    "The Goat in the Jar",
+    "A goat, a jar and a cheese are all “it”. Jurors never ask what would make sense, so watch "
+      + "their thoughts.",
+    [
+      fact(:doris, :hide, :goat, third: :jar),
+      fact(:goat, :smash, :jar),
+      fact(:goat, :eat, :cheese),
+      fact(:doris, :hit, :goat),
+    ],
+    "Believe it or not, Doris the cheesemonger secreted away my nanny goat in the enormous "
+      + "amphora. My nanny goat promptly made smithereens of the amphora. My nanny goat greedily "
+      + "devoured the wheel of cheese. Doris dealt a blow to my blameless goat.",
+    spare: 6,
+  ),
+  prepare(
+    "The Midnight Ride",
+    "Join one person's deeds with “and”, or with a comma, which is free: “Kleon came, saw, "
+      + "conquered.” That works even where “he” would go astray.",
+    [
+      fact(:kleon, :wake, :timon),
+      fact(:kleon, :steal, :mule),
+      fact(:kleon, :ride, :mule),
+      fact(:kleon, :see, :goat),
+      fact(:timon, :throw, :lyre, third: :kleon),
+    ],
+    "At dead of night, Kleon the tanner disturbed the sleep of old Timon. Kleon brazenly made "
+      + "off with the beast of burden. Kleon climbed astride the beast of burden. Kleon caught "
+      + "sight of my nanny goat. Timon the misanthrope hurled the priceless kithara at Kleon.",
+    spare: 5,
+  ),
+  prepare(
+    "The Temple Offering",
+    "The jury doesn't mind what order things come in. Keep the facts about one thing together, "
+      + "and use “a” for something new that isn't yours.",
+    [
+      fact(:doris, :give, :goat, third: :myrto),
+      fact(:dog, :bite, :doris),
+      fact(:myrto, :kiss, :goat),
+      fact(:doris, :hit, :dog),
+      fact(:goat, :bite, :myrto),
+      fact(:dog, :see, :speaker),
+    ],
+    "Doris the cheesemonger handed over my goat to Myrto the priestess. The Molossian hound "
+      + "nipped Doris. Myrto bestowed a kiss upon my nanny goat. Doris struck the wretched hound. "
+      + "My goat, alas, sank teeth into Myrto. Finally the hound observed your humble petitioner.",
+    spare: 6,
+  ),
+  prepare(
+    "The Sacred Geese",
+    "Some deeds can be told from the other side. If the geese chased Kleon, then “Kleon fled the "
+      + "geese”. Look for ⇄ among the briefer words.",
+    [
+      fact(:myrto, :sell, :goat, third: :kleon),
+      fact(:kleon, :wake, :geese),
+      fact(:geese, :chase, :kleon),
+      fact(:kleon, :ride, :goat),
+      fact(:guards, :see, :kleon),
+      fact(:guards, :chase, :kleon),
+    ],
+    "Myrto the priestess peddled my nanny goat to Kleon. Kleon, needless to say, awakened the "
+      + "honking waterfowl. The waterfowl gave chase to Kleon. Kleon climbed astride my poor goat. "
+      + "The Scythian archers caught sight of Kleon. The Scythian archers pursued Kleon.",
+    spare: 5,
+  ),
+  prepare(
+    "The Ruined Banquet",
+    "Lysias never thought of lists, such as “broke the jar, the lyre and the cart” or “Kleon and "
+      + "Timon chased it”. With those, you can beat him.",
+    [
+      fact(:kleon, :give, :goat, third: :timon),
+      fact(:goat, :smash, :jar),
+      fact(:goat, :smash, :lyre),
+      fact(:goat, :smash, :cart),
+      fact(:goat, :eat, :figs),
+      fact(:timon, :kiss, :goat),
+      fact(:myrto, :kiss, :goat),
+    ],
+    "Kleon presented my goat to Timon the misanthrope. My goat shattered the earthenware vessel. "
+      + "My goat shattered the stringed instrument. Worse still, my goat shattered the wagon. My "
+      + "goat made a meal of my dried fruits. Believe it or not, old Timon smooched my goat. "
+      + "Myrto the priestess smooched my goat.",
+    spare: 4,
+  ),
+  prepare(
+    "The Goat Comes Home",
+    "Eight facts, eight jurors, and hardly a drop to spare. Use everything that you know.",
+    [
+      fact(:kleon, :steal, :cloak),
+      fact(:kleon, :hide, :goat, third: :cloak),
+      fact(:goat, :eat, :cloak),
+      fact(:guards, :see, :goat),
+      fact(:guards, :chase, :kleon),
+      fact(:kleon, :throw, :coins, third: :guards),
+      fact(:guards, :give, :goat, third: :speaker),
+      fact(:speaker, :kiss, :goat),
+    ],
+    "Kleon purloined my woollen garment. Kleon concealed my goat in my woollen garment. "
+      + "Naturally, my goat devoured my woollen garment. The constables caught sight of my goat. "
+      + "The constables gave chase to Kleon. Kleon catapulted the silver drachmas at the "
+      + "constables. Finally the constables handed over my beloved goat to me. I bestowed a kiss "
+      + "upon it.",
+    spare: 5,
+  ),
+]

@@ -1,0 +1,49 @@
+import ./jury { hear }
+import ./water { drops }
+
+test "each long speech tells the whole truth, and needs at least twice the water" {
+  case = each(docket)
+  verdict = case.trial.judge(hear(case.long_speech))
+  expect verdict.untold == [] and verdict.mistaken == [] and not verdict.is_muddled
+  expect drops(case.long_speech) >= 2 * case.trial.pot
+}
+
+// The facts as separate sentences, in the briefest words but with no pronouns.
+fn plainly(case: Case) -> Text {
+  case.trial.facts.map(told => told.sentence()).join(" ").replace("stole", "took")
+}
+
+test "briefer words are enough for the first case, and for none of the others" {
+  for index, case in docket {
+    verdict = case.trial.judge(hear(plainly(case)))
+    expect verdict.untold == [] and verdict.is_won() == (index == 0)
+  }
+}
+
+// These were written by hand from each case's lesson, and not by Lysias.
+const answers: List<Text> = [
+  "Kleon stole my goat. Doris saw him. It bit him.",
+  "Kleon sold my goat to Doris. It bit her. She saw me. She hit him.",
+  "Doris hid my goat in the jar. She hit my goat. It broke the jar, ate a cheese.",
+  "Kleon woke Timon, stole the mule, rode it, saw my goat. He threw a lyre at Kleon.",
+  "A dog saw me, bit Doris. She hit it, gave my goat to Myrto. She kissed it. It bit her.",
+  "Kleon bought my goat from Myrto, rode it, woke the geese, fled them. The guards saw him, "
+    + "chased him.",
+  "Kleon gave Timon my goat. He and Myrto kissed it. It ate my figs, broke a jar, a lyre and a "
+    + "cart.",
+  "Kleon took my cape, hid my goat in my cape, threw the coins at the guards, fled them. They saw "
+    + "my goat, gave me it. I kissed it. It ate my cape.",
+]
+
+test "each case can be won by a person" {
+  index = each(0..docket.size)
+  expect docket[index].trial.judge(hear(answers[index])).is_won()
+}
+
+test "lists beat Lysias at the banquet, as its lesson says" {
+  expect drops(answers[6]) < docket[6].trial.par()
+}
+
+test "the titles differ, since saved progress goes by them" {
+  expect Set.of(docket.map(case => case.title)).size == docket.size
+}
