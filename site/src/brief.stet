@@ -1,0 +1,33 @@
+// The facts that the jury has to end up believing, and any that it mustn't.
+import icons { Icon }
+import ./rules/facts { Fact }
+import ./rules/verdict { Verdict }
+
+pub view Brief(facts: [Fact], verdict: Verdict) {
+  <section class="brief">
+    <h3>"The jury must understand"</h3>
+    <ul>
+      for index, fact in facts key index {
+        is_told = not verdict.untold.has(fact)
+        <li class={if is_told { "told" } else { "untold" }}>
+          <Icon name={if is_told { icons.circle_check } else { icons.circle_dashed }}/>
+          <span class="sr-only">
+            if is_told { "Understood: " } else { "Not yet: " }
+          </span>
+          <span class="fact">{fact.sentence()}</span>
+        </li>
+      }
+    </ul>
+    if not verdict.mistaken.is_empty() {
+      <h3>"But it wrongly thinks"</h3>
+      <ul>
+        for index, belief in verdict.mistaken key index {
+          <li class="mistaken">
+            <Icon name={icons.circle_x}/>
+            <span class="fact">{belief.sentence()}</span>
+          </li>
+        }
+      </ul>
+    }
+  </section>
+}

@@ -1,0 +1,23 @@
+import ./jury { hear }
+import ./water { drops }
+
+test "a pronoun that the water runs out in is cut in two, and labeled once" {
+  expect mark_up(hear("Kleon hit him."), 9)[4..] == [
+    Piece { text: "h", mark: :pronoun, means: :kleon },
+    Piece { text: "im", mark: :pronoun, is_dry: true },
+    Piece { text: ".", is_dry: true },
+  ]
+}
+
+test "every unknown word is marked, even after the jury is lost" {
+  pieces = mark_up(hear("Alas, zig zag"), 99).filter(piece => piece.mark != :plain)
+  expect pieces.map(piece => "{piece.text} {piece.mark.name}")
+    == ["Alas flourish", "zig muddle", "zag muddle"]
+}
+
+test "the pieces make up the speech, and the wet ones use up the water" (speech: Text, water: u8) {
+  pieces = mark_up(hear(speech), water)
+  expect pieces.map(piece => piece.text).join("") == speech
+  wet_letters = pieces.sum(piece => if piece.is_dry { 0 } else { drops(piece.text) })
+  expect wet_letters == min(Int(water), drops(speech))
+}

@@ -1,0 +1,61 @@
+/* The field and its marked-up copy share one cell, and have to wrap their lines identically. */
+.tablet {
+  display: grid;
+  border-radius: 10px;
+  background: var(--ivory);
+  color: var(--glaze);
+  color-scheme: light;
+}
+
+.tablet:focus-within { outline: 3px solid var(--water); outline-offset: 2px; }
+
+.marked, textarea {
+  grid-area: 1 / 1;
+  box-sizing: border-box;
+  width: 100%;
+  min-width: 0;
+  min-height: 6.2rem;
+  max-height: none;
+  margin: 0;
+  padding: 0.8rem 1.1rem 0.4rem;
+  border: 0;
+  font: 1.25rem / 2.3rem var(--font-sans);
+  font-kerning: none;
+  font-variant-ligatures: none;
+  white-space: pre-wrap;
+  overflow-wrap: break-word;
+}
+
+/* This gives a last line that's still empty its height. */
+.marked::after { content: "\200b"; }
+
+textarea {
+  position: relative;
+  height: 100%;
+  overflow: hidden;
+  outline: none;
+  box-shadow: none;
+  resize: none;
+  background: none;
+  color: transparent;
+  caret-color: var(--glaze);
+}
+
+textarea::placeholder { color: #7d6a55; font-style: italic; }
+textarea::selection { background: rgb(40 160 175 / 0.3); }
+
+.flourish { color: #7d6a55; text-decoration: underline dotted; text-underline-offset: 0.25em; }
+.muddle { text-decoration: underline wavy var(--wine); text-underline-offset: 0.25em; }
+.pronoun { position: relative; border-radius: 4px; background: #b9e6e4; }
+.dry { background: rgb(200 70 40 / 0.16); color: #8f2a1c; }
+.dry.flourish { color: #a3644f; }
+
+small {
+  position: absolute;
+  bottom: 100%;
+  left: 50%;
+  translate: -50% 0;
+  color: var(--deep-water);
+  font: 700 0.7rem / 1.15 var(--font-small);
+  white-space: nowrap;
+}

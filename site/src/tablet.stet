@@ -1,0 +1,28 @@
+// The tablet that the player writes on. The field's own text is invisible, and a marked-up copy
+// shows through from behind it.
+import ./rules/markup { Piece }
+
+const longest_speech = 1000
+
+pub view Tablet(speech: Str, pieces: [Piece], on.write: Text) {
+  <div class="tablet">
+    <div class="marked" aria-hidden="true">
+      for index, piece in pieces key index {
+        <span class={piece.mark.name} class.dry={piece.is_dry}>
+          if piece.means is some(thing) { <small>{thing.label}</small> }
+          {piece.text}
+        </span>
+      }
+    </div>
+    <textarea
+      id="speech"
+      aria-label="Your speech"
+      placeholder="Tell the jury what happened…"
+      maxlength={longest_speech}
+      spellcheck="false"
+      autocomplete="off"
+      value={speech}
+      on.input={on.write(value)}
+    ></textarea>
+  </div>
+}
