@@ -4,7 +4,9 @@ import ./rules/cases { Case }
 import ./rules/jury { hear }
 import ./rules/markup { mark_up }
 import ./rules/remarks { faults }
+import ./rules/scene { Scene }
 import ./rules/water { drops }
+import ./stage { Stage }
 import ./tablet { Tablet }
 
 pub view Courtroom(case: Case) {
@@ -18,6 +20,7 @@ pub view Courtroom(case: Case) {
       <p class="lesson">{case.lesson}</p>
     </header>
     <div class="floor">
+      <Stage scene={Scene { pot: case.trial.pot, drops_left: @verdict.drops_left }}/>
       <Tablet
         speech={@speech}
         pieces={mark_up(@hearing, case.trial.pot)}

@@ -1,4 +1,5 @@
-import test_tabs { BrowserTab, css, open_tab }
+import test_tabs { BrowserTab, css }
+import ./helpers { open_court }
 
 with test_tabs
 
@@ -7,14 +8,14 @@ fn remark(tab: BrowserTab) -> Text { tab.texts(css(".remark")).join("") }
 fn tally(tab: BrowserTab) -> Text { tab.texts(css(".tally")).join("") }
 
 test "the long speech tells everything, and is far too long" {
-  tab = open_tab("/")
+  tab = open_court()
   expect told(tab) == ["Kleon stole my goat.", "Doris saw Kleon.", "My goat bit Kleon."]
   expect tally(tab) == "169 of 43 drops"
   expect remark(tab) == "The speech is 126 letters too long."
 }
 
 test "facts are ticked off as they're typed" {
-  tab = open_tab("/")
+  tab = open_court()
   tab.type("Your speech", "")
   expect told(tab) == [] and tally(tab) == "0 of 43 drops"
   tab.type("Your speech", "Doris saw Kleon!")
@@ -25,7 +26,7 @@ test "facts are ticked off as they're typed" {
 }
 
 test "each pronoun is labeled with the jury's choice, and a wrong one is spelled out" {
-  tab = open_tab("/")
+  tab = open_court()
   tab.type("Your speech", "Kleon took my goat. Doris saw him and a dog. It bit her.")
   expect tab.texts(css(".marked small")) == ["Kleon", "dog", "Doris"]
   expect tab.texts(css(".mistaken .fact")) == ["Doris saw the dog.", "The dog bit Doris."]
@@ -33,14 +34,14 @@ test "each pronoun is labeled with the jury's choice, and a wrong one is spelled
 }
 
 test "an unknown word is marked and explained" {
-  tab = open_tab("/")
+  tab = open_court()
   tab.type("Your speech", "Kleon Nicked my goat.")
   expect tab.texts(css(".marked .muddle")) == ["Nicked"]
   expect remark(tab) == "The jury doesn't know the word “Nicked”."
 }
 
 test "the letters that there's no water for are marked" {
-  tab = open_tab("/")
+  tab = open_court()
   tab.type("Your speech", "Kleon stole my goat. Doris saw Kleon. My goat bit Kleon.")
   expect tally(tab) == "43 of 43 drops" and tab.count(css(".dry")) == 0
   tab.type("Your speech", "Kleon stole my goat. Doris saw Kleon. The goat bit Kleon")

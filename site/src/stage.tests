@@ -1,0 +1,31 @@
+import test_tabs { BrowserTab, TestColor, css, wait }
+import ./helpers { open_court }
+
+with test_tabs
+
+const water_blue = TestColor { r: 76, g: 201, b: 212, a: 255 }
+
+// The color at a point that's given in the wide picture's own units.
+fn paint_at(tab: BrowserTab, x: F64, y: F64) -> TestColor {
+  scale = tab.bounding_box(css("canvas")).width / 1080.0
+  tab.color_at(css("canvas"), x * scale, y * scale)
+}
+
+// Looks at the upper pot a tenth, three tenths and so on of the way up, and counts the wet places.
+fn fifths_of_water(tab: BrowserTab) -> Int {
+  wait(2s)
+  [0.1, 0.3, 0.5, 0.7, 0.9].count(part => paint_at(tab, 108.0, 224.0 - 118.0 * part) == water_blue)
+}
+
+test "the pot shows how much water the speech would leave" {
+  tab = open_court()
+  expect fifths_of_water(tab) == 0
+  expect tab.name_of(css("canvas")) == "The court and its water clock: 126 drops short"
+  tab.type("Your speech", "")
+  expect fifths_of_water(tab) == 5
+
+  // This leaves 26 of the 43 drops.
+  tab.type("Your speech", "Kleon stole the goat.")
+  expect fifths_of_water(tab) == 3
+  expect tab.name_of(css("canvas")) == "The court and its water clock: 26 drops left"
+}
