@@ -29,3 +29,12 @@ test "the pot shows how much water the speech would leave" {
   expect fifths_of_water(tab) == 3
   expect tab.name_of(css("canvas")) == "The court and its water clock: 26 drops left"
 }
+
+test "all eight jurors are on their benches" {
+  tab = open_court()
+  wait(1s)
+  stone = TestColor { r: 248, g: 238, b: 216, a: 255 }
+  for x in [412.0, 612.0, 812.0, 1012.0] {
+    for y in [238.0, 460.0] { expect paint_at(tab, x, y) == stone }
+  }
+}

@@ -1,12 +1,20 @@
 // The whole picture, painted like the side of a vase.
 import ./brush { Brush, clay, dark_clay, glaze }
 import ./clock { draw_clock }
+import ./figures { draw_figure }
+import ./jurors { draw_juror }
 import ./layout { Layout, frieze_height, tier_height }
 import ./motion { Motion }
-import ../rules/scene { Scene }
+import ./people { Stance }
+import ../rules/scene { Scene, jury_size }
 
 pub fn draw_court(brush: Brush, layout: Layout, scene: Scene, motion: Motion) {
   draw_walls(brush, layout)
+  for juror in 0..jury_size {
+    (x, y) = layout.seat(juror)
+    brush.at(x, y, () => draw_juror(brush, juror, motion.seconds))
+  }
+
   clock = motion.clock(scene)
   match layout {
     :wide => brush.at(108.0, layout.floor(), () => {
@@ -16,6 +24,14 @@ pub fn draw_court(brush: Brush, layout: Layout, scene: Scene, motion: Motion) {
       draw_clock(brush, clock, 92.0, motion.seconds)
     }, scale: 0.82)
   }
+
+  (x, scale) = if layout == :wide { (52.0, 1.55) } else { (30.0, 0.85) }
+  brush.at(
+    x,
+    layout.floor(),
+    () => draw_figure(brush, :speaker, Stance { arm: 70.0 }),
+    scale: scale,
+  )
 }
 
 fn draw_walls(brush: Brush, layout: Layout) {
