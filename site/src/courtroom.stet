@@ -4,7 +4,7 @@ import ./rules/cases { Case }
 import ./rules/jury { hear }
 import ./rules/markup { mark_up }
 import ./rules/remarks { faults }
-import ./rules/scene { Scene }
+import ./rules/scene { Scene, bubbles_for }
 import ./rules/water { drops }
 import ./stage { Stage }
 import ./tablet { Tablet }
@@ -13,6 +13,11 @@ pub view Courtroom(case: Case) {
   var speech: Text = case.long_speech
   live hearing = hear(@speech)
   live verdict = case.trial.judge(@hearing)
+  live scene = Scene {
+    pot: case.trial.pot,
+    drops_left: @verdict.drops_left,
+    bubbles: bubbles_for(@hearing, case.trial.facts, @speech.size),
+  }
 
   <main class="courtroom">
     <header>
@@ -20,7 +25,7 @@ pub view Courtroom(case: Case) {
       <p class="lesson">{case.lesson}</p>
     </header>
     <div class="floor">
-      <Stage scene={Scene { pot: case.trial.pot, drops_left: @verdict.drops_left }}/>
+      <Stage scene={@scene}/>
       <Tablet
         speech={@speech}
         pieces={mark_up(@hearing, case.trial.pot)}

@@ -30,6 +30,9 @@ pub view Stage(scene: Scene) {
     aria-label="The court and its water clock: {reading(scene.drops_left)}"
     on.mount={await animate(element)}
   ></canvas>
+  <ol class="sr-only thoughts" aria-label="What the jurors picture">
+    for juror, bubble in scene.bubbles key juror { <li>{bubble.description()}</li> }
+  </ol>
 }
 
 // Gives the canvas one pixel for each of the screen's, and scales the pen to the picture's units.

@@ -38,3 +38,38 @@ test "all eight jurors are on their benches" {
     for y in [238.0, 460.0] { expect paint_at(tab, x, y) == stone }
   }
 }
+
+const kleon_red = TestColor { r: 165, g: 42, b: 34, a: 255 }
+const timon_gray = TestColor { r: 124, g: 135, b: 145, a: 255 }
+const tag_teal = TestColor { r: 11, g: 102, b: 112, a: 255 }
+
+// These look at the robe of whoever is seen in the second juror's bubble, and just over his head.
+fn robe_of_the_seen(tab: BrowserTab) -> TestColor { paint_at(tab, 625.0, 109.0) }
+fn is_the_seen_tagged(tab: BrowserTab) -> Bool { paint_at(tab, 608.5, 41.0) == tag_teal }
+
+test "a juror draws whoever a pronoun means, and hangs the pronoun over him" {
+  tab = open_court()
+  tab.type("Your speech", "Timon hit Kleon. Doris saw him.")
+  wait(1s)
+  expect robe_of_the_seen(tab) == kleon_red and is_the_seen_tagged(tab)
+  tab.type("Your speech", "Kleon hit Timon. Doris saw him.")
+  wait(1s)
+  expect robe_of_the_seen(tab) == timon_gray and is_the_seen_tagged(tab)
+  tab.type("Your speech", "Kleon hit Timon. Doris saw Kleon.")
+  wait(1s)
+  expect robe_of_the_seen(tab) == kleon_red and not is_the_seen_tagged(tab)
+}
+
+test "a true thought is ivory, a false one is pink, and an idle juror has none" {
+  tab = open_court()
+  tab.type("Your speech", "Doris saw Kleon. He saw her.")
+  wait(1s)
+  expect [380.0, 580.0, 780.0].map(x => paint_at(tab, x, 36.0)) == [
+    TestColor { r: 248, g: 238, b: 216, a: 255 },
+    TestColor { r: 251, g: 213, b: 198, a: 255 },
+    TestColor { r: 221, g: 138, b: 74, a: 255 },
+  ]
+
+  expect tab.texts(css(".thoughts li"))
+    == ["Doris saw Kleon", "Kleon saw Doris, “he” = Kleon, “her” = Doris (wrong)"]
+}

@@ -20,6 +20,7 @@
   padding: 0.8rem 1.1rem 0.4rem;
   border: 0;
   font: 1.25rem / 2.3rem var(--font-sans);
+  word-spacing: 0.2em;
   font-kerning: none;
   font-variant-ligatures: none;
   white-space: pre-wrap;
@@ -56,6 +57,6 @@ small {
   left: 50%;
   translate: -50% 0;
   color: var(--deep-water);
-  font: 700 0.7rem / 1.15 var(--font-small);
+  font: 700 0.78rem / 1 var(--font-sans);
   white-space: nowrap;
 }

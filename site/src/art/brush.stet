@@ -42,11 +42,9 @@ pub fn Brush.disc(self, color: Str, x: F64, y: F64, radius: F64) {
   @pen.fill()
 }
 
-pub fn Brush.box(self, color: Str, x: F64, y: F64, width: F64, height: F64, radius: F64 = 0.0) {
+pub fn Brush.box(self, color: Str, x: F64, y: F64, width: F64, height: F64) {
   @pen.fill_style = color
-  @pen.begin_path()
-  @pen.round_rect(x, y, width, height, radius)
-  @pen.fill()
+  @pen.fill_rect(x, y, width, height)
 }
 
 // The text is centered on x, and squeezed if it's wider than `room`.

@@ -12,7 +12,7 @@ pub fn draw_court(brush: Brush, layout: Layout, scene: Scene, motion: Motion) {
   draw_walls(brush, layout)
   for juror in 0..jury_size {
     (x, y) = layout.seat(juror)
-    brush.at(x, y, () => draw_juror(brush, juror, motion.seconds))
+    brush.at(x, y, () => draw_juror(brush, juror, scene, motion))
   }
 
   clock = motion.clock(scene)

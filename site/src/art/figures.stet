@@ -41,10 +41,9 @@ fn draw_guards(brush: Brush, stance: Stance) {
   }
 }
 
-// How far up a rider sits.
-pub table back_height(thing: Thing) -> F64 {
-  :speaker or :kleon or :timon or :doris or :myrto or :guards => 72.0
-  :jar or :cloak or :lyre => 60.0
-  :goat or :mule or :cart => 46.0
-  else                    => 34.0
+pub table height(thing: Thing) -> F64 {
+  :speaker or :kleon or :timon or :doris or :myrto or :guards => 102.0
+  :goat or :mule                            => 76.0
+  :dog or :geese or :jar or :cloak or :lyre => 64.0
+  :figs or :cheese or :cart or :coins       => 46.0
 }

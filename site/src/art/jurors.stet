@@ -1,6 +1,9 @@
 // The eight jurors on their benches.
+import ../rules/scene { Bubble, Scene }
 import ./brush { Brush, ivory }
+import ./bubbles { draw_bubble }
 import ./layout { tier_height }
+import ./motion { Motion }
 import ./people { Looks, Stance, draw_seated }
 
 const jurors: List<Looks> = [
@@ -15,11 +18,24 @@ const jurors: List<Looks> = [
 ]
 
 // The origin is the top left corner of the juror's place.
-pub fn draw_juror(brush: Brush, juror: Int, seconds: F64) {
+pub fn draw_juror(brush: Brush, juror: Int, scene: Scene, motion: Motion) {
+  bubble = scene.bubbles.get(juror)
+
   // Each keeps his own time, or they'd all blink together.
-  own_time = seconds + F64(juror) * 1.37 + 0.2
-  stance = Stance { nod: 2.0 * own_time.sin(), is_eye_shut: own_time % 4.3 < 0.14 }
+  stance = stance_for(bubble, motion.seconds + F64(juror) * 1.37 + 0.2)
   brush.at(128.0, tier_height, () => {
     draw_seated(brush, jurors[juror], stance)
   }, scale: 0.92, is_mirrored: true)
+
+  if bubble is some(shown) { brush.at(100.0, 140.0, () => draw_bubble(brush, shown)) }
+}
+
+fn stance_for(bubble: Bubble?, seconds: F64) -> Stance {
+  listening = Stance { nod: 2.0 * seconds.sin(), is_eye_shut: seconds % 4.3 < 0.14 }
+  match bubble {
+    none => listening
+    some(:puzzle(_)) => Stance { ..listening, arm: 168.0 + 9.0 * (seconds * 12.0).sin(), nod: 9.0 }
+    some(:picture(picture)) if picture.is_true => Stance { ..listening, arm: 105.0, nod: -9.0 }
+    some(:picture(_)) => Stance { arm: 120.0, back_arm: 215.0, nod: -16.0, is_mouth_open: true }
+  }
 }
