@@ -20,7 +20,7 @@
   padding: 0.8rem 1.1rem 0.4rem;
   border: 0;
   font: 1.25rem / 2.3rem var(--font-sans);
-  word-spacing: 0.2em;
+  word-spacing: 0.12em;
   font-kerning: none;
   font-variant-ligatures: none;
   white-space: pre-wrap;

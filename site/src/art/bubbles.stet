@@ -1,8 +1,9 @@
 // A juror's thought bubble, and the little play inside it.
 import ../rules/scene { Actor, Bubble, Picture }
 import ./brush { Brush, deep_water, glaze, ivory, wine }
+import ./effects { draw_effect }
 import ./figures { draw_figure, height }
-import ./mime { Pose, mime }
+import ./mime { Pose, act_out, climax, ramp }
 
 const outline = "M-70,-134 H70 Q95,-134 95,-109 V-25 Q95,0 70,0 H-70 Q-95,0 -95,-25 V-109 "
   + "Q-95,-134 -70,-134Z"
@@ -10,9 +11,17 @@ const outline = "M-70,-134 H70 Q95,-134 95,-109 V-25 Q95,0 70,0 H-70 Q-95,0 -95,
 const wrong_ground = "#fbd5c6"
 const ground_y = -26.0
 const figure_scale = 0.76
+const play_seconds = 3.0
 
-// The origin is the middle of the bubble's lower edge.
-pub fn draw_bubble(brush: Brush, bubble: Bubble) {
+// The origin is the middle of the bubble's lower edge. `age` is how many seconds the juror has had
+// this thought, or none if nothing may move.
+pub fn draw_bubble(brush: Brush, bubble: Bubble, age: F64?) {
+  size = 0.6 + 0.4 * ramp(age else 1.0, 0.0, 0.18)
+  t = age.map(seconds => seconds / play_seconds % 1.0) else climax
+  brush.at(0.0, 0.0, () => draw_full_size(brush, bubble, t), scale: size)
+}
+
+fn draw_full_size(brush: Brush, bubble: Bubble, t: F64) {
   is_wrong = bubble is :picture(picture) and not picture.is_true
   (ground, edge) = if is_wrong { (wrong_ground, wine) } else { (ivory, glaze) }
   for (x, y, radius) in [(-18.0, 12.0, 7.0), (-5.0, 25.0, 4.0)] {
@@ -22,7 +31,7 @@ pub fn draw_bubble(brush: Brush, bubble: Bubble) {
 
   brush.fill(ground, outline)
   brush.inside(outline, () => match bubble {
-    :picture(picture) => draw_picture(brush, picture)
+    :picture(picture) => draw_picture(brush, picture, t)
     :puzzle(word) => draw_puzzle(brush, word)
   })
 
@@ -34,13 +43,14 @@ fn draw_puzzle(brush: Brush, word: Str) {
   brush.write(glaze, "“{word.first_chars(24)}”", 0.0, -17.0, 19.0, room: 160.0)
 }
 
-fn draw_picture(brush: Brush, picture: Picture) {
-  play = mime(picture.deed)
+fn draw_picture(brush: Brush, picture: Picture, t: F64) {
+  play = act_out(picture.deed, t, height(picture.target.thing) * figure_scale)
   var cast: List<(Actor, Pose)> = [(picture.target, play.target), (picture.doer, play.doer)]
   if picture.third is some(third) { cast.push((third, play.third)) }
   brush.at(0.0, ground_y, () => {
     brush.line("#b99a70", 1.5, "M-95,0.5 H95")
     for (actor, pose) in cast { draw_actor(brush, actor, pose) }
+    draw_effect(brush, play.effect, t)
     for (actor, pose) in cast { draw_tag(brush, actor, pose) }
   })
 
@@ -52,11 +62,21 @@ fn draw_actor(brush: Brush, actor: Actor, pose: Pose) {
   brush.at(
     pose.x,
     pose.y,
-    () => draw_figure(brush, actor.thing, pose.stance),
+    () => {
+      if pose.split == 0.0 { return draw_figure(brush, actor.thing, pose.stance) }
+      for side in [-1.0, 1.0] { draw_half(brush, actor, pose, side) }
+    },
     scale: pose.scale * figure_scale,
     tilt: pose.tilt,
     is_mirrored: pose.faces_left,
   )
+}
+
+fn draw_half(brush: Brush, actor: Actor, pose: Pose, side: F64) {
+  half = "M0,10 {"l6,-11 l-6,-11 ".repeat(6)} h{60.0 * side} V10Z"
+  brush.at(6.0 * side * pose.split, 0.0, () => {
+    brush.inside(half, () => draw_figure(brush, actor.thing, pose.stance))
+  }, tilt: 20.0 * side * pose.split)
 }
 
 // A juror shows what he took a pronoun to mean by hanging the word over it.

@@ -27,7 +27,9 @@ pub fn draw_juror(brush: Brush, juror: Int, scene: Scene, motion: Motion) {
     draw_seated(brush, jurors[juror], stance)
   }, scale: 0.92, is_mirrored: true)
 
-  if bubble is some(shown) { brush.at(100.0, 140.0, () => draw_bubble(brush, shown)) }
+  if bubble is some(shown) {
+    brush.at(100.0, 140.0, () => draw_bubble(brush, shown, motion.age(juror)))
+  }
 }
 
 fn stance_for(bubble: Bubble?, seconds: F64) -> Stance {
