@@ -11,12 +11,6 @@ h2 { margin: 0 0 0.35rem; font-size: 1.6rem; font-weight: 400; line-height: 1.15
 aside { grid-area: notes; display: grid; gap: 1rem; }
 .floor { grid-area: floor; display: grid; grid-template-columns: minmax(0, 1fr); gap: 0.75rem; }
 
-.lectern { display: flex; flex-wrap: wrap; gap: 0.5rem 1rem; align-items: center; min-height: 2.8rem; }
-.tally { margin: 0; color: var(--faded); white-space: nowrap; }
-.tally strong { color: var(--water); font-size: 1.7rem; line-height: 1; }
-.tally.over strong { color: var(--alarm); }
-.remark { flex: 1 1 12rem; margin: 0; line-height: 1.3; overflow-wrap: anywhere; }
-
 @media (max-width: 60rem) {
   .courtroom { grid-template: "heading" "floor" "notes" / minmax(0, 1fr); gap: 0.75rem; }
 }

@@ -1,22 +1,56 @@
 // One day in court.
 import ./brief { Brief }
+import ./lectern { Lectern }
+import ./outcome { Outcome }
 import ./rules/cases { Case }
 import ./rules/jury { hear }
 import ./rules/markup { mark_up }
 import ./rules/remarks { faults }
-import ./rules/scene { Scene, bubbles_for }
-import ./rules/water { drops }
+import ./rules/sitting { Phase, scene_for }
 import ./stage { Stage }
 import ./tablet { Tablet }
 
+const time_to_fill = 1s
+const time_for_a_letter = 90ms
+
 pub view Courtroom(case: Case) {
   var speech: Text = case.long_speech
+  var phase = Phase.drafting
   live hearing = hear(@speech)
   live verdict = case.trial.judge(@hearing)
-  live scene = Scene {
-    pot: case.trial.pot,
-    drops_left: @verdict.drops_left,
-    bubbles: bubbles_for(@hearing, case.trial.facts, @speech.size),
+  live spent = @phase.spent(@speech)
+  live is_delivering = @phase is :filling | :speaking(_)
+
+  // Any change to the speech goes through here, so that a verdict is never on other words.
+  fn rewrite(text: Str) {
+    deliver.stop()
+    @speech = text
+    @phase = :drafting
+  }
+
+  action deliver() {
+    skip if running
+
+    @phase = :filling
+    await sleep(time_to_fill)
+    for letters_said in 1..=case.trial.letters_allowed(@speech) {
+      @phase = :speaking(letters_said)
+      await sleep(time_for_a_letter)
+    }
+
+    decide()
+  }
+
+  fn skip_to_verdict() {
+    deliver.stop()
+    decide()
+  }
+
+  fn decide() { @phase = :decided }
+
+  fn revise() {
+    @phase = :drafting
+    Window.focus("speech")
   }
 
   <main class="courtroom">
@@ -25,21 +59,25 @@ pub view Courtroom(case: Case) {
       <p class="lesson">{case.lesson}</p>
     </header>
     <div class="floor">
-      <Stage scene={@scene}/>
+      <Stage scene={scene_for(case.trial, @hearing, @phase)}/>
       <Tablet
         speech={@speech}
-        pieces={mark_up(@hearing, case.trial.pot)}
-        on.write={@speech = value}
+        pieces={mark_up(@hearing, min(@spent, case.trial.pot))}
+        is_delivering={@is_delivering}
+        on.write={rewrite(value)}
       />
-      <div class="lectern">
-        <p class="tally" class.over={@verdict.drops_left < 0}>
-          <strong>"{drops(@speech)}"</strong>
-          " of {case.trial.pot} drops"
-        </p>
-        <p class="remark" role="status">
-          {faults(@hearing, @verdict).first() else "It fits, and the jury has it all."}
-        </p>
-      </div>
+      if @phase == :decided {
+        <Outcome trial={case.trial} hearing={@hearing} on.revise={revise()}/>
+      } else {
+        <Lectern
+          phase={@phase}
+          spent={@spent}
+          pot={case.trial.pot}
+          fault={faults(@hearing, @verdict).first()}
+          on.deliver={deliver()}
+          on.skip={skip_to_verdict()}
+        />
+      }
     </div>
     <aside><Brief facts={case.trial.facts} verdict={@verdict}/></aside>
   </main>

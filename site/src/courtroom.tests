@@ -1,11 +1,10 @@
 import test_tabs { BrowserTab, css }
-import ./helpers { open_court }
+import ./helpers { open_court, tally }
 
 with test_tabs
 
 fn told(tab: BrowserTab) -> List<Text> { tab.texts(css(".told .fact")) }
 fn remark(tab: BrowserTab) -> Text { tab.texts(css(".remark")).join("") }
-fn tally(tab: BrowserTab) -> Text { tab.texts(css(".tally")).join("") }
 
 test "the long speech tells everything, and is far too long" {
   tab = open_court()

@@ -1,4 +1,4 @@
-import test_tabs { BrowserTab, open_blank_tab }
+import test_tabs { BrowserTab, css, open_blank_tab, wait }
 
 // Every frame is really painted, so the tests ask for few of them.
 pub fn open_court(address: Str = "/") -> BrowserTab {
@@ -8,3 +8,14 @@ pub fn open_court(address: Str = "/") -> BrowserTab {
   tab.visit(address)
   tab
 }
+
+// Gives the speech, and goes straight to the verdict.
+pub fn plead(tab: BrowserTab, speech: Str) {
+  tab.type("Your speech", speech)
+  tab.click("Deliver the speech")
+  wait(1050ms)
+  tab.click("Skip to the verdict")
+}
+
+pub fn verdict_shown(tab: BrowserTab) -> List<Text> { tab.texts(css(".outcome :is(h2, p)")) }
+pub fn tally(tab: BrowserTab) -> Text { tab.texts(css(".tally")).join("") }

@@ -51,6 +51,10 @@ textarea::selection { background: rgb(40 160 175 / 0.3); }
 .dry { background: rgb(200 70 40 / 0.16); color: #8f2a1c; }
 .dry.flourish { color: #a3644f; }
 
+/* During the delivery, the dry words are just those that haven't been said yet. */
+.delivering .dry { background: none; color: #c4b394; }
+.delivering .dry small { visibility: hidden; }
+
 small {
   position: absolute;
   bottom: 100%;

@@ -4,8 +4,8 @@ import ./rules/markup { Piece }
 
 const longest_speech = 1000
 
-pub view Tablet(speech: Str, pieces: [Piece], on.write: Text) {
-  <div class="tablet">
+pub view Tablet(speech: Str, pieces: [Piece], is_delivering: Bool, on.write: Text) {
+  <div class="tablet" class.delivering={is_delivering}>
     <div class="marked" aria-hidden="true">
       for index, piece in pieces key index {
         <span class={piece.mark.name} class.dry={piece.is_dry}>

@@ -1,10 +1,10 @@
 // The eight jurors on their benches.
-import ../rules/scene { Bubble, Scene }
+import ../rules/scene { Bubble, Mood, Scene }
 import ./brush { Brush, ivory }
 import ./bubbles { draw_bubble }
 import ./layout { tier_height }
 import ./motion { Motion }
-import ./people { Looks, Stance, draw_seated }
+import ./people { Looks, Stance, cheering, draw_seated }
 
 const jurors: List<Looks> = [
   Looks { robe: ivory, beard: :pointed, headwear: :band },
@@ -22,7 +22,7 @@ pub fn draw_juror(brush: Brush, juror: Int, scene: Scene, motion: Motion) {
   bubble = scene.bubbles.get(juror)
 
   // Each keeps his own time, or they'd all blink together.
-  stance = stance_for(bubble, motion.seconds + F64(juror) * 1.37 + 0.2)
+  stance = stance_for(scene.mood, bubble, motion.seconds + F64(juror) * 1.37 + 0.2)
   brush.at(128.0, tier_height, () => {
     draw_seated(brush, jurors[juror], stance)
   }, scale: 0.92, is_mirrored: true)
@@ -32,7 +32,13 @@ pub fn draw_juror(brush: Brush, juror: Int, scene: Scene, motion: Motion) {
   }
 }
 
-fn stance_for(bubble: Bubble?, seconds: F64) -> Stance {
+fn stance_for(mood: Mood, bubble: Bubble?, seconds: F64) -> Stance {
+  wave = (seconds * 8.0).sin()
+  if mood == :won { return cheering(wave) }
+  if mood == :lost {
+    return Stance { arm: 75.0 + 12.0 * wave, nod: 18.0, is_eye_shut: true }
+  }
+
   listening = Stance { nod: 2.0 * seconds.sin(), is_eye_shut: seconds % 4.3 < 0.14 }
   match bubble {
     none => listening

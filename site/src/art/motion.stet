@@ -7,7 +7,7 @@ const fastest_flow = 0.9
 
 pub type Motion {
   pub readonly seconds: F64 = 0.0,
-  is_still: Bool = false,
+  pub readonly is_still: Bool = false,
   level: F64 = 1.0,
   last_drained: F64 = -1.0,
   bubbles: List<Bubble> = [],

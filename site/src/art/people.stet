@@ -24,6 +24,16 @@ pub data Stance {
   is_eye_shut: Bool = false,
 }
 
+// `wave` swings between -1 and 1.
+pub fn cheering(wave: F64) -> Stance {
+  Stance {
+    arm: 115.0 + 18.0 * wave,
+    back_arm: 235.0 - 18.0 * wave,
+    nod: -14.0,
+    is_mouth_open: true,
+  }
+}
+
 pub fn draw_standing(brush: Brush, looks: Looks, stance: Stance) {
   draw_arm(brush, looks, -5.0, -62.0, stance.back_arm)
   for side in [-1.0, 1.0] {

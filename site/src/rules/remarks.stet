@@ -20,3 +20,24 @@ pub fn faults(hearing: Hearing, verdict: Verdict) -> List<Text> {
 
   remarks
 }
+
+pub fn headline(verdict: Verdict) -> Str {
+  if verdict.is_won() { return "The jury finds for you!" }
+  if verdict.drops_left < 0 { "The water ran out." } else { "The jury finds against you." }
+}
+
+// How a winning speech compares with the checked one.
+pub fn praise(spent: Int, par: Int) -> Text {
+  if spent < par {
+    return "You took {spent} drops, and beat Lysias by {par - spent}!"
+  }
+
+  if spent == par { return "You took {spent} drops, just as Lysias would." }
+  "You took {spent} drops. Lysias can do it in {par}."
+}
+
+expect [32, 33, 34].map(spent => praise(spent, 33)) == [
+  "You took 32 drops, and beat Lysias by 1!",
+  "You took 33 drops, just as Lysias would.",
+  "You took 34 drops. Lysias can do it in 33.",
+]

@@ -12,8 +12,10 @@ pub data Picture { doer: Actor, deed: Deed, target: Actor, third: Actor?, is_tru
 // A puzzled juror is stuck on a word.
 pub type Bubble = picture(Picture) | puzzle(Text)
 
+pub type Mood = waiting | listening | won | lost
+
 // The first juror has the first bubble, and so on.
-pub data Scene { pot: Int, drops_left: Int, bubbles: List<Bubble> }
+pub data Scene { pot: Int, drops_left: Int, bubbles: List<Bubble>, mood: Mood }
 
 // How much of its water the pot still has, from 0 to 1.
 pub fn Scene.fullness(self) -> F64 { F64(max(@drops_left, 0)) / F64(max(@pot, 1)) }

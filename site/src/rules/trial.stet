@@ -32,6 +32,9 @@ pub fn Trial.judge(self, hearing: Hearing) -> Verdict {
   judge(hearing, @facts, @pot)
 }
 
+// A speaker has to stop when the water does.
+pub fn Trial.letters_allowed(self, speech: Str) -> Int { min(drops(speech), @pot) }
+
 // What the checked version costs.
 pub fn Trial.par(self) -> Int {
   claim result <= @pot

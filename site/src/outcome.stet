@@ -1,0 +1,23 @@
+// The verdict, once the speech has been given.
+import ./rules/jury { Hearing }
+import ./rules/remarks { faults, headline, praise }
+import ./rules/trial { Trial }
+import ./rules/water { drops }
+import ./wreaths { Wreaths }
+
+pub view Outcome(trial: Trial, hearing: Hearing, on.revise) {
+  live verdict = trial.judge(hearing)
+  live spent = drops(hearing.speech)
+
+  <section class="outcome" class.won={@verdict.is_won()}>
+    if @verdict.is_won() {
+      <span class="prize"><Wreaths won={trial.wreaths_for(@spent)}/></span>
+    }
+    <div class="words" role="alert">
+      <h2>{headline(@verdict)}</h2>
+      if @verdict.is_won() { <p>{praise(@spent, trial.par())}</p> }
+      for fault in faults(hearing, @verdict) { <p>{fault}</p> }
+    </div>
+    <button autofocus on.click={on.revise()}>"Revise it"</button>
+  </section>
+}

@@ -1,0 +1,86 @@
+import test_tabs { BrowserTab, css, wait }
+import ./helpers { open_court, plead, tally, verdict_shown }
+
+with test_tabs
+
+const good_speech = "Kleon took my goat. Doris saw him. It bit him."
+
+fn thoughts(tab: BrowserTab) -> List<Text> { tab.texts(css(".thoughts li")) }
+fn wreaths(tab: BrowserTab) -> Text { tab.name_of(css(".outcome .wreaths")) }
+
+test "a speech is given a drop at a time, and the jury follows as it goes" {
+  tab = open_court()
+  tab.type("Your speech", good_speech)
+  tab.click("Deliver the speech")
+  expect tally(tab) == "0 of 43 drops" and thoughts(tab) == []
+  wait(1s + 90ms * 13 + 45ms)
+  expect tally(tab) == "14 of 43 drops" and thoughts(tab) == []
+  wait(90ms)
+  expect tally(tab) == "15 of 43 drops" and thoughts(tab) == ["Kleon stole goat"]
+  wait(2s)
+  expect verdict_shown(tab)
+    == ["The jury finds for you!", "You took 34 drops. Lysias can do it in 33."]
+  expect wreaths(tab) == "2 of 3 wreaths"
+}
+
+test "matching Lysias earns every wreath" {
+  tab = open_court()
+  plead(tab, "Doris saw Kleon. He took my goat. It bit him.")
+  expect verdict_shown(tab)[1] == "You took 33 drops, just as Lysias would."
+  expect wreaths(tab) == "3 of 3 wreaths"
+}
+
+test "the very last drop is enough, and one more letter isn't" {
+  tab = open_court()
+  plead(tab, "Kleon stole my goat. Doris saw Kleon. My goat bit Kleon.")
+  expect verdict_shown(tab)[0] == "The jury finds for you!" and wreaths(tab) == "1 of 3 wreaths"
+  plead(tab, "Kleon stole my goat. Doris saw Kleon. The goat bit Kleon.")
+  expect verdict_shown(tab) == ["The water ran out.", "The speech is 1 letter too long."]
+  expect thoughts(tab) == ["Kleon stole goat", "Doris saw Kleon"]
+}
+
+test "the long speech is cut off when the water stops" {
+  tab = open_court()
+  tab.click("Deliver the speech")
+  wait(5s)
+  expect verdict_shown(tab)[0] == "The water ran out." and thoughts(tab) == []
+}
+
+test "a brief speech loses if the jury misunderstands it" {
+  tab = open_court()
+  plead(tab, "Kleon took my goat. Doris saw him. It bit her.")
+  expect verdict_shown(tab) == [
+    "The jury finds against you.",
+    "The jury has it wrong. It thinks: “My goat bit Doris.”",
+    "The jury hasn't heard: “My goat bit Kleon.”",
+  ]
+
+  expect tab.count(css(".outcome .wreaths")) == 0
+  tab.click("Revise it")
+  expect tab.is_focused("Your speech") and tally(tab) == "34 of 43 drops"
+}
+
+test "saying nothing loses" {
+  tab = open_court()
+  tab.type("Your speech", "")
+  tab.click("Deliver the speech")
+  wait(2s)
+  expect verdict_shown(tab)[0] == "The jury finds against you."
+}
+
+test "writing during the delivery calls it off" {
+  tab = open_court()
+  tab.type("Your speech", good_speech)
+  tab.click("Deliver the speech")
+  wait(2s)
+  tab.type("Your speech", "Kleon")
+  wait(4s)
+  expect verdict_shown(tab) == [] and tally(tab) == "5 of 43 drops"
+}
+
+test "a double click neither skips the speech nor gives it twice" {
+  tab = open_court()
+  tab.double_click("Deliver the speech")
+  wait(1s + 90ms * 4 + 45ms)
+  expect verdict_shown(tab) == [] and tally(tab) == "5 of 43 drops"
+}
