@@ -24,28 +24,10 @@
 
 html, body { background: var(--glaze); }
 
-.page { max-width: 84rem; margin: 0 auto; padding: 0 1.5rem 2rem; background: none; color: var(--ivory); }
-
-.masthead { display: flex; flex-wrap: wrap; gap: 0.4rem 1.25rem; align-items: center; padding: 0.75rem 0; }
-
-h1 {
-  margin: 0 auto 0 0;
-  color: var(--clay);
-  font-size: 1.3rem;
-  font-weight: 400;
-  letter-spacing: 0.12em;
-  text-transform: uppercase;
-}
-
 h3 {
   margin: 0 0 0.4rem;
   color: var(--clay);
   font: 600 0.72rem / 1.3 var(--font-small);
   letter-spacing: 0.12em;
   text-transform: uppercase;
-}
-
-@media (max-width: 40rem) {
-  .page { padding-inline: 0.75rem; }
-  h1 { font-size: 1rem; letter-spacing: 0.06em; }
 }

@@ -5,3 +5,7 @@ li :global(svg) { flex: none; }
 .told :global(svg) { color: var(--olive); }
 .untold { color: var(--faded); }
 .mistaken { color: var(--alarm); }
+
+.targets { display: flex; gap: 1.1rem; margin: 0; font-size: 1.05rem; }
+.target { display: inline-flex; gap: 0.35rem; align-items: center; }
+.best { margin: 0.2rem 0 0; color: var(--faded); }

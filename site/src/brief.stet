@@ -1,8 +1,11 @@
-// The facts that the jury has to end up believing, and any that it mustn't.
+// What the player is aiming for.
 import icons { Icon }
 import ./rules/facts { Fact }
+import ./rules/trial { Trial }
 import ./rules/verdict { Verdict }
+import ./wreaths { Wreaths }
 
+// The facts that the jury has to end up believing, and any that it mustn't.
 pub view Brief(facts: [Fact], verdict: Verdict) {
   <section class="brief">
     <h3>"The jury must understand"</h3>
@@ -29,5 +32,17 @@ pub view Brief(facts: [Fact], verdict: Verdict) {
         }
       </ul>
     }
+  </section>
+}
+
+pub view Targets(trial: Trial, best: Int?) {
+  <section>
+    <h3>"Drops to aim for"</h3>
+    <p class="targets">
+      for index, limit in trial.wreath_limits() key index {
+        <span class="target"><Wreaths won={index + 1}/><span class="limit">"{limit}"</span></span>
+      }
+    </p>
+    if best is some(spent) { <p class="best">"Your best is {spent}."</p> }
   </section>
 }

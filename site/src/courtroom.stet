@@ -1,5 +1,5 @@
 // One day in court.
-import ./brief { Brief }
+import ./brief { Brief, Targets }
 import ./lectern { Lectern }
 import ./outcome { Outcome }
 import ./rules/cases { Case }
@@ -7,14 +7,15 @@ import ./rules/jury { hear }
 import ./rules/markup { mark_up }
 import ./rules/remarks { faults }
 import ./rules/sitting { Phase, scene_for }
+import ./saved
 import ./stage { Stage }
 import ./tablet { Tablet }
 
 const time_to_fill = 1s
 const time_for_a_letter = 90ms
 
-pub view Courtroom(case: Case) {
-  var speech: Text = case.long_speech
+pub view Courtroom(case: Case, on.next) {
+  var speech: Text = saved.progress.drafts.get(case.title) else case.long_speech
   var phase = Phase.drafting
   live hearing = hear(@speech)
   live verdict = case.trial.judge(@hearing)
@@ -23,15 +24,15 @@ pub view Courtroom(case: Case) {
 
   // Any change to the speech goes through here, so that a verdict is never on other words.
   fn rewrite(text: Str) {
-    deliver.stop()
     @speech = text
     @phase = :drafting
+    saved.keep_draft(case.title, text)
   }
 
-  action deliver() {
-    skip if running
+  // A task stops if the player walks out or starts writing, which an action wouldn't.
+  task deliver {
+    run while @is_delivering
 
-    @phase = :filling
     await sleep(time_to_fill)
     for letters_said in 1..=case.trial.letters_allowed(@speech) {
       @phase = :speaking(letters_said)
@@ -41,12 +42,10 @@ pub view Courtroom(case: Case) {
     decide()
   }
 
-  fn skip_to_verdict() {
-    deliver.stop()
-    decide()
+  fn decide() {
+    @phase = :decided
+    if @verdict.is_won() { saved.keep_win(case.title, @spent) }
   }
-
-  fn decide() { @phase = :decided }
 
   fn revise() {
     @phase = :drafting
@@ -54,6 +53,7 @@ pub view Courtroom(case: Case) {
   }
 
   <main class="courtroom">
+    <title>"{case.title} · Before the Water Runs Out"</title>
     <header>
       <h2>{case.title}</h2>
       <p class="lesson">{case.lesson}</p>
@@ -67,18 +67,21 @@ pub view Courtroom(case: Case) {
         on.write={rewrite(value)}
       />
       if @phase == :decided {
-        <Outcome trial={case.trial} hearing={@hearing} on.revise={revise()}/>
+        <Outcome trial={case.trial} hearing={@hearing} on.revise={revise()} on.next={on.next()}/>
       } else {
         <Lectern
           phase={@phase}
           spent={@spent}
           pot={case.trial.pot}
           fault={faults(@hearing, @verdict).first()}
-          on.deliver={deliver()}
-          on.skip={skip_to_verdict()}
+          on.deliver={@phase = :filling}
+          on.skip={decide()}
         />
       }
     </div>
-    <aside><Brief facts={case.trial.facts} verdict={@verdict}/></aside>
+    <aside>
+      <Brief facts={case.trial.facts} verdict={@verdict}/>
+      <Targets trial={case.trial} best={saved.progress.bests.get(case.title)}/>
+    </aside>
   </main>
 }

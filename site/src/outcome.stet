@@ -5,7 +5,7 @@ import ./rules/trial { Trial }
 import ./rules/water { drops }
 import ./wreaths { Wreaths }
 
-pub view Outcome(trial: Trial, hearing: Hearing, on.revise) {
+pub view Outcome(trial: Trial, hearing: Hearing, on.revise, on.next) {
   live verdict = trial.judge(hearing)
   live spent = drops(hearing.speech)
 
@@ -18,6 +18,9 @@ pub view Outcome(trial: Trial, hearing: Hearing, on.revise) {
       if @verdict.is_won() { <p>{praise(@spent, trial.par())}</p> }
       for fault in faults(hearing, @verdict) { <p>{fault}</p> }
     </div>
-    <button autofocus on.click={on.revise()}>"Revise it"</button>
+    <button autofocus={not @verdict.is_won()} on.click={on.revise()}>"Revise it"</button>
+    if @verdict.is_won() {
+      <button class="primary" autofocus on.click={on.next()}>"Next case"</button>
+    }
   </section>
 }

@@ -1,0 +1,36 @@
+.page { max-width: 84rem; margin: 0 auto; padding: 0 1.5rem 2rem; background: none; color: var(--ivory); }
+.masthead { display: flex; flex-wrap: wrap; gap: 0.4rem 1.25rem; align-items: center; padding: 0.6rem 0; }
+
+h1 {
+  margin: 0 auto 0 0;
+  color: var(--clay);
+  font-size: 1.3rem;
+  font-weight: 400;
+  letter-spacing: 0.12em;
+  text-transform: uppercase;
+}
+
+nav { display: flex; gap: 0.15rem; }
+
+nav a {
+  display: grid;
+  flex: 1;
+  justify-items: center;
+  padding: 0.25rem 0.2rem 0.3rem;
+  border-radius: 6px;
+  color: var(--faded);
+  line-height: 1.2;
+  text-decoration: none;
+}
+
+nav a:hover { background: #2b1d13; }
+nav a[aria-current] { box-shadow: inset 0 0 0 1.5px var(--clay); color: var(--ivory); }
+.won { display: flex; font-size: 0.7rem; }
+
+@media (max-width: 40rem) {
+  .page { padding-inline: 0.75rem; }
+  .masthead { column-gap: 0.25rem; }
+  h1 { font-size: 0.9rem; letter-spacing: 0.04em; }
+  nav { order: 1; width: 100%; }
+  nav a { padding-inline: 0; }
+}

@@ -1,0 +1,68 @@
+import test_tabs { BrowserTab, css, wait }
+import ./helpers { open_court, plead, tally, verdict_shown }
+
+with test_tabs
+
+const brief_speech = "Doris saw Kleon. He took my goat. It bit him."
+const plain_speech = "Kleon stole my goat. Doris saw Kleon. My goat bit Kleon."
+
+fn heading(tab: BrowserTab) -> Text { tab.texts(css("main header h2")).join("") }
+fn case_link(number: Int) -> Text { css("nav a:nth-child({number})") }
+
+test "a win leads on to the next case, which has its own facts, pot and targets" {
+  tab = open_court()
+  plead(tab, brief_speech)
+  expect heading(tab) == "The Stolen Goat"
+  tab.click("Next case")
+  expect heading(tab) == "The Crooked Sale" and verdict_shown(tab) == []
+  expect tab.texts(css(".told .fact"))
+    == ["Kleon sold my goat to Doris.", "My goat bit Doris.", "Doris saw me.", "Doris hit Kleon."]
+  expect tab.texts(css(".limit")) == ["49", "45", "41"]
+}
+
+test "the best win is kept, and a loss isn't" {
+  tab = open_court()
+  plead(tab, "I hit Kleon.")
+  expect tab.count(css(".best")) == 0 and tab.count("Next case") == 0
+  plead(tab, plain_speech)
+  expect tab.name_of(case_link(1)) == "Case 1: The Stolen Goat, 1 of 3 wreaths"
+  expect tab.count(css("nav svg.won")) == 1
+  plead(tab, brief_speech)
+  plead(tab, plain_speech)
+  expect tab.texts(css(".best")) == ["Your best is 33."] and tab.count(css("nav svg.won")) == 3
+}
+
+test "coming back opens the first case that isn't won" {
+  tab = open_court()
+  plead(tab, plain_speech)
+  tab.reload()
+  expect heading(tab) == "The Crooked Sale"
+}
+
+test "each case keeps its own draft, even an empty one" {
+  tab = open_court()
+  tab.type("Your speech", "Kleon took")
+  tab.click(case_link(3))
+  tab.type("Your speech", "")
+  tab.reload()
+  expect heading(tab) == "The Goat in the Jar" and tab.value("Your speech") == ""
+  tab.back()
+  expect tab.value("Your speech") == "Kleon took" and tally(tab) == "9 of 43 drops"
+}
+
+test "walking out in the middle of a speech wins nothing" {
+  tab = open_court()
+  tab.type("Your speech", brief_speech)
+  tab.click("Deliver the speech")
+  wait(2s)
+  tab.click(case_link(2))
+  wait(3s)
+  expect verdict_shown(tab) == [] and tab.count(css("nav svg.won")) == 0
+}
+
+test "an address that names no case opens the first" {
+  tab = open_court("/?case=9")
+  expect heading(tab) == "The Stolen Goat"
+  tab.visit("/?case=goat")
+  expect heading(tab) == "The Stolen Goat"
+}
