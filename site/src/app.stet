@@ -1,6 +1,7 @@
 // The page's frame, and the choice of case. The address says which is open, as in ?case=3.
 import router
 import site
+import widgets/toasts
 import ./courtroom { Courtroom }
 import ./rules/docket { docket }
 import ./saved
@@ -25,6 +26,7 @@ view Page() {
       <Docket/>
     </header>
     <Courtroom key={@chosen} case={docket[@chosen]} on.next={go_on()}/>
+    <toasts.ToastList/>
   </div>
 }
 

@@ -66,3 +66,20 @@ test "an address that names no case opens the first" {
   tab.visit("/?case=goat")
   expect heading(tab) == "The Stolen Goat"
 }
+
+test "the game can be played when the browser's storage is full" {
+  tab = open_court()
+  tab.set_storage_full(true)
+  plead(tab, brief_speech)
+  expect verdict_shown(tab)[0] == "The jury finds for you!"
+}
+
+test "two tabs keep each other's wins, and leave each other's tablets alone" {
+  (first, second) = (open_court("/?case=1"), open_court("/?case=1"))
+  second.type("Your speech", "Kleon")
+  plead(first, brief_speech)
+  expect second.value("Your speech") == "Kleon"
+  plead(second, plain_speech)
+  expect first.texts(css(".best")) == ["Your best is 33."]
+  expect second.texts(css(".best")) == ["Your best is 33."]
+}

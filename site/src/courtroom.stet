@@ -10,23 +10,26 @@ import ./rules/sitting { Phase, scene_for }
 import ./saved
 import ./stage { Stage }
 import ./tablet { Tablet }
+import ./tools { Tools }
 
 const time_to_fill = 1s
 const time_for_a_letter = 90ms
 
 pub view Courtroom(case: Case, on.next) {
-  var speech: Text = saved.progress.drafts.get(case.title) else case.long_speech
   var phase = Phase.drafting
+  live speech = saved.drafts.get(case.title) else case.long_speech
   live hearing = hear(@speech)
   live verdict = case.trial.judge(@hearing)
   live spent = @phase.spent(@speech)
   live is_delivering = @phase is :filling | :speaking(_)
 
-  // Any change to the speech goes through here, so that a verdict is never on other words.
-  fn rewrite(text: Str) {
-    @speech = text
+  fn rewrite(text: Str) { saved.keep_draft(case.title, text) }
+
+  // A delivery or a verdict is for the words as they were.
+  task back_to_drafting {
+    restart on @speech
+
     @phase = :drafting
-    saved.keep_draft(case.title, text)
   }
 
   // A task stops if the player walks out or starts writing, which an action wouldn't.
@@ -77,6 +80,9 @@ pub view Courtroom(case: Case, on.next) {
           on.deliver={@phase = :filling}
           on.skip={decide()}
         />
+      }
+      if @phase == :drafting {
+        <Tools hearing={@hearing} long_speech={case.long_speech} on.write={rewrite(value)}/>
       }
     </div>
     <aside>

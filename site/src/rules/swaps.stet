@@ -1,0 +1,55 @@
+// Briefer words for the ones in a speech.
+import ./jury { Hearing, hear }
+import ./lexicon { Meaning, names_for }
+import ./water { drops }
+import ./words { Word }
+
+// `phrase` is the longer wording as the lexicon has it, and `typed` as it was first typed. `saving`
+// is for all the places where it's used.
+pub data Swap { key phrase: Text, typed: Text, briefer: Text, saving: Int }
+
+pub fn swaps_for(hearing: Hearing) -> List<Swap> {
+  var swaps = Map<Text, Swap>()
+  for at, word in hearing.words {
+    briefer = briefer_word(hearing, at) else continue
+    first_use = Swap { phrase: word.text, typed: hearing.typed(at), briefer, saving: 0 }
+    swaps.get_or_insert(word.text, first_use).saving += drops(word.text) - drops(briefer)
+  }
+
+  swaps.values()
+}
+
+// Makes the swap everywhere. It works backward, so that the words still to come don't move.
+pub fn with_swap(hearing: Hearing, swap: Swap) -> Text {
+  var speech: Text = hearing.speech
+  for at, word in reverse hearing.words {
+    if word.text == swap.phrase and briefer_word(hearing, at) is some(briefer) {
+      speech = replaced(speech, word, briefer)
+    }
+  }
+
+  speech
+}
+
+fn briefer_word(hearing: Hearing, at: Int) -> Text? {
+  word = hearing.words[at]
+  briefest = try synonyms(word.meaning).last()
+  if word.text == "me" or drops(briefest) >= drops(word.text) { return none }
+  if word.meaning != :name(:speaker) { return briefest }
+
+  // Only the grammar can tell whether the speaker is "I" or "me" here.
+  muddles = hear(replaced(hearing.speech, word, "I")).muddles
+  if muddles.any(muddle => muddle.at == at and muddle.trouble == :wrong_form) { "me" } else { "I" }
+}
+
+fn synonyms(meaning: Meaning) -> List<Text> {
+  match meaning {
+    :name(thing) => names_for(thing)
+    :verb(verb) => verb.synonyms()
+    else => []
+  }
+}
+
+fn replaced(speech: Str, word: Word, by: Str) -> Text {
+  speech[..word.from] + by + speech[word.to..]
+}

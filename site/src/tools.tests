@@ -1,0 +1,52 @@
+import test_tabs { css }
+import ./helpers { open_court, tally }
+
+with test_tabs
+
+test "a briefer word is put in everywhere, and saves what it said" {
+  tab = open_court()
+  tab.type("Your speech", "Kleon purloined my nanny goat. My nanny goat bit him.")
+  expect tab.texts(css(".swap strong")) == ["took", "goat"]
+  expect tab.texts(css(".swap small")) == ["−5", "−10"] and tally(tab) == "42 of 43 drops"
+  tab.click(css(".swap:last-child"))
+  expect tab.value("Your speech") == "Kleon purloined my goat. My goat bit him."
+  expect tally(tab) == "32 of 43 drops" and tab.texts(css(".swap strong")) == ["took"]
+}
+
+test "wiping the tablet can be undone" {
+  tab = open_court()
+  tab.type("Your speech", "Kleon took")
+  tab.click("Wipe the tablet")
+  expect tab.value("Your speech") == "" and tab.is_focused("Your speech")
+  tab.click("Undo")
+  expect tab.value("Your speech") == "Kleon took"
+}
+
+test "starting over brings back the long speech" {
+  tab = open_court()
+  expect tab.is_disabled("Start over")
+  tab.type("Your speech", "Kleon took")
+  tab.click("Start over")
+  expect tally(tab) == "169 of 43 drops"
+}
+
+test "an undo that comes after changing case goes to the case that was wiped" {
+  tab = open_court()
+  tab.type("Your speech", "Kleon took")
+  tab.click("Wipe the tablet")
+  tab.click(css("nav a:nth-child(2)"))
+  tab.click("Undo")
+  expect tab.value("Your speech").starts_with("In broad daylight")
+  tab.back()
+  expect tab.value("Your speech") == "Kleon took"
+}
+
+test "and it shows at once if that case has been opened again" {
+  tab = open_court()
+  tab.type("Your speech", "Kleon took")
+  tab.click("Wipe the tablet")
+  tab.click(css("nav a:nth-child(2)"))
+  tab.back()
+  tab.click("Undo")
+  expect tab.value("Your speech") == "Kleon took"
+}
