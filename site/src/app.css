@@ -10,7 +10,7 @@ h1 {
   text-transform: uppercase;
 }
 
-nav { display: flex; gap: 0.15rem; }
+nav, .extras { display: flex; gap: 0.15rem; }
 
 nav a {
   display: grid;

@@ -3,6 +3,7 @@ import router
 import site
 import widgets/toasts
 import ./courtroom { Courtroom }
+import ./help { Help }
 import ./rules/docket { docket }
 import ./saved
 import ./wreaths { Wreaths }
@@ -24,6 +25,7 @@ view Page() {
     <header class="masthead">
       <h1>"Before the Water Runs Out"</h1>
       <Docket/>
+      <div class="extras"><Help/></div>
     </header>
     <Courtroom key={@chosen} case={docket[@chosen]} on.next={go_on()}/>
     <toasts.ToastList/>

@@ -1,4 +1,5 @@
 // One day in court.
+import ./advice { Advice }
 import ./brief { Brief, Targets }
 import ./lectern { Lectern }
 import ./outcome { Outcome }
@@ -88,6 +89,7 @@ pub view Courtroom(case: Case, on.next) {
     <aside>
       <Brief facts={case.trial.facts} verdict={@verdict}/>
       <Targets trial={case.trial} best={saved.progress.bests.get(case.title)}/>
+      <Advice trial={case.trial}/>
     </aside>
   </main>
 }

@@ -6,8 +6,8 @@ import ./facts { fact }
 pub const docket: List<Case> = [
   prepare(
     "The Stolen Goat",
-    "Every letter costs one drop, but spaces and punctuation are free. Cut the flourishes, and "
-      + "swap long words for briefer ones.",
+    "You may speak only until the pot runs dry, and every letter costs a drop. Retype your speech "
+      + "to fit: cut the flourishes, and use briefer words.",
     [fact(:kleon, :steal, :goat), fact(:doris, :see, :kleon), fact(:goat, :bite, :kleon)],
     "Hear this! At dead of night, Kleon son of Kleonymos shamelessly made off with my beloved "
       + "nanny goat. Doris the cheesemonger caught sight of Kleon. My poor bleating quadruped, "
@@ -80,7 +80,7 @@ pub const docket: List<Case> = [
   prepare(
     "The Sacred Geese",
     "Some deeds can be told from the other side. If the geese chased Kleon, then “Kleon fled the "
-      + "geese”. Look for ⇄ among the briefer words.",
+      + "geese”. Look for ⇄ in the word list.",
     [
       fact(:myrto, :sell, :goat, third: :kleon),
       fact(:kleon, :wake, :geese),

@@ -70,8 +70,7 @@ pub fn Fact.cast(self) -> List<Thing> {
 
 // The fact in plain words, such as "Kleon sold my goat to Doris."
 pub fn Fact.sentence(self) -> Text {
-  doer: Text = if @doer == :speaker { "I" } else { capitalized(@doer.phrase()) }
-  var sentence = "{doer} {@deed.label} {@target.phrase()}"
+  var sentence = "{@doer.as_subject()} {@deed.label} {@target.phrase()}"
   if (@deed.link, @third) is (some(link), some(third)) {
     sentence.add(" {link.word()} {third.phrase()}")
   }
@@ -82,6 +81,10 @@ pub fn Fact.sentence(self) -> Text {
 pub fn Thing.phrase(self) -> Text {
   if not @needs_article() { return @label }
   if @is_mine { "my {@label}" } else { "the {@label}" }
+}
+
+pub fn Thing.as_subject(self) -> Text {
+  if self == :speaker { "I" } else { capitalized(@phrase()) }
 }
 
 pub fn capitalized(text: Str) -> Text {

@@ -1,0 +1,45 @@
+import test_tabs { css, role }
+import ./helpers { open_court, plead, verdict_shown }
+import ./rules/docket { docket }
+import ./rules/jury { hear }
+
+with test_tabs
+
+test "Lysias gives his version a clause at a time" {
+  tab = open_court("/?case=2")
+  tab.click("Ask Lysias")
+  expect tab.texts(css("blockquote")) == ["Doris saw me, …"]
+  tab.click("Ask for more")
+  expect tab.texts(css("blockquote")) == ["Doris saw me, hit Kleon. …"]
+  tab.click(css("nav a:nth-child(3)"))
+  expect tab.count(css("blockquote")) == 0
+}
+
+test "in every case, what Lysias shows wins all three wreaths" {
+  tab = open_court("/?case={each(1..=docket.size)}")
+  tab.click("Ask Lysias")
+  while tab.is_enabled("Ask for more") { tab.click("Ask for more") }
+  plead(tab, tab.texts(css("blockquote"))[0])
+  expect verdict_shown(tab)[0] == "The jury finds for you!"
+  expect tab.name_of(css(".outcome .wreaths")) == "3 of 3 wreaths"
+}
+
+test "the word list has this case's words and their costs" {
+  tab = open_court()
+  tab.click("Word list")
+  expect tab.texts(css(".synonym:first-child"))
+    == ["Kleon 5", "Doris 5", "goat 4", "took 4", "bit 3", "saw 3"]
+  tab.press("escape")
+  expect tab.count(role(:dialog)) == 0
+}
+
+test "the jury follows every example in the help" {
+  tab = open_court()
+  tab.click("How to play")
+  hearings = tab.texts(css("q")).map(example => hear(example))
+  expect hearings.map(hearing => hearing.beliefs().size) == [2, 3, 8, 1, 1]
+  expect hearings.all(hearing => hearing.muddles.is_empty())
+  expect hearings[0].beliefs()[1].sentence() == "Kleon ate the cart."
+  tab.click("Close")
+  expect tab.count(role(:dialog)) == 0
+}

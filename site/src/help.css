@@ -1,0 +1,1 @@
+q { color: var(--water); font-style: italic; }
