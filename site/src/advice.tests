@@ -1,5 +1,5 @@
 import test_tabs { css, role }
-import ./helpers { open_court, plead, verdict_shown }
+import ./helpers { ask_lysias, open_court, plead, verdict_shown }
 import ./rules/docket { docket }
 import ./rules/jury { hear }
 
@@ -17,9 +17,7 @@ test "Lysias gives his version a clause at a time" {
 
 test "in every case, what Lysias shows wins all three wreaths" {
   tab = open_court("/?case={each(1..=docket.size)}")
-  tab.click("Ask Lysias")
-  while tab.is_enabled("Ask for more") { tab.click("Ask for more") }
-  plead(tab, tab.texts(css("blockquote"))[0])
+  plead(tab, ask_lysias(tab))
   expect verdict_shown(tab)[0] == "The jury finds for you!"
   expect tab.name_of(css(".outcome .wreaths")) == "3 of 3 wreaths"
 }

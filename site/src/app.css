@@ -31,6 +31,8 @@ nav a[aria-current] { box-shadow: inset 0 0 0 1.5px var(--clay); color: var(--iv
   .page { padding-inline: 0.75rem; }
   .masthead { column-gap: 0.25rem; }
   h1 { font-size: 0.9rem; letter-spacing: 0.04em; }
+  .label { position: absolute; width: 1px; height: 1px; overflow: hidden; clip-path: inset(50%); }
+  .extras button { padding-inline: 0.5rem; }
   nav { order: 1; width: 100%; }
   nav a { padding-inline: 0; }
 }

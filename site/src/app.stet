@@ -1,10 +1,13 @@
-// The page's frame, and the choice of case. The address says which is open, as in ?case=3.
+// The page's frame, and the choice of case. The address says which is open, as in ?case=3 or
+// ?lot=451.
+import icons { Icon }
 import router
 import site
 import widgets/toasts
 import ./courtroom { Courtroom }
 import ./help { Help }
 import ./rules/docket { docket }
+import ./rules/lots { Lot, case_for, highest_lot }
 import ./saved
 import ./wreaths { Wreaths }
 
@@ -13,11 +16,35 @@ const config = site.Config { base: "./" }
 // This is settled once, so that winning a case doesn't whisk the player on to the next.
 var first_unwon = docket.find_where(case => saved.progress.wreaths(case) == 0) else 0
 
-live chosen = case_in_address() else @first_unwon
+type Choice = story(index: Int) | lot(Lot)
 
-fn case_in_address() -> Int? {
-  number = try (try router.query("case")).to_int()
-  if 1 <= number <= docket.size { number - 1 } else { none }
+live chosen = choice_in_address() else Choice.story(@first_unwon)
+
+live open_case = match @chosen {
+  :story(index) => docket[index]
+  :lot(lot) => case_for(lot)
+}
+
+fn choice_in_address() -> Choice? {
+  if Lot.of(number_in_address("lot")) is some(lot) { return :lot(lot) }
+  number = number_in_address("case")
+  if 1 <= number <= docket.size { :story(number - 1) } else { none }
+}
+
+// Neither cases nor lots have a number 0.
+fn number_in_address(name: Str) -> Int { (router.query(name) else "").to_int() else 0 }
+
+// This can draw any lot but the one that's open.
+fn draw_lot() {
+  current = if @chosen is :lot(lot) { lot } else { 0 }
+  router.push("?lot={(current + Random.below(highest_lot - 1)) % highest_lot + 1}")
+}
+
+fn go_on() {
+  match @chosen {
+    :story(index) if index + 1 < docket.size => router.push("?case={index + 2}")
+    else => draw_lot()
+  }
 }
 
 view Page() {
@@ -25,14 +52,18 @@ view Page() {
     <header class="masthead">
       <h1>"Before the Water Runs Out"</h1>
       <Docket/>
-      <div class="extras"><Help/></div>
+      <div class="extras">
+        <button class="ghost" title="Draw a new case by lot" on.click={draw_lot()}>
+          <Icon name={icons.dices}/>
+          <span class="label">"Draw lots"</span>
+        </button>
+        <Help/>
+      </div>
     </header>
-    <Courtroom key={@chosen} case={docket[@chosen]} on.next={go_on()}/>
+    <Courtroom key={@open_case.title} case={@open_case} on.next={go_on()}/>
     <toasts.ToastList/>
   </div>
 }
-
-fn go_on() { router.push("?case={(@chosen + 1) % docket.size + 1}") }
 
 view Docket() {
   <nav aria-label="Cases">
@@ -42,7 +73,7 @@ view Docket() {
         href="?case={index + 1}"
         title={case.title}
         aria-label="Case {index + 1}: {case.title}, {won} of 3 wreaths"
-        aria-current={if index == @chosen { "page" }}
+        aria-current={if @chosen == :story(index) { "page" }}
       >
         "{index + 1}"
         <span class="won"><Wreaths won={won}/></span>

@@ -1,5 +1,5 @@
 import test_tabs { BrowserTab, css, wait }
-import ./helpers { open_court, plead, tally, verdict_shown }
+import ./helpers { ask_lysias, open_court, plead, tally, verdict_shown }
 
 with test_tabs
 
@@ -63,8 +63,30 @@ test "walking out in the middle of a speech wins nothing" {
 test "an address that names no case opens the first" {
   tab = open_court("/?case=9")
   expect heading(tab) == "The Stolen Goat"
-  tab.visit("/?case=goat")
-  expect heading(tab) == "The Stolen Goat"
+  for address in ["/?case=goat", "/?case=0", "/?lot=0", "/?lot=99999999999999999999"] {
+    tab.visit(address)
+    expect heading(tab) == "The Stolen Goat"
+  }
+}
+
+test "a lot can be shared by its address, and won" {
+  tab = open_court()
+  tab.click("Draw lots")
+  lot = tab.address().cut('=').1 else panic("the address names no lot")
+  expect heading(tab) == "Lot {lot}"
+  facts = tab.texts(css(".told .fact"))
+  tab.reload()
+  expect facts.size >= 5 and tab.texts(css(".told .fact")) == facts
+  plead(tab, ask_lysias(tab))
+  tab.click("Next case")
+  expect heading(tab).starts_with("Lot ") and heading(tab) != "Lot {lot}"
+}
+
+test "the last case of the story leads on to the lots" {
+  tab = open_court("/?case=8")
+  plead(tab, ask_lysias(tab))
+  tab.click("Next case")
+  expect heading(tab).starts_with("Lot ")
 }
 
 test "the game can be played when the browser's storage is full" {

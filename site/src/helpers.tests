@@ -19,3 +19,10 @@ pub fn plead(tab: BrowserTab, speech: Str) {
 
 pub fn verdict_shown(tab: BrowserTab) -> List<Text> { tab.texts(css(".outcome :is(h2, p)")) }
 pub fn tally(tab: BrowserTab) -> Text { tab.texts(css(".tally")).join("") }
+
+// Returns the whole of the checked version, as the page shows it.
+pub fn ask_lysias(tab: BrowserTab) -> Text {
+  tab.click("Ask Lysias")
+  while tab.is_enabled("Ask for more") { tab.click("Ask for more") }
+  tab.texts(css("blockquote"))[0]
+}
