@@ -9,6 +9,7 @@ import ./help { Help }
 import ./rules/docket { docket }
 import ./rules/lots { Lot, case_for, highest_lot }
 import ./saved
+import ./sound { SoundSwitch }
 import ./wreaths { Wreaths }
 
 const config = site.Config { base: "./" }
@@ -57,6 +58,7 @@ view Page() {
           <Icon name={icons.dices}/>
           <span class="label">"Draw lots"</span>
         </button>
+        <SoundSwitch/>
         <Help/>
       </div>
     </header>

@@ -9,6 +9,7 @@ import ./rules/markup { mark_up }
 import ./rules/remarks { faults }
 import ./rules/sitting { Phase, scene_for }
 import ./saved
+import ./sound
 import ./stage { Stage }
 import ./tablet { Tablet }
 import ./tools { Tools }
@@ -40,6 +41,7 @@ pub view Courtroom(case: Case, on.next) {
     await sleep(time_to_fill)
     for letters_said in 1..=case.trial.letters_allowed(@speech) {
       @phase = :speaking(letters_said)
+      sound.drip(letters_said, case.trial.pot)
       await sleep(time_for_a_letter)
     }
 
@@ -48,6 +50,7 @@ pub view Courtroom(case: Case, on.next) {
 
   fn decide() {
     @phase = :decided
+    sound.announce(@verdict.is_won())
     if @verdict.is_won() { saved.keep_win(case.title, @spent) }
   }
 
