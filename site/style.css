@@ -22,6 +22,10 @@
   --font-small: system-ui, "Liberation Sans", sans-serif;
 }
 
+/* The look's gray is too cold beside the clay. */
+button:not(.primary, .ghost) { background: #382517; color: var(--ivory); }
+button:not(.primary, .ghost, :disabled):hover { background: #4a311d; }
+
 html, body { background: var(--glaze); }
 
 h3 {

@@ -38,6 +38,7 @@ pub view Courtroom(case: Case, on.next) {
   task deliver {
     run while @is_delivering
 
+    Window.scroll_into_view("stage")
     await sleep(time_to_fill)
     for letters_said in 1..=case.trial.letters_allowed(@speech) {
       @phase = :speaking(letters_said)

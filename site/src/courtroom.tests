@@ -1,4 +1,4 @@
-import test_tabs { BrowserTab, css }
+import test_tabs { BrowserTab, css, wait }
 import ./helpers { open_court, tally }
 
 with test_tabs
@@ -45,4 +45,31 @@ test "the letters that there's no water for are marked" {
   expect tally(tab) == "43 of 43 drops" and tab.count(css(".dry")) == 0
   tab.type("Your speech", "Kleon stole my goat. Doris saw Kleon. The goat bit Kleon")
   expect tab.texts(css(".dry")) == ["n"] and remark(tab) == "The speech is 1 letter too long."
+}
+
+test "the longest case fits a phone, and delivering brings the jury into view" {
+  tab = open_court("/?case=8")
+  tab.resize(360, 640)
+  wait(1s)
+  expect not tab.overflows_horizontally(css("html"))
+  tab.click("Deliver the speech")
+  wait(1s)
+  court = tab.bounding_box(css("canvas"))
+  expect court.height > court.width and court.y > -1.0 and court.y + court.height < 641.0
+}
+
+test "the marked-up copy lies exactly behind the field" {
+  set_time_limit(120s)
+  tab = open_court()
+  tab.type(
+    "Your speech",
+    "Kleon took my goat, and it bit him. ".repeat(12) + "m".repeat(200) + "\n",
+  )
+  expect tab.bounding_box(css(".marked")) == tab.bounding_box("Your speech")
+  expect not tab.overflows_horizontally(css("html"))
+}
+
+test "nothing that's clicked or typed at random breaks the page" {
+  set_time_limit(120s)
+  open_court().run_random_steps(60)
 }

@@ -4,3 +4,8 @@
 .tally.over strong { color: var(--alarm); }
 .remark { flex: 1 1 12rem; margin: 0; line-height: 1.3; overflow-wrap: anywhere; }
 button { min-width: 10.5rem; }
+
+@media (max-width: 40rem) {
+  .lectern { justify-content: space-between; }
+  .remark { order: 1; flex-basis: 100%; min-height: 2.6em; }
+}

@@ -10,7 +10,7 @@
 
 .outcome.won { border-color: var(--gold); }
 .prize { font-size: 2.6rem; line-height: 1; }
-.words { flex: 1 1 14rem; overflow-wrap: anywhere; }
+.words { flex: 1 1 16rem; overflow-wrap: anywhere; }
 h2 { margin: 0; color: var(--alarm); font-size: 1.45rem; font-weight: 400; }
 .won h2 { color: var(--gold); }
 p { margin: 0; }

@@ -24,6 +24,7 @@ pub view Stage(scene: Scene) {
   }
 
   <canvas
+    id="stage"
     width="1080"
     height="478"
     role="img"

@@ -64,3 +64,7 @@ small {
   font: 700 0.78rem / 1 var(--font-sans);
   white-space: nowrap;
 }
+
+@media (max-width: 40rem) {
+  .marked, textarea { padding-inline: 0.8rem; font-size: 1.05rem; line-height: 2rem; }
+}

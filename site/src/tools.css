@@ -5,17 +5,18 @@ header button { color: var(--faded); }
 .swaps { display: flex; flex-wrap: wrap; gap: 0.35rem; }
 .swaps p { margin: 0; color: var(--faded); font-style: italic; }
 
-.swap {
+.swaps .swap {
   gap: 0.4rem;
   min-height: 2rem;
   padding: 0.15rem 0.7rem;
-  border-color: var(--rule);
+  border: 1px solid #5d432b;
   border-radius: 1rem;
+  background: none;
   color: var(--faded);
   font-size: 0.95rem;
   font-weight: 400;
 }
 
-.swap:hover { border-color: var(--water); }
+.swaps .swap:hover { border-color: var(--water); }
 .swap strong { color: var(--ivory); }
 .swap small { color: var(--water); font-size: 0.85rem; }

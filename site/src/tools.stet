@@ -25,7 +25,7 @@ pub view Tools(hearing: Hearing, long_speech: Str, on.write: Text) {
         on.click={start_from("", "The tablet is wiped.")}
       >
         <Icon name={icons.eraser}/>
-        "Wipe the tablet"
+        "Wipe"
       </button>
       <button
         class="ghost small"

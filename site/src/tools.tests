@@ -16,7 +16,7 @@ test "a briefer word is put in everywhere, and saves what it said" {
 test "wiping the tablet can be undone" {
   tab = open_court()
   tab.type("Your speech", "Kleon took")
-  tab.click("Wipe the tablet")
+  tab.click("Wipe")
   expect tab.value("Your speech") == "" and tab.is_focused("Your speech")
   tab.click("Undo")
   expect tab.value("Your speech") == "Kleon took"
@@ -33,7 +33,7 @@ test "starting over brings back the long speech" {
 test "an undo that comes after changing case goes to the case that was wiped" {
   tab = open_court()
   tab.type("Your speech", "Kleon took")
-  tab.click("Wipe the tablet")
+  tab.click("Wipe")
   tab.click(css("nav a:nth-child(2)"))
   tab.click("Undo")
   expect tab.value("Your speech").starts_with("In broad daylight")
@@ -44,7 +44,7 @@ test "an undo that comes after changing case goes to the case that was wiped" {
 test "and it shows at once if that case has been opened again" {
   tab = open_court()
   tab.type("Your speech", "Kleon took")
-  tab.click("Wipe the tablet")
+  tab.click("Wipe")
   tab.click(css("nav a:nth-child(2)"))
   tab.back()
   tab.click("Undo")

@@ -1,3 +1,3 @@
-.wreaths { display: inline-flex; gap: 0.08em; vertical-align: middle; }
-svg { width: 1em; height: 1em; overflow: visible; fill: var(--rule); }
+.wreaths { display: inline-flex; gap: 0.14em; vertical-align: middle; }
+svg { width: 1em; height: 1em; overflow: visible; fill: #5d432b; }
 svg.won { fill: var(--gold); }

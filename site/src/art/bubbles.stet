@@ -84,7 +84,7 @@ fn draw_tag(brush: Brush, actor: Actor, pose: Pose) {
   word = actor.pronoun else return
   top = max(pose.y - height(actor.thing) * pose.scale * figure_scale - 3.0, -81.0)
   reach = 3.5 * F64(word.size)
-  brush.at(pose.x.clamp(-64.0, 64.0), top, () => {
+  brush.at((pose.x + pose.tag_shift).clamp(-64.0, 64.0), top, () => {
     brush.line(deep_water, 19.0, "M{-reach},-14.5 H{reach}")
     brush.fill(deep_water, "M-5,-6 H5 L0,0Z")
     brush.write("#ffffff", word, 0.0, -9.5, 16.0, room: 2.0 * reach + 10.0)

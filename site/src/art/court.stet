@@ -12,6 +12,7 @@ pub fn draw_court(brush: Brush, layout: Layout, scene: Scene, motion: Motion) {
   draw_walls(brush, layout)
   for juror in 0..jury_size {
     (x, y) = layout.seat(juror)
+    brush.at(x + 100.0, y + 72.0, () => draw_sprig(brush), is_mirrored: juror % 2 == 1)
     brush.at(x, y, () => draw_juror(brush, juror, scene, motion))
   }
 
@@ -34,6 +35,16 @@ fn draw_walls(brush: Brush, layout: Layout) {
   meander = "h20 v-12 h-14 v7 h8 v-3 m6,8 h4".repeat(45)
   brush.line(glaze, 1.8, "M-1,17 {meander}")
   brush.box(glaze, 0.0, frieze_height - 1.0, layout.width, 2.0)
+}
+
+// An olive sprig is painted on the wall behind each bubble, for when there's no bubble.
+fn draw_sprig(brush: Brush) {
+  paint = "#cf7b3e"
+  brush.line(paint, 2.5, "M-66,6 Q-10,-6 52,0")
+  for leaf in 0..9 {
+    tilt = if leaf == 8 { 0.0 } else if leaf % 2 == 0 { -40.0 } else { 36.0 }
+    brush.at(-52.0 + 12.0 * F64(leaf), 0.0, () => brush.fill(paint, "M0,0 Q16,-11 36,0 Q16,11 0,0Z"), tilt: tilt)
+  }
 }
 
 fn draw_speaker_and_clock(brush: Brush, layout: Layout, scene: Scene, motion: Motion) {

@@ -23,7 +23,7 @@ pub fn draw_effect(brush: Brush, effect: Effect, t: F64) {
     :nothing => {}
     :arrow => brush.line(faint, 2.5, "M-22,-9 H22 l-7,-5 m7,5 l-7,5")
     :stars(x, y) => brush.at(x, y, () => draw_stars(brush, t))
-    :teeth(x, y) => brush.at(x, y, () => draw_teeth(brush, t))
+    :teeth(x, y) => brush.at(x, y, () => draw_teeth(brush, t), scale: 0.7)
     :hearts(x, y) => brush.at(x, y, () => draw_hearts(brush, t))
     :crumbs(x, y) => brush.at(x, y, () => draw_crumbs(brush, t))
     :coin(x, y) => draw_coin(brush, x, y, 9.0)

@@ -17,6 +17,8 @@ pub data Pose {
   stance: Stance = Stance {},
   // How far apart the two halves of something broken have fallen, from 0 to 1.
   split: F64 = 0.0,
+  // This moves a pronoun's tag aside, where it would seem to be over someone else.
+  tag_shift: F64 = 0.0,
 }
 
 pub data Mime {
@@ -31,7 +33,7 @@ pub fn act_out(deed: Deed, t: F64, target_height: F64) -> Mime {
   match deed {
     :steal => steal(t)
     :eat => eat(t)
-    :bite => attack(t, Stance { is_mouth_open: true, nod: 14.0 }, :teeth(36.0, -34.0))
+    :bite => attack(t, Stance { is_mouth_open: true, nod: 14.0 }, :teeth(43.0, -27.0))
     :hit => attack(t, Stance { arm: 175.0 - 85.0 * ramp(t, 0.3, 0.4) }, :stars(52.0, -72.0))
     :chase => chase(t)
     :see => see(t, target_height)
@@ -81,6 +83,7 @@ fn steal(t: F64) -> Mime {
       y: -30.0 * lift,
       scale: 1.0 - 0.2 * lift,
       tilt: -14.0 * lift,
+      tag_shift: -12.0 * lift,
       faces_left: true,
       stance: if t > 0.31 { running(t) } else { Stance {} },
     },
@@ -108,7 +111,7 @@ fn attack(t: F64, stance: Stance, impact: Effect) -> Mime {
   lunge = ramp(t, 0.18, 0.38) - ramp(t, 0.65, 0.95)
   shock = bump(t, 0.34, 0.8)
   Mime {
-    doer: Pose { x: -52.0 + 48.0 * lunge, tilt: 12.0 * lunge, stance },
+    doer: Pose { x: -52.0 + 44.0 * lunge, tilt: 12.0 * lunge, stance },
     target: Pose {
       x: 44.0 + 6.0 * shock,
       y: -9.0 * shock,
@@ -176,7 +179,7 @@ fn ride(t: F64, target_height: F64) -> Mime {
       tilt: bounce,
       stance: waving,
     },
-    target: Pose { x: x + 4.0, y: bounce / 2.0, stance: running(t) },
+    target: Pose { x: x + 4.0, y: bounce / 2.0, stance: running(t), tag_shift: 28.0 },
     effect: :dash(x - 44.0, -1.0),
   }
 }

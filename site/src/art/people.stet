@@ -27,8 +27,8 @@ pub data Stance {
 // `wave` swings between -1 and 1.
 pub fn cheering(wave: F64) -> Stance {
   Stance {
-    arm: 115.0 + 18.0 * wave,
-    back_arm: 235.0 - 18.0 * wave,
+    arm: 122.0 + 12.0 * wave,
+    back_arm: 208.0 - 12.0 * wave,
     nod: -14.0,
     is_mouth_open: true,
   }

@@ -46,8 +46,8 @@ pub const docket: List<Case> = [
   ),
   prepare(
     "The Midnight Ride",
-    "Join one person's deeds with “and”, or with a comma, which is free: “Kleon came, saw, "
-      + "conquered.” That works even where “he” would go astray.",
+    "Join one person's deeds with “and”, or with a comma, which is free: “Kleon took the mule, "
+      + "rode it.” That works even where “he” would go astray.",
     [
       fact(:kleon, :wake, :timon),
       fact(:kleon, :steal, :mule),
