@@ -2,16 +2,17 @@
 import icons { Icon }
 import ./rules/facts { Fact }
 import ./rules/trial { Trial }
-import ./rules/verdict { Verdict }
 import ./wreaths { Wreaths }
 
 // The facts that the jury has to end up believing, and any that it mustn't.
-pub view Brief(facts: [Fact], verdict: Verdict) {
+pub view Brief(facts: [Fact], beliefs: Set<Fact>) {
+  live mistaken = beliefs.keys().filter(belief => not facts.has(belief))
+
   <section class="brief">
     <h3>"The jury must understand"</h3>
     <ul>
       for index, fact in facts key index {
-        is_told = not verdict.untold.has(fact)
+        is_told = beliefs.has(fact)
         <li class={if is_told { "told" } else { "untold" }}>
           <Icon name={if is_told { icons.circle_check } else { icons.circle_dashed }}/>
           <span class="sr-only">
@@ -21,10 +22,10 @@ pub view Brief(facts: [Fact], verdict: Verdict) {
         </li>
       }
     </ul>
-    if not verdict.mistaken.is_empty() {
+    if not @mistaken.is_empty() {
       <h3>"But it wrongly thinks"</h3>
       <ul>
-        for index, belief in verdict.mistaken key index {
+        for index, belief in @mistaken key index {
           <li class="mistaken">
             <Icon name={icons.circle_x}/>
             <span class="fact">{belief.sentence()}</span>

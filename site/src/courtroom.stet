@@ -7,7 +7,7 @@ import ./rules/cases { Case }
 import ./rules/jury { hear }
 import ./rules/markup { mark_up }
 import ./rules/remarks { faults }
-import ./rules/sitting { Phase, scene_for }
+import ./rules/sitting { Phase, beliefs_so_far, scene_for }
 import ./saved
 import ./sound
 import ./stage { Stage }
@@ -91,7 +91,7 @@ pub view Courtroom(case: Case, on.next) {
       }
     </div>
     <aside>
-      <Brief facts={case.trial.facts} verdict={@verdict}/>
+      <Brief facts={case.trial.facts} beliefs={beliefs_so_far(case.trial, @hearing, @phase)}/>
       <Targets trial={case.trial} best={saved.progress.bests.get(case.title)}/>
       <Advice trial={case.trial}/>
     </aside>

@@ -17,6 +17,7 @@ test "a speech is given a drop at a time, and the jury follows as it goes" {
   expect tally(tab) == "14 of 43 drops" and thoughts(tab) == []
   wait(90ms)
   expect tally(tab) == "15 of 43 drops" and thoughts(tab) == ["Kleon stole goat"]
+  expect tab.texts(css(".told .fact")) == ["Kleon stole my goat."]
   wait(2s)
   expect verdict_shown(tab)
     == ["The jury finds for you!", "You took 34 drops. Lysias can do it in 33."]
@@ -37,6 +38,7 @@ test "the very last drop is enough, and one more letter isn't" {
   plead(tab, "Kleon stole my goat. Doris saw Kleon. The goat bit Kleon.")
   expect verdict_shown(tab) == ["The water ran out.", "The speech is 1 letter too long."]
   expect thoughts(tab) == ["Kleon stole goat", "Doris saw Kleon"]
+  expect tab.texts(css(".untold .fact")) == ["My goat bit Kleon."]
 }
 
 test "the long speech is cut off when the water stops" {

@@ -22,6 +22,9 @@ pub fn Thought.roles(self) -> List<Role> {
   roles
 }
 
+// The position of the word that completes the thought.
+pub fn Thought.last_word(self) -> Int { max(max(@doer.at, @target.at), @third?.at else 0) }
+
 spec fn is_faithful(thought: Thought, words: [Word]) -> Bool {
   stands_for(words, thought.doer.at, thought.doer.thing)
     and stands_for(words, thought.target.at, thought.target.thing)

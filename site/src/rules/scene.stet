@@ -25,8 +25,7 @@ pub fn Scene.fullness(self) -> F64 { F64(max(@drops_left, 0)) / F64(max(@pot, 1)
 pub fn bubbles_for(hearing: Hearing, facts: [Fact], heard: Int) -> List<Bubble> {
   var found = List<(Int, Bubble)>()
   for thought in hearing.thoughts {
-    last_word = thought.roles().map(role => role.at).max() else panic("a thought has a doer")
-    found.push((last_word, :picture(picture_of(thought, hearing, facts))))
+    found.push((thought.last_word(), :picture(picture_of(thought, hearing, facts))))
   }
 
   for muddle in hearing.muddles { found.push((muddle.at, :puzzle(hearing.typed(muddle.at)))) }
