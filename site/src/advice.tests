@@ -1,6 +1,6 @@
 import test_tabs { css, role }
 import ./helpers { ask_lysias, open_court, plead, verdict_shown }
-import ./rules/docket { docket }
+import ./rules/docket { story_cases }
 import ./rules/jury { hear }
 
 with test_tabs
@@ -16,7 +16,7 @@ test "Lysias gives his version a clause at a time" {
 }
 
 test "in every case, what Lysias shows wins all three wreaths" {
-  tab = open_court("/?case={each(1..=docket.size)}")
+  tab = open_court("/?case={each(1..=story_cases().size)}")
   plead(tab, ask_lysias(tab))
   expect verdict_shown(tab)[0] == "The jury finds for you!"
   expect tab.name_of(css(".outcome .wreaths")) == "3 of 3 wreaths"

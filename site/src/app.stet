@@ -6,7 +6,7 @@ import site
 import widgets/toasts
 import ./courtroom { Courtroom }
 import ./help { Help }
-import ./rules/docket { docket }
+import ./rules/docket { story_cases }
 import ./rules/lots { Lot, case_for, highest_lot }
 import ./saved
 import ./sound { SoundSwitch }
@@ -14,22 +14,24 @@ import ./wreaths { Wreaths }
 
 const config = site.Config { base: "./" }
 
+live cases = story_cases()
+
 // This is settled once, so that winning a case doesn't whisk the player on to the next.
-var first_unwon = docket.find_where(case => saved.progress.wreaths(case) == 0) else 0
+var first_unwon = @cases.find_where(case => saved.progress.wreaths(case) == 0) else 0
 
 type Choice = story(index: Int) | lot(Lot)
 
 live chosen = choice_in_address() else Choice.story(@first_unwon)
 
 live open_case = match @chosen {
-  :story(index) => docket[index]
+  :story(index) => @cases[index]
   :lot(lot) => case_for(lot)
 }
 
 fn choice_in_address() -> Choice? {
   if Lot.of(number_in_address("lot")) is some(lot) { return :lot(lot) }
   number = number_in_address("case")
-  if 1 <= number <= docket.size { :story(number - 1) } else { none }
+  if 1 <= number <= @cases.size { :story(number - 1) } else { none }
 }
 
 // Neither cases nor lots have a number 0.
@@ -43,7 +45,7 @@ fn draw_lot() {
 
 fn go_on() {
   match @chosen {
-    :story(index) if index + 1 < docket.size => router.push("?case={index + 2}")
+    :story(index) if index + 1 < @cases.size => router.push("?case={index + 2}")
     else => draw_lot()
   }
 }
@@ -69,7 +71,7 @@ view Page() {
 
 view Docket() {
   <nav aria-label="Cases">
-    for index, case in docket key index {
+    for index, case in @cases key index {
       won = saved.progress.wreaths(case)
       <a
         href="?case={index + 1}"

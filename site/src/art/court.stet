@@ -43,7 +43,12 @@ fn draw_sprig(brush: Brush) {
   brush.line(paint, 2.5, "M-66,6 Q-10,-6 52,0")
   for leaf in 0..9 {
     tilt = if leaf == 8 { 0.0 } else if leaf % 2 == 0 { -40.0 } else { 36.0 }
-    brush.at(-52.0 + 12.0 * F64(leaf), 0.0, () => brush.fill(paint, "M0,0 Q16,-11 36,0 Q16,11 0,0Z"), tilt: tilt)
+    brush.at(
+      -52.0 + 12.0 * F64(leaf),
+      0.0,
+      () => brush.fill(paint, "M0,0 Q16,-11 36,0 Q16,11 0,0Z"),
+      tilt: tilt,
+    )
   }
 }
 

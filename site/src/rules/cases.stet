@@ -6,10 +6,24 @@ import ./trial { Trial }
 // `long_speech` is true to the facts, and far too long for the pot.
 pub data Case { title: Text, lesson: Text, long_speech: Text, trial: Trial }
 
-// `spare` is how many drops the pot holds beyond what Lysias needs.
-pub fn prepare(title: Str, lesson: Str, facts: [Fact], long_speech: Str, spare: u8) -> Case {
-  trial = Trial.checking(write_briefly(facts), facts, spare)
-    else panic("the jury didn't accept what Lysias wrote")
+// A case for which Lysias has proposed a speech, but which has no pot until that's been checked.
+pub type Filing {
+  title: Text,
+  lesson: Text,
+  facts: List<Fact>,
+  long_speech: Text,
+  proposed: Text,
+  spare: u8,
+}
 
-  Case { title, lesson, long_speech, trial }
+// `spare` is how many drops the pot will hold beyond what Lysias needs.
+pub fn Filing.new(title: Str, lesson: Str, facts: [Fact], long_speech: Str, spare: u8) -> Filing {
+  Filing { title, lesson, facts, long_speech, proposed: write_briefly(facts), spare }
+}
+
+pub fn Filing.admit(self) -> Case {
+  trial =
+    Trial.checking(@proposed, @facts, @spare) else panic("the jury didn't accept what Lysias wrote")
+
+  Case { title: @title, lesson: @lesson, long_speech: @long_speech, trial }
 }

@@ -1,10 +1,12 @@
 // The story of the goat, in eight cases. Each teaches one way to save water.
-import ./cases { Case, prepare }
+import ./cases { Case, Filing }
 import ./facts { fact }
 
-// This is worked out when the page is built, so a case that can't be won stops the build.
-pub const docket: List<Case> = [
-  prepare(
+pub fn story_cases() -> List<Case> { filings.map(filing => filing.admit()) }
+
+// As this is a constant, Lysias does his searching when the page is built.
+const filings: List<Filing> = [
+  Filing(
     "The Stolen Goat",
     "You may speak only until the pot runs dry, and every letter costs a drop. Retype your speech "
       + "to fit: cut the flourishes, and use briefer words.",
@@ -14,7 +16,7 @@ pub const docket: List<Case> = [
       + "quite rightly, sank teeth into him.",
     spare: 10,
   ),
-  prepare(
+  Filing(
     "The Crooked Sale",
     "Once you've named someone, “he”, “she” or “it” will do. Jurors take a pronoun to mean the "
       + "most recently named thing that fits.",
@@ -29,7 +31,7 @@ pub const docket: List<Case> = [
       + "petitioner. Thereupon Doris dealt a blow to Kleon.",
     spare: 8,
   ),
-  prepare(
+  Filing(
     "The Goat in the Jar",
     "A goat, a jar and a cheese are all “it”. Jurors never ask what would make sense, so watch "
       + "their thoughts.",
@@ -44,7 +46,7 @@ pub const docket: List<Case> = [
       + "devoured the wheel of cheese. Doris dealt a blow to my blameless goat.",
     spare: 6,
   ),
-  prepare(
+  Filing(
     "The Midnight Ride",
     "Join one person's deeds with “and”, or with a comma, which is free: “Kleon took the mule, "
       + "rode it.” That works even where “he” would go astray.",
@@ -60,7 +62,7 @@ pub const docket: List<Case> = [
       + "sight of my nanny goat. Timon the misanthrope hurled the priceless kithara at Kleon.",
     spare: 5,
   ),
-  prepare(
+  Filing(
     "The Temple Offering",
     "The jury doesn't mind what order things come in. Keep the facts about one thing together, "
       + "and use “a” for something new that isn't yours.",
@@ -77,7 +79,7 @@ pub const docket: List<Case> = [
       + "My goat, alas, sank teeth into Myrto. Finally the hound observed your humble petitioner.",
     spare: 6,
   ),
-  prepare(
+  Filing(
     "The Sacred Geese",
     "Some deeds can be told from the other side. If the geese chased Kleon, then “Kleon fled the "
       + "geese”. Look for ⇄ in the word list.",
@@ -94,7 +96,7 @@ pub const docket: List<Case> = [
       + "The Scythian archers caught sight of Kleon. The Scythian archers pursued Kleon.",
     spare: 5,
   ),
-  prepare(
+  Filing(
     "The Ruined Banquet",
     "Lysias never thought of lists, such as “broke the jar, the lyre and the cart” or “Kleon and "
       + "Timon chased it”. With those, you can beat him.",
@@ -113,7 +115,7 @@ pub const docket: List<Case> = [
       + "Myrto the priestess smooched my goat.",
     spare: 4,
   ),
-  prepare(
+  Filing(
     "The Goat Comes Home",
     "Eight facts, eight jurors, and hardly a drop to spare. Use everything that you know.",
     [

@@ -2,7 +2,7 @@ import ./jury { hear }
 import ./water { drops }
 
 test "each long speech tells the whole truth, and needs at least twice the water" {
-  case = each(docket)
+  case = each(story_cases())
   verdict = case.trial.judge(hear(case.long_speech))
   expect verdict.untold == [] and verdict.mistaken == [] and not verdict.is_muddled
   expect drops(case.long_speech) >= 2 * case.trial.pot
@@ -14,7 +14,7 @@ fn plainly(case: Case) -> Text {
 }
 
 test "briefer words are enough for the first case, and for none of the others" {
-  for index, case in docket {
+  for index, case in story_cases() {
     verdict = case.trial.judge(hear(plainly(case)))
     expect verdict.untold == [] and verdict.is_won() == (index == 0)
   }
@@ -36,14 +36,14 @@ const answers: List<Text> = [
 ]
 
 test "each case can be won by a person" {
-  index = each(0..docket.size)
-  expect docket[index].trial.judge(hear(answers[index])).is_won()
+  index = each(0..story_cases().size)
+  expect story_cases()[index].trial.judge(hear(answers[index])).is_won()
 }
 
 test "lists beat Lysias at the banquet, as its lesson says" {
-  expect drops(answers[6]) < docket[6].trial.par()
+  expect drops(answers[6]) < story_cases()[6].trial.par()
 }
 
 test "the titles differ, since saved progress goes by them" {
-  expect Set.of(docket.map(case => case.title)).size == docket.size
+  expect Set.of(story_cases().map(case => case.title)).size == story_cases().size
 }

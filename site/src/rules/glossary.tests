@@ -1,4 +1,4 @@
-import ./docket { docket }
+import ./docket { story_cases }
 import ./facts { fact }
 import ./jury { hear }
 
@@ -10,7 +10,7 @@ test "a verb that can be turned round is listed both ways" {
 }
 
 test "every example tells one of its case's facts" {
-  facts = each(docket).trial.facts
+  facts = each(story_cases()).trial.facts
   for example in verbs_in(facts).filter_map(entry => entry.example) {
     beliefs = hear(example).beliefs()
     expect beliefs.size == 1 and facts.has(beliefs[0])

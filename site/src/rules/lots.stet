@@ -1,6 +1,6 @@
 // Cases drawn by lot, for after the story. The same number always gives the same case.
 import random { Rng }
-import ./cases { Case, prepare }
+import ./cases { Case, Filing }
 import ./facts { Deed, Fact, Kind, Thing, capitalized }
 import ./lexicon { Verb, names_for }
 
@@ -15,7 +15,7 @@ pub fn case_for(lot: Lot) -> Case {
   var rng = random.new(lot)
   facts = draw_facts(edit rng)
   long_speech = facts.map(fact => long_sentence(fact, edit rng)).join(" ")
-  prepare("Lot {lot}", lesson, facts, long_speech, spare: u8(facts.size + 2))
+  Filing("Lot {lot}", lesson, facts, long_speech, spare: u8(facts.size + 2)).admit()
 }
 
 // A small cast keeps running into itself, which is what makes the pronouns tricky.

@@ -1,4 +1,4 @@
-import ./docket { docket }
+import ./docket { story_cases }
 
 fn after_first_swap(speech: Str) -> Text {
   hearing = hear(speech)
@@ -10,7 +10,7 @@ expect after_first_swap("My Nanny-Goat bit my nanny  goat!") == "My goat bit my 
 expect after_first_swap("Your humble petitioner hit your humble petitioner.") == "I hit me."
 
 test "a swap saves what it says, and changes nothing that the jury believes" {
-  hearing = hear(each(docket).long_speech)
+  hearing = hear(each(story_cases()).long_speech)
   for swap in swaps_for(hearing) {
     swapped = hear(with_swap(hearing, swap))
     expect swapped.beliefs() == hearing.beliefs() and swapped.muddles == []
