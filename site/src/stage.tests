@@ -73,3 +73,21 @@ test "a true thought is ivory, a false one is pink, and an idle juror has none" 
   expect tab.texts(css(".thoughts li"))
     == ["Doris saw Kleon", "Kleon saw Doris, “he” = Kleon, “her” = Doris (wrong)"]
 }
+
+// The colors along a line through the first juror's bubble.
+fn first_play(tab: BrowserTab) -> List<TestColor> {
+  [330.0, 355.0, 380.0, 405.0, 430.0].map(x => paint_at(tab, x, 105.0))
+}
+
+test "the jurors' plays move, unless the player has asked for less motion" {
+  tab = open_court()
+  wait(750ms)
+  early = first_play(tab)
+  wait(1500ms)
+  expect first_play(tab) != early
+  tab.set_reduced_motion(true)
+  wait(750ms)
+  still = first_play(tab)
+  wait(1500ms)
+  expect first_play(tab) == still
+}
