@@ -26,3 +26,15 @@ expect last_word_of("Kleon and Doris saw me. They") is none
 expect last_word_of("Your humble petitioner saw Doris. He") is none
 
 test "a pronoun never looks ahead" { expect referent(split_words("He saw Kleon"), 0) is none }
+
+fn labels_fitting(pronoun: Str) -> Text {
+  fitting = Thing.all.filter(thing => last_word_of("{thing.label}. {pronoun}") == some(thing))
+  fitting.map(thing => thing.label).join(" ")
+}
+
+test "what each pronoun fits" {
+  expect labels_fitting(each("he", "him")) == "Kleon Timon"
+  expect labels_fitting(each("she", "her")) == "Doris Myrto"
+  expect labels_fitting("it") == "goat dog mule cheese jar cloak lyre cart"
+  expect labels_fitting(each("they", "them")) == "guards geese figs coins"
+}
