@@ -42,7 +42,7 @@ These hold for every input, in calls that return.
 - Cutting a speech into words, each word's meaning and gender, and the grammar that finds who did what and where the jury is muddled.
 - That Lysias's speech passes the check. A test tries all 8 cases and all 999 lots, and that each long speech is true and too long. Nothing shows that his is the briefest possible.
 - Wreaths, briefer-word swaps, and where the water cuts a speech off.
-- The page: its counts, lists and labels, the delivery, saving, and the fit on a phone. Tests read the canvas's pixels for the water level, the bubbles' colors, and one pronoun's figure and tag. The other drawings were only looked at, and the sound has been run but not listened to.
+- The page: its counts, lists and labels, the delivery, saving, and the fit on a phone. Tests read the canvas's pixels for the water in both pots, the colors of the bubbles, and the figures and tags in a few of them. The other drawings were only looked at, and the sound has been run but not listened to.
 
 ## The code
 
@@ -50,4 +50,4 @@ These hold for every input, in calls that return.
 - site/src/art/ paints the canvas from a `Scene`.
 - site/src/ has the views, starting from `app` and `courtroom`.
 
-The page uses Stet's look, icons, dialog and toasts. It leaves widgets/tabs, since each case is a link with its own address, and widgets/tooltips, since a pronoun's meaning has to show all the time and not just on hover.
+The page uses Stet's look, icons, dialog and toasts. It leaves widgets/tabs, since each case is a link with its own address; widgets/tooltips, since what a pronoun means has to show all the time; and extra/data_table, since the word list is lines of synonyms with no columns.

@@ -91,3 +91,20 @@ test "the jurors' plays move, unless the player has asked for less motion" {
   wait(1500ms)
   expect first_play(tab) == still
 }
+
+test "what leaves the upper pot is in the lower one" {
+  tab = open_court()
+  wait(2s)
+  expect paint_at(tab, 217.0, 404.0) == water_blue
+  tab.type("Your speech", "")
+  wait(2s)
+  expect paint_at(tab, 217.0, 452.0) != water_blue
+}
+
+test "a third party is drawn in its own place" {
+  tab = open_court()
+  tab.set_reduced_motion(true)
+  tab.type("Your speech", "Kleon gave my figs to Timon.")
+  wait(1s)
+  expect paint_at(tab, 315.5, 109.0) == kleon_red and paint_at(tab, 444.5, 109.0) == timon_gray
+}
