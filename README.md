@@ -2,7 +2,7 @@
 
 A word puzzle in an Athenian court. Your goat has been stolen, your speech about it is far too long, and the water clock charges a drop for every letter. Retype the speech with briefer words, joined clauses and pronouns, while eight jurors act out what they understand in thought bubbles. Say "Kleon hid a cheese in a cart and ate it", and they'll watch him eat the cart.
 
-Write on the tablet, and press **Deliver the speech** when it fits. Eight cases teach one trick each, and **Draw lots** gives 999 more, each with an address that you can share. **Word list** has the words that a case needs, and **Ask Lysias** shows a winning version a clause at a time. Drafts and best scores are kept in the browser.
+Write on the tablet, and press **Deliver the speech** when it fits. Eight cases teach the tricks, and **Draw lots** gives 999 more, each with an address that you can share. **Word list** has the words that a case needs, and **Ask Lysias** shows a winning version a clause at a time. Drafts and best scores are kept in the browser.
 
 It's written in Stet, whose pages are experimental. It has been tried only in Chromium. Running it needs Node 22.15 or later, and its page tests need Chromium.
 
@@ -39,7 +39,7 @@ These hold for every input, in calls that return.
 
 ## What's only tested
 
-- Cutting a speech into words, each word's meaning and gender, and the grammar that finds who did what and where the jury is muddled.
+- Cutting a speech into words, each word's meaning and gender, the grammar that finds who did what and where the jury is muddled, and reading a thought as a fact. The claims above take these as given.
 - That Lysias's speech passes the check. A test tries all 8 cases and all 999 lots, and that each long speech is true and too long. Nothing shows that his is the briefest possible.
 - Wreaths, briefer-word swaps, and where the water cuts a speech off.
 - The page: its counts, lists and labels, the delivery, saving, and the fit on a phone. Tests read the canvas's pixels for the water in both pots, the colors of the bubbles, and the figures and tags in a few of them. The other drawings were only looked at, and the sound has been run but not listened to.
