@@ -3,6 +3,7 @@ import ./facts { Fact }
 import ./jury { Hearing }
 import ./scene { Mood, Scene, bubbles_for }
 import ./trial { Trial }
+import ./verdict { wins }
 import ./water { drops, said_with }
 
 // While the player is drafting, the jury rehearses the whole speech, however long it is.
@@ -18,6 +19,22 @@ pub fn Phase.spent(self, speech: Str) -> Int {
 }
 
 fn bytes_heard(trial: Trial, hearing: Hearing, phase: Phase) -> Int {
+  spec speech = hearing.speech
+  claim 0 <= result <= speech.size and speech.is_boundary(result)
+  claim match phase {
+    :drafting => result == speech.size
+    :filling => drops(speech[..result]) == 0
+    :speaking(letters_said) => if 0 <= letters_said <= trial.letters_allowed(speech) {
+      drops(speech[..result]) == letters_said
+    }
+    :decided => drops(speech[..result]) == min(drops(speech), trial.pot)
+  }
+
+  // In court, the jury never hears a letter that there was no drop for, and hears out any speech
+  // that fits.
+  claim phase == :drafting or drops(speech[..result]) <= trial.pot
+  claim if phase == :decided { (result == speech.size) == (drops(speech) <= trial.pot) }
+
   if phase == :drafting { return hearing.speech.size }
   said_with(hearing.speech, min(phase.spent(hearing.speech), trial.pot)).size
 }
@@ -30,6 +47,17 @@ pub fn beliefs_so_far(trial: Trial, hearing: Hearing, phase: Phase) -> Set<Fact>
 }
 
 pub fn scene_for(trial: Trial, hearing: Hearing, phase: Phase) -> Scene {
+  claim result.pot == trial.pot
+  claim result.drops_left
+    == trial.pot - match phase {
+      :drafting | :decided => drops(hearing.speech)
+      :filling => 0
+      :speaking(letters_said) => letters_said
+    }
+
+  claim (result.mood == :won) == (phase == :decided and wins(hearing, trial.facts, trial.pot))
+  claim (result.mood == :lost) == (phase == :decided and not wins(hearing, trial.facts, trial.pot))
+
   mood: Mood = match phase {
     :drafting | :filling => :waiting
     :speaking(_) => :listening

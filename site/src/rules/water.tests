@@ -10,6 +10,9 @@ expect said_with("It bit him.", 4) == "It bi"
 expect said_with("It bit him.", 5) == "It bit "
 expect said_with("It bit him.", 8) == "It bit him."
 expect said_with("It bit him.", 0) == ""
+expect said_with("“It bit him.”", -1) == "“"
+expect said_with("κλεψύδρα", 3) == "κλε"
+expect said_with("cafe\u{301}, 🐐 s", 4) == "cafe\u{301}, 🐐 "
 
 test "a speech costs what its parts do" (first: Text, second: Text) {
   expect drops(first + second) == drops(first) + drops(second)
