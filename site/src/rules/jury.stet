@@ -31,6 +31,29 @@ spec fn is_faithful(thought: Thought, words: [Word]) -> Bool {
     and if thought.third is some(third) { stands_for(words, third.at, third.thing) }
 }
 
+// The thought has this clause's deed, and takes each role from the word that the clause gives it.
+spec fn comes_from(thought: Thought, clause: Clause) -> Bool {
+  thought.doer.at == clause.doer
+    and thought.deed == clause.deed
+    and thought.target.at == clause.target
+    and thought.third?.at == clause.third
+}
+
+spec fn stands_for_something(words: [Word], at: Int) -> Bool {
+  any thing: Thing { stands_for(words, at, thing) }
+}
+
+spec fn can_be_pictured(clause: Clause, words: [Word]) -> Bool {
+  stands_for_something(words, clause.doer)
+    and stands_for_something(words, clause.target)
+    and if clause.third is some(at) { stands_for_something(words, at) }
+}
+
+// The word is a pronoun, and nothing that fits it has been named.
+spec fn is_stray(words: [Word], at: Int) -> Bool {
+  0 <= at < words.size and words[at].meaning is :pronoun(_) and not stands_for_something(words, at)
+}
+
 pub type Hearing {
   pub readonly speech: Text,
   pub readonly words: List<Word>,
@@ -39,13 +62,59 @@ pub type Hearing {
 }
   // No juror ever pictures anyone but the one that the rule for pronouns picks.
   claim every thought in @thoughts { is_faithful(thought, @words) }
+  // A pronoun that stands for nothing always muddles the jury.
+  claim every at in 0..@words.size {
+    if is_stray(@words, at) { @muddles.has(Muddle { at, trouble: :nobody_fits }) }
+  }
 
 pub fn hear(speech: Str) -> Hearing {
-  claim result.speech == speech
+  spec sentences = split_sentences(result.words)
+  claim result.speech == speech and result.words == split_words(speech)
+
+  // The jury drops no clause that it can picture, true or false, and makes none up.
+  claim every sentence in sentences {
+    every clause in parse(sentence).0 {
+      if can_be_pictured(clause, result.words) {
+        any thought in result.thoughts { comes_from(thought, clause) }
+      }
+    }
+  }
+
+  claim every thought in result.thoughts {
+    any sentence in sentences {
+      any clause in parse(sentence).0 { comes_from(thought, clause) }
+    }
+  }
+
+  // It's muddled wherever the grammar gets lost, and otherwise only by a stray pronoun.
+  claim every sentence in sentences {
+    if parse(sentence).1 is some(lost) {
+      any muddle in result.muddles { muddle.at == lost.at }
+    }
+  }
+
+  claim every muddle in result.muddles {
+    is_stray(result.words, muddle.at) or any sentence in sentences { parse(sentence).1 == muddle }
+  }
 
   words = split_words(speech)
   var clauses = List<Clause>(), muddles = stray_pronouns(words)
-  for sentence in split_sentences(words) {
+  all_sentences = split_sentences(words)
+  for done, sentence in all_sentences {
+    invariant every earlier in 0..done {
+      every clause in parse(all_sentences[earlier]).0 { clauses.has(clause) }
+    }
+
+    invariant every clause in clauses {
+      any earlier in 0..done { parse(all_sentences[earlier]).0.has(clause) }
+    }
+
+    invariant every earlier in 0..done {
+      if parse(all_sentences[earlier]).1 is some(lost) {
+        any muddle in muddles { muddle.at == lost.at }
+      }
+    }
+
     (found, muddle) = parse(sentence)
     clauses.extend(found)
     if muddle is some(lost) and not muddles.any(other => other.at == lost.at) { muddles.push(lost) }
@@ -57,6 +126,12 @@ pub fn hear(speech: Str) -> Hearing {
 }
 
 fn stray_pronouns(words: [Word]) -> List<Muddle> {
+  claim every at in 0..words.size {
+    if is_stray(words, at) { result.has(Muddle { at, trouble: :nobody_fits }) }
+  }
+
+  claim every muddle in result { is_stray(words, muddle.at) }
+
   var muddles = List<Muddle>()
   for at, word in words {
     if word.meaning is :pronoun(_) and referent(words, at) is none {
@@ -69,7 +144,8 @@ fn stray_pronouns(words: [Word]) -> List<Muddle> {
 
 // A clause can't be pictured if one of its pronouns stands for nothing.
 fn picture(clause: Clause, words: [Word]) -> Thought? {
-  claim if result is some(thought) { is_faithful(thought, words) }
+  claim if result is some(thought) { is_faithful(thought, words) and comes_from(thought, clause) }
+  claim (result is not none) == can_be_pictured(clause, words)
 
   doer = try role_at(words, clause.doer)
   target = try role_at(words, clause.target)

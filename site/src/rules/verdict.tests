@@ -30,3 +30,9 @@ test "a false belief loses, even beside the whole truth" {
 test "so does a muddle" {
   expect not verdict_on("Kleon took my goat. It bit him. Zonk.", 99).is_won()
 }
+
+test "a pronoun that stands for nothing loses, in any role, even beside the whole truth" {
+  stray = each("She hit me.", "I hit them.", "I sold it to her.", "Kleon and she took it.")
+  verdict = verdict_on("Kleon took my goat. It bit him. {stray}", 99)
+  expect verdict.untold == [] and verdict.mistaken == [] and not verdict.is_won()
+}
