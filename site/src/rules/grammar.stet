@@ -14,9 +14,39 @@ const longest_list = 5
 // The doer, the target and the third party are positions of words.
 pub data Clause { doer: Int, deed: Deed, target: Int, third: Int? }
 
+pub spec fn Clause.mentions(self, at: Int) -> Bool {
+  @doer == at or @target == at or @third == some(at)
+}
+
+// The part hasn't been passed over. A link only says where the third party is.
+pub spec fn is_used(part: Part, clauses: [Clause]) -> Bool {
+  match part.sort {
+    :noun(_) => any clause in clauses { clause.mentions(part.at) }
+    :verb(verb) => any clause in clauses { clause.deed == verb.deed }
+    :link(_) => true
+    :broken(_) => false
+  }
+}
+
+pub spec fn has_noun_at(parts: [Part], at: Int) -> Bool {
+  any part in parts { part.at == at and part.sort is :noun(_) }
+}
+
+pub spec fn is_made_of_nouns(clause: Clause, parts: [Part]) -> Bool {
+  has_noun_at(parts, clause.doer)
+    and has_noun_at(parts, clause.target)
+    and if clause.third is some(at) { has_noun_at(parts, at) }
+}
+
 // If the jury gets lost, it keeps the clauses that it had already followed.
 pub fn parse(sentence: [Part]) -> (List<Clause>, Muddle?) {
   require not sentence.is_empty()
+
+  // A sentence that the jury follows to its end has nothing left out of its clauses.
+  claim if result.1 is none {
+    (every part in sentence { is_used(part, result.0) })
+      and every clause in result.0 { is_made_of_nouns(clause, sentence) }
+  }
 
   var reader = Reader { parts: sentence }
   reader.read_sentence() catch muddle { return (reader.clauses, muddle) }
@@ -26,8 +56,22 @@ pub fn parse(sentence: [Part]) -> (List<Clause>, Muddle?) {
 type Reader { parts: [Part], next: Int = 0, clauses: List<Clause> = [] }
 
 fn Reader.read_sentence(edit self) {
+  proved require @next == 0 and @clauses.is_empty()
+  claim @parts == old @parts
+  claim if succeeds {
+    (every part in @parts { is_used(part, @clauses) })
+      and every clause in @clauses { is_made_of_nouns(clause, @parts) }
+  }
+
   var doers = @read_doers()
   loop {
+    invariant @parts == old @parts and 0 <= @next <= @parts.size
+    invariant not doers.is_empty() and every doer in doers { has_noun_at(@parts, doer) }
+    invariant every clause in @clauses { is_made_of_nouns(clause, @parts) }
+    invariant every i in 0..@next {
+      is_used(@parts[i], @clauses) or (@parts[i].sort is :noun(_) and doers.has(@parts[i].at))
+    }
+
     @read_predicate(doers)
     if @next == @parts.size { return }
     if @parts[@next].joint == :tight { fail @muddle(:join_missing) }
@@ -56,11 +100,33 @@ fn Reader.read_predicate(edit self, doers: [Int]) {
 
   targets = @read_targets()
   if third is none and link is some(needed) { third = @read_third(needed) }
-  for doer in doers {
-    for verb in verbs {
-      for target in targets { @clauses.push(clause(doer, verb, target, third)) }
+  @clauses.extend(combinations(doers, verbs, targets, third))
+}
+
+// Each doer does each deed to each target.
+fn combinations(doers: [Int], verbs: [Verb], targets: [Int], third: Int?) -> List<Clause> {
+  claim every doer in doers {
+    every verb in verbs {
+      every target in targets { result.has(clause(doer, verb, target, third)) }
     }
   }
+
+  claim every found in result {
+    any doer in doers {
+      any verb in verbs {
+        any target in targets { found == clause(doer, verb, target, third) }
+      }
+    }
+  }
+
+  var clauses = List<Clause>()
+  for doer in doers {
+    for verb in verbs {
+      for target in targets { clauses.push(clause(doer, verb, target, third)) }
+    }
+  }
+
+  clauses
 }
 
 fn clause(subject: Int, verb: Verb, object: Int, third: Int?) -> Clause {
@@ -78,6 +144,14 @@ fn clause(subject: Int, verb: Verb, object: Int, third: Int?) -> Clause {
 
 // Verbs can share their targets, as in "stole and sold it". One that needs a link has to be last.
 fn Reader.read_verbs(edit self) -> List<Verb> {
+  claim @parts == old @parts and @clauses == old @clauses
+  claim if succeeds { @next == old @next + result.size }
+  claim if succeeds and not result.is_empty() {
+    0 <= old @next
+      and @next <= @parts.size
+      and every i in old @next..@next { @parts[i].sort == :verb(result[i - old @next]) }
+  }
+
   var verbs = List<Verb>()
   start = @next
   while @parts.get(@next)?.sort is some(:verb(verb)) {
@@ -138,6 +212,8 @@ fn Reader.check_list(self, start: Int, end: Int) {
 
 // Where the nouns that are joined on to the one at `start` come to an end.
 fn Reader.end_of_run(self, start: Int) -> Int {
+  claim result > start and every i in start + 1..result { @is_noun(i) }
+
   var end = start + 1
   while @is_noun(end) and @parts[end].joint != :tight { end += 1 }
   end

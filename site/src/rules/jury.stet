@@ -1,10 +1,12 @@
 // What the jury makes of a speech.
 import ./facts { Deed, Fact, Thing }
-import ./grammar { Clause, parse }
+import ./grammar { Clause, is_made_of_nouns, is_used, parse }
 import ./muddles { Muddle, advice }
-import ./parts { split_sentences }
+import ./parts { Part, has_substance, matches_its_word, split_sentences }
 import ./pronouns { referent, stands_for }
 import ./words { Word, split_words }
+
+part proofs/jury
 
 // Someone or something in a thought, and the position of the word that put it there.
 pub data Role { thing: Thing, at: Int }
@@ -12,6 +14,9 @@ pub data Role { thing: Thing, at: Int }
 pub data Thought { doer: Role, deed: Deed, target: Role, third: Role? }
 
 pub fn Thought.fact(self) -> Fact {
+  claim result.doer == @doer.thing and result.deed == @deed and result.target == @target.thing
+  claim result.third == @third?.thing
+
   third = @third.map(role => role.thing)
   Fact { doer: @doer.thing, deed: @deed, target: @target.thing, third }
 }
@@ -25,7 +30,7 @@ pub fn Thought.roles(self) -> List<Role> {
 // The position of the word that completes the thought.
 pub fn Thought.last_word(self) -> Int { max(max(@doer.at, @target.at), @third?.at else 0) }
 
-spec fn is_faithful(thought: Thought, words: [Word]) -> Bool {
+pub spec fn is_faithful(thought: Thought, words: [Word]) -> Bool {
   stands_for(words, thought.doer.at, thought.doer.thing)
     and stands_for(words, thought.target.at, thought.target.thing)
     and if thought.third is some(third) { stands_for(words, third.at, third.thing) }
@@ -54,6 +59,18 @@ spec fn is_stray(words: [Word], at: Int) -> Bool {
   0 <= at < words.size and words[at].meaning is :pronoun(_) and not stands_for_something(words, at)
 }
 
+// What the word says has reached the jurors' thoughts.
+pub spec fn is_taken_in(words: [Word], at: Int, thoughts: [Thought]) -> Bool {
+  0 <= at < words.size and match words[at].meaning {
+    :name(_) | :pronoun(_) => any thought in thoughts {
+      thought.doer.at == at or thought.target.at == at or thought.third?.at == some(at)
+    }
+    :verb(verb) => any thought in thoughts { thought.deed == verb.deed }
+    :unknown => false
+    else => true
+  }
+}
+
 pub type Hearing {
   pub readonly speech: Text,
   pub readonly words: List<Word>,
@@ -65,6 +82,10 @@ pub type Hearing {
   // A pronoun that stands for nothing always muddles the jury.
   claim every at in 0..@words.size {
     if is_stray(@words, at) { @muddles.has(Muddle { at, trouble: :nobody_fits }) }
+  }
+  // Whatever the grammar, nothing slips past a jury that isn't muddled.
+  claim if @muddles.is_empty() {
+    every at in 0..@words.size { is_taken_in(@words, at, @thoughts) }
   }
 
 pub fn hear(speech: Str) -> Hearing {
@@ -98,31 +119,69 @@ pub fn hear(speech: Str) -> Hearing {
   }
 
   words = split_words(speech)
-  var clauses = List<Clause>(), muddles = stray_pronouns(words)
   all_sentences = split_sentences(words)
-  for done, sentence in all_sentences {
+  var muddles = stray_pronouns(words)
+  clauses = follow(all_sentences, edit muddles)
+  muddles.sort_by(muddle => muddle.at)
+  thoughts = clauses.filter_map(clause => picture(clause, words))
+  prove every clause in clauses {
+    if can_be_pictured(clause, words) {
+      any thought in thoughts { comes_from(thought, clause) }
+    }
+  }
+
+  proof if muddles.is_empty() { nothing_slips_past(words, all_sentences, clauses, thoughts) }
+  Hearing { speech, words, thoughts, muddles }
+}
+
+// Returns the sentences' clauses, and adds a muddle at each word where the jury gets lost, unless
+// there's one there already.
+fn follow(sentences: [List<Part>], edit muddles: List<Muddle>) -> List<Clause> {
+  claim every sentence in sentences {
+    every clause in parse(sentence).0 { result.has(clause) }
+  }
+
+  claim every clause in result {
+    any sentence in sentences { parse(sentence).0.has(clause) }
+  }
+
+  claim every sentence in sentences {
+    if parse(sentence).1 is some(lost) {
+      any muddle in muddles { muddle.at == lost.at }
+    }
+  }
+
+  claim every muddle in old muddles { muddles.has(muddle) }
+  claim every muddle in muddles {
+    (old muddles).has(muddle) or any sentence in sentences { parse(sentence).1 == muddle }
+  }
+
+  claim if muddles.is_empty() { use_every_part(result, sentences) }
+
+  var clauses = List<Clause>()
+  for done, sentence in sentences {
     invariant every earlier in 0..done {
-      every clause in parse(all_sentences[earlier]).0 { clauses.has(clause) }
+      every clause in parse(sentences[earlier]).0 { clauses.has(clause) }
     }
 
     invariant every clause in clauses {
-      any earlier in 0..done { parse(all_sentences[earlier]).0.has(clause) }
+      any earlier in 0..done { parse(sentences[earlier]).0.has(clause) }
     }
 
     invariant every earlier in 0..done {
-      if parse(all_sentences[earlier]).1 is some(lost) {
+      if parse(sentences[earlier]).1 is some(lost) {
         any muddle in muddles { muddle.at == lost.at }
       }
     }
+
+    invariant if muddles.is_empty() { use_every_part(clauses, sentences[..done]) }
 
     (found, muddle) = parse(sentence)
     clauses.extend(found)
     if muddle is some(lost) and not muddles.any(other => other.at == lost.at) { muddles.push(lost) }
   }
 
-  muddles.sort_by(muddle => muddle.at)
-  thoughts = clauses.filter_map(clause => picture(clause, words))
-  Hearing { speech, words, thoughts, muddles }
+  clauses
 }
 
 fn stray_pronouns(words: [Word]) -> List<Muddle> {

@@ -13,9 +13,45 @@ pub type Sort = noun(Place?) | verb(Verb) | link(Link) | broken(Trouble)
 // `at` is the position of the part's main word.
 pub data Part { at: Int, sort: Sort, joint: Joint }
 
+// The other words only join or introduce these, or say nothing.
+pub spec fn has_substance(word: Word) -> Bool {
+  word.meaning is :name(_) | :pronoun(_) | :verb(_) | :unknown
+}
+
+// The part is the sort of thing that its word is, unless it's broken.
+pub spec fn matches_its_word(part: Part, words: [Word]) -> Bool {
+  0 <= part.at < words.size and match part.sort {
+    :noun(_) => words[part.at].meaning is :name(_) | :pronoun(_)
+    :verb(verb) => words[part.at].meaning == :verb(verb)
+    :link(link) => words[part.at].meaning == :link(link)
+    :broken(_) => true
+  }
+}
+
 pub fn split_sentences(words: [Word]) -> List<List<Part>> {
+  claim every sentence in result {
+    every part in sentence { matches_its_word(part, words) }
+  }
+
+  claim every at, word in words {
+    if has_substance(word) {
+      any sentence in result {
+        any part in sentence { part.at == at }
+      }
+    }
+  }
+
   var sentences = List<List<Part>>(), start = 0
-  for end in 0..=words.size {
+  for end in 0..words.size + 1 {
+    invariant 0 <= start <= end and if end > words.size { start == end }
+    invariant every at in 0..min(start, words.size) {
+      if has_substance(words[at]) {
+        any sentence in sentences {
+          any part in sentence { part.at == at }
+        }
+      }
+    }
+
     if end < words.size and words[end].meaning != :stop { continue }
     parts = parts_of(words[..end], start)
     if not parts.is_empty() { sentences.push(parts) }
@@ -27,6 +63,13 @@ pub fn split_sentences(words: [Word]) -> List<List<Part>> {
 
 // The sentence runs from `start` to the end of `words`.
 fn parts_of(words: [Word], start: Int) -> List<Part> {
+  claim every part in result { matches_its_word(part, words) }
+  claim every at in start..words.size {
+    if at >= 0 and has_substance(words[at]) {
+      any part in result { part.at == at }
+    }
+  }
+
   var parts = List<Part>(), joint = Joint.tight, article: Article? = none
   for at in start..words.size {
     sort: Sort = match words[at].meaning {

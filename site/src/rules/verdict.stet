@@ -1,6 +1,7 @@
 // Whether a speech wins.
 import ./facts { Fact }
 import ./jury { Hearing }
+import ./pronouns { stands_for }
 import ./water { drops }
 
 // A winning speech fits the pot and conveys every required fact. It also mustn't lose the jury, or
@@ -12,6 +13,25 @@ pub spec fn wins(hearing: Hearing, facts: [Fact], pot: Int) -> Bool {
       any thought in hearing.thoughts { thought.fact() == fact }
     })
     and (every thought in hearing.thoughts { facts.has(thought.fact()) })
+}
+
+// The harm to avoid is a win for a speech that says something besides the facts. However the
+// grammar reads it, a winning speech has no unknown word, every name and pronoun in it stands for
+// someone in a required fact, and every verb is the deed of one.
+pub proof fn a_win_is_earned(hearing: Hearing, facts: [Fact], pot: Int) {
+  require wins(hearing, facts, pot)
+  claim every at, word in hearing.words {
+    match word.meaning {
+      :unknown => false
+      :name(_) | :pronoun(_) => any fact in facts {
+        stands_for(hearing.words, at, fact.doer)
+          or stands_for(hearing.words, at, fact.target)
+          or (fact.third is some(third) and stands_for(hearing.words, at, third))
+      }
+      :verb(verb) => any fact in facts { fact.deed == verb.deed }
+      else => true
+    }
+  }
 }
 
 pub data Verdict {
