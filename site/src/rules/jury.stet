@@ -4,7 +4,7 @@ import ./grammar { Clause, is_made_of_nouns, is_used, parse }
 import ./muddles { Muddle, advice }
 import ./parts { Part, has_substance, matches_its_word, split_sentences }
 import ./pronouns { referent, stands_for }
-import ./words { Word, split_words }
+import ./words { Word, lie_in_order, split_words }
 
 part proofs/jury
 
@@ -77,6 +77,7 @@ pub type Hearing {
   pub readonly thoughts: List<Thought>,
   pub readonly muddles: List<Muddle>,
 }
+  claim lie_in_order(@words, @speech.size)
   // No juror ever pictures anyone but the one that the rule for pronouns picks.
   claim every thought in @thoughts { is_faithful(thought, @words) }
   // A pronoun that stands for nothing always muddles the jury.

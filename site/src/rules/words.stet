@@ -1,16 +1,29 @@
 // Cuts a speech into the words and phrases of the lexicon.
-import unicode
 import ./lexicon { Meaning, longest_phrase, meaning_of }
 
 // A word, a known phrase or a punctuation mark. It was typed at the bytes from..to, and `text` is
 // what's there, in lower case and with single spaces.
 pub data Word { from: Int, to: Int, text: Text, meaning: Meaning }
 
+// Each word is a stretch of the speech that isn't empty, and comes after the one before.
+pub spec fn lie_in_order(words: [Word], size: Int) -> Bool {
+  (every word in words { 0 <= word.from < word.to <= size }) and every later in 0..words.size {
+    every earlier in 0..later { words[earlier].to <= words[later].from }
+  }
+}
+
 // Where phrases overlap the longest wins, so "gave chase to" has nothing to do with giving.
 pub fn split_words(speech: Str) -> List<Word> {
+  claim lie_in_order(result, speech.size)
+
   tokens = split_tokens(speech)
   var words = List<Word>(), at = 0
   while at < tokens.size {
+    invariant 0 <= at and lie_in_order(words, speech.size)
+    invariant every word in words {
+      at < tokens.size and word.to <= tokens[at].from or at >= tokens.size
+    }
+
     (word, length) = longest_match(tokens[at..])
     words.push(word)
     at += length
@@ -21,6 +34,9 @@ pub fn split_words(speech: Str) -> List<Word> {
 
 // Returns the word that the tokens begin with, and how many of them it takes up.
 fn longest_match(tokens: [Word]) -> (Word, Int) {
+  claim 1 <= result.1 <= tokens.size
+  claim result.0.from == tokens[0].from and result.0.to == tokens[result.1 - 1].to
+
   for length in reverse 1..=min(longest_phrase, tokens.size) {
     text = tokens[..length].map(token => token.text).join(" ")
     if meaning_of(text) is some(meaning) {
@@ -34,12 +50,19 @@ fn longest_match(tokens: [Word]) -> (Word, Int) {
 // Splits at spaces and punctuation. Anything else belongs to a word, so that a stray digit or
 // symbol is reported and not skipped.
 fn split_tokens(speech: Str) -> List<Word> {
-  var tokens = List<Word>(), start = 0
-  for (at, character) in unicode.char_indices(speech) {
+  claim lie_in_order(result, speech.size)
+
+  var tokens = List<Word>(), start = 0, end = 0
+  for character in speech.chars {
+    invariant 0 <= start <= end and end + _rest.size == speech.size
+    invariant lie_in_order(tokens, start)
+
+    at = end
+    end += character.utf8_size()
     mark = punctuation(character)
     if mark is none and not is_gap(character) { continue }
     if start < at { tokens.push(token(speech, start, at, :unknown)) }
-    start = at + character.utf8_size()
+    start = end
     if mark is some(meaning) { tokens.push(token(speech, at, start, meaning)) }
   }
 
