@@ -32,6 +32,18 @@ test "each pronoun is labeled with the jury's choice, and a wrong one is spelled
   expect remark(tab) == "The jury has it wrong. It thinks: “Doris saw the dog.”"
 }
 
+test "each label stands right over its pronoun, even one in the wrong form or without water" {
+  tab = open_court()
+  tab.type("Your speech", "Kleon took my goat. It bit he. Doris caught sight of him, hit it.")
+  expect tab.texts(css(".marked small")) == ["goat", "Kleon", "Kleon", "goat"]
+  words = tab.bounding_boxes(css(".marked span:has(small)"))
+  for index, label in tab.bounding_boxes(css(".marked small")) {
+    word = words[index]
+    expect (label.x + label.width / 2.0 - word.x - word.width / 2.0).abs() < 1.0
+    expect (label.y + label.height - word.y).abs() < 1.0
+  }
+}
+
 test "an unknown word is marked and explained" {
   tab = open_court()
   tab.type("Your speech", "Kleon Nicked my goat.")

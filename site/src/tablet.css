@@ -47,13 +47,16 @@ textarea::selection { background: rgb(40 160 175 / 0.3); }
 
 .flourish { color: #7d6a55; text-decoration: underline dotted; text-underline-offset: 0.25em; }
 .muddle { text-decoration: underline wavy var(--wine); text-underline-offset: 0.25em; }
-.pronoun { position: relative; border-radius: 4px; background: #b9e6e4; }
+.pronoun { border-radius: 4px; background: #b9e6e4; }
 .dry { background: rgb(200 70 40 / 0.16); color: #8f2a1c; }
 .dry.flourish { color: #a3644f; }
 
 /* During the delivery, the dry words are just those that haven't been said yet. */
 .delivering .dry { background: none; color: #c4b394; }
 .delivering .dry small { visibility: hidden; }
+
+/* A pronoun has a label even where it's marked as a muddle. */
+span:has(> small) { position: relative; }
 
 small {
   position: absolute;
