@@ -44,6 +44,26 @@ test "each label stands right over its pronoun, even one in the wrong form or wi
   }
 }
 
+test "the labels of pronouns that are side by side don't cover each other, or the words" {
+  tab = open_court()
+  tab.resize(each(1280, 360), 800)
+  tab.type(
+    "Your speech",
+    "Myrto sold the guards the cheese. I gave her it. It bit them. I hid it in it. It, it, it and "
+      + "she saw it. I sold it them. They hit it.",
+  )
+  labels = tab.bounding_boxes(css(".marked small"))
+  words = tab.bounding_boxes(css(".marked span:has(small)"))
+  expect labels.size == 15
+  for label in labels {
+    expect labels.count(other => other.overlaps(label)) == 1
+    expect not words.any(word => word.overlaps(label))
+    expect label.y >= tab.bounding_box(css(".tablet")).y
+  }
+
+  expect tab.bounding_box(css(".marked")) == tab.bounding_box("Your speech")
+}
+
 test "an unknown word is marked and explained" {
   tab = open_court()
   tab.type("Your speech", "Kleon Nicked my goat.")

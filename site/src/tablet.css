@@ -68,6 +68,11 @@ small {
   white-space: nowrap;
 }
 
+/* The lines move apart to make room for a second row of labels. */
+.raised { bottom: calc(100% + 0.8rem); }
+.crowded :is(.marked, textarea) { line-height: 3.2rem; }
+
 @media (max-width: 40rem) {
   .marked, textarea { padding-inline: 0.8rem; font-size: 1.05rem; line-height: 2rem; }
+  .crowded :is(.marked, textarea) { line-height: 2.9rem; }
 }

@@ -1,15 +1,17 @@
 // The tablet that the player writes on. The field's own text is invisible, and a marked-up copy
 // shows through from behind it.
-import ./rules/markup { Piece }
+import ./rules/markup { Piece, raised_labels }
 
 const longest_speech = 1000
 
 pub view Tablet(speech: Str, pieces: [Piece], is_delivering: Bool, on.write: Text) {
-  <div class="tablet" class.delivering={is_delivering}>
+  live raised = raised_labels(pieces)
+
+  <div class="tablet" class.delivering={is_delivering} class.crowded={not @raised.is_empty()}>
     <div class="marked" aria-hidden="true">
       for index, piece in pieces key index {
         <span class={piece.mark.name} class.dry={piece.is_dry}>
-          if piece.means is some(thing) { <small>{thing.label}</small> }
+          if piece.means is some(thing) { <small class.raised={@raised.has(index)}>{thing.label}</small> }
           {piece.text}
         </span>
       }

@@ -126,3 +126,25 @@ fn add(edit pieces: List<Piece>, piece: Piece, from: Int, dry_from: Int) {
     pieces.push(dry)
   }
 }
+
+// A label is wider than its pronoun, so two need to begin this many characters apart.
+const room_for_a_label = 7
+
+// The pieces whose labels go a row higher, to clear the one before, as in "gave her it".
+pub fn raised_labels(pieces: [Piece]) -> Set<Int> {
+  var raised = Set<Int>(), room = room_for_a_label
+  for index, piece in pieces {
+    if piece.means is not none {
+      if room < room_for_a_label {
+        raised.add(index)
+        room = room_for_a_label
+      } else {
+        room = 0
+      }
+    }
+
+    room += piece.text.char_count()
+  }
+
+  raised
+}

@@ -21,3 +21,14 @@ test "the pieces make up the speech, and the wet ones use up the water" (speech:
   wet_letters = pieces.sum(piece => if piece.is_dry { 0 } else { drops(piece.text) })
   expect wet_letters == min(Int(water), drops(speech))
 }
+
+fn raised_in(speech: Str) -> List<Text> {
+  pieces = mark_up(hear("Doris saw a jar. {speech}"), 99)
+  raised_labels(pieces).keys().map(index => pieces[index].text)
+}
+
+test "a label is raised only if the one before is close by, and isn't raised itself" {
+  expect raised_in("It hit it, bit her.") == []
+  expect raised_in("I gave her it. She saw me.") == ["it"]
+  expect raised_in("I gave her it. It, she and I saw me.") == ["it", "she"]
+}
