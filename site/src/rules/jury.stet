@@ -28,7 +28,15 @@ pub fn Thought.roles(self) -> List<Role> {
 }
 
 // The position of the word that completes the thought.
-pub fn Thought.last_word(self) -> Int { max(max(@doer.at, @target.at), @third?.at else 0) }
+pub fn Thought.last_word(self) -> Int {
+  claim @doer.at <= result and @target.at <= result
+  claim if @third is some(third) { third.at <= result }
+  claim if @doer.at >= 0 {
+    result == @doer.at or result == @target.at or some(result) == @third?.at
+  }
+
+  max(max(@doer.at, @target.at), @third?.at else 0)
+}
 
 pub spec fn is_faithful(thought: Thought, words: [Word]) -> Bool {
   stands_for(words, thought.doer.at, thought.doer.thing)

@@ -29,6 +29,7 @@ pub spec fn matches_its_word(part: Part, words: [Word]) -> Bool {
 }
 
 pub fn split_sentences(words: [Word]) -> List<List<Part>> {
+  claim every sentence in result { not sentence.is_empty() }
   claim every sentence in result {
     every part in sentence { matches_its_word(part, words) }
   }

@@ -24,3 +24,14 @@ test "a full jury keeps the latest thoughts" {
   shown = described("Zonk. " + "I saw Kleon. ".repeat(7) + "Zap.")
   expect shown.size == 8 and shown[0] == "I saw Kleon" and shown[7] == "Puzzled by “Zap”"
 }
+
+test "a tag is the pronoun itself, and stays with its figure when a deed is turned round" {
+  bubbles = bubbles_for(hear("Kleon saw Doris and a jar. SHE got It from him."), [], 9999)
+  expect bubbles[2] == :picture(Picture {
+    doer: Actor { thing: :kleon, pronoun: "him" },
+    deed: :give,
+    target: Actor { thing: :jar, pronoun: "it" },
+    third: Actor { thing: :doris, pronoun: "she" },
+    is_true: false,
+  })
+}

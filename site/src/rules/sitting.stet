@@ -1,7 +1,7 @@
 // The course of a day in court, from writing the speech to hearing the verdict.
 import ./facts { Fact }
 import ./jury { Hearing }
-import ./scene { Mood, Scene, bubbles_for }
+import ./scene { Mood, Scene, bubbles_for, is_heard }
 import ./trial { Trial }
 import ./verdict { wins }
 import ./water { drops, said_with }
@@ -41,12 +41,20 @@ fn bytes_heard(trial: Trial, hearing: Hearing, phase: Phase) -> Int {
 
 // What the jury believes by this point, each fact once.
 pub fn beliefs_so_far(trial: Trial, hearing: Hearing, phase: Phase) -> Set<Fact> {
+  claim every fact: Fact {
+    result.has(fact) == any thought in hearing.thoughts {
+      thought.fact() == fact
+        and is_heard(hearing, thought.last_word(), bytes_heard(trial, hearing, phase))
+    }
+  }
+
   heard = bytes_heard(trial, hearing, phase)
   thoughts = hearing.thoughts.filter(thought => hearing.words[thought.last_word()].to <= heard)
   Set.of(thoughts.map(thought => thought.fact()))
 }
 
 pub fn scene_for(trial: Trial, hearing: Hearing, phase: Phase) -> Scene {
+  claim result.bubbles == bubbles_for(hearing, trial.facts, bytes_heard(trial, hearing, phase))
   claim result.pot == trial.pot
   claim result.drops_left
     == trial.pot - match phase {
@@ -57,6 +65,11 @@ pub fn scene_for(trial: Trial, hearing: Hearing, phase: Phase) -> Scene {
 
   claim (result.mood == :won) == (phase == :decided and wins(hearing, trial.facts, trial.pot))
   claim (result.mood == :lost) == (phase == :decided and not wins(hearing, trial.facts, trial.pot))
+
+  // The picture never belies a win, with a juror who's puzzled or wrong.
+  claim if result.mood == :won {
+    every bubble in result.bubbles { bubble is :picture(picture) and picture.is_true }
+  }
 
   mood: Mood = match phase {
     :drafting | :filling => :waiting
