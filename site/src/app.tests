@@ -105,3 +105,19 @@ test "two tabs keep each other's wins, and leave each other's tablets alone" {
   expect first.texts(css(".best")) == ["Your best is 33."]
   expect second.texts(css(".best")) == ["Your best is 33."]
 }
+
+test "two tabs in different cases lose none of each other's wins or drafts" {
+  (first, second) = (open_court("/?case=1"), open_court("/?case=2"))
+  second_speech = "Kleon sold my goat to Doris. It bit her. She saw me. She hit him."
+  first.type("Your speech", brief_speech)
+  second.type("Your speech", second_speech)
+  first.click("Deliver the speech")
+  second.click("Deliver the speech")
+  wait(6s)
+  first.reload()
+  expect first.texts(css(".best")) == ["Your best is 33."]
+  expect first.value("Your speech") == brief_speech
+  first.visit("/?case=2")
+  expect first.texts(css(".best")) == ["Your best is 47."]
+  expect first.value("Your speech") == second_speech
+}

@@ -52,7 +52,7 @@ pub view Courtroom(case: Case, on.next) {
   fn decide() {
     @phase = :decided
     sound.announce(@verdict.is_won())
-    if @verdict.is_won() { saved.keep_win(case.title, @spent) }
+    saved.keep_verdict(case, @hearing)
   }
 
   fn revise() {

@@ -1,5 +1,7 @@
 // The player's progress, in the browser's storage.
 import storage
+import ./rules/cases { Case }
+import ./rules/jury { Hearing }
 import ./rules/progress { Progress }
 
 live slot = storage.slot("progress", Progress {})
@@ -12,7 +14,9 @@ pub var drafts = @slot.value.drafts
 
 pub fn keep_draft(title: Str, speech: Str) {
   @drafts[title] = speech
-  @slot.change(it => it.drafts[title] = speech)
+  @slot.change(it => it.record_draft(title, speech))
 }
 
-pub fn keep_win(title: Str, spent: Int) { @slot.change(it => it.record_win(title, spent)) }
+pub fn keep_verdict(case: Case, hearing: Hearing) {
+  @slot.change(it => it.record_verdict(case, hearing))
+}

@@ -4,6 +4,11 @@ import ./verdict { Verdict }
 
 // There's at most one remark of each kind, and the most pressing comes first.
 pub fn faults(hearing: Hearing, verdict: Verdict) -> List<Text> {
+  // The lectern says that a speech will do whenever there's no remark.
+  claim if verdict.is_muddled == not hearing.muddles.is_empty() {
+    result.is_empty() == verdict.is_won()
+  }
+
   var remarks = List<Text>()
   if hearing.muddles.first() is some(muddle) { remarks.push(hearing.advice_on(muddle)) }
   if verdict.mistaken.first() is some(belief) {

@@ -18,7 +18,7 @@ pub type Trial {
 pub fn Trial.checking(proposed: Str, facts: [Fact], spare: u8) -> Trial? {
   claim (result is not none) == wins(hear(proposed), facts, drops(proposed) + spare)
   claim if result is some(trial) {
-    trial.facts == facts and trial.pot == drops(proposed) + spare
+    trial.checked == proposed and trial.facts == facts and trial.pot == drops(proposed) + spare
   }
 
   pot = Size(drops(proposed) + spare)
@@ -37,7 +37,7 @@ pub fn Trial.letters_allowed(self, speech: Str) -> Int { min(drops(speech), @pot
 
 // What the checked version costs.
 pub fn Trial.par(self) -> Int {
-  claim result <= @pot
+  claim result == drops(@checked) and result <= @pot
 
   drops(@checked)
 }
@@ -46,5 +46,11 @@ pub fn Trial.par(self) -> Int {
 pub fn Trial.wreath_limits(self) -> [Int; 3] { [@pot, (@pot + @par()) / 2, @par()] }
 
 pub fn Trial.wreaths_for(self, spent: Int) -> Int {
+  // Fitting the pot earns one, getting halfway to Lysias two, and matching him three.
+  claim 0 <= result <= 3
+  claim (result >= 1) == (spent <= @pot)
+  claim (result >= 2) == (2 * (@pot - spent) >= @pot - drops(@checked))
+  claim (result == 3) == (spent <= drops(@checked))
+
   @wreath_limits().count(limit => spent <= limit)
 }

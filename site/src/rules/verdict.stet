@@ -49,6 +49,12 @@ pub fn Verdict.is_won(self) -> Bool {
 pub fn judge(hearing: Hearing, facts: [Fact], pot: Size) -> Verdict {
   claim result.is_won() == wins(hearing, facts, pot)
   claim result.drops_left == pot - drops(hearing.speech)
+  claim result.is_muddled == not hearing.muddles.is_empty()
+  claim every fact: Fact {
+    is_believed = any thought in hearing.thoughts { thought.fact() == fact }
+    result.untold.has(fact) == (facts.has(fact) and not is_believed)
+      and result.mistaken.has(fact) == (is_believed and not facts.has(fact))
+  }
 
   beliefs = hearing.beliefs()
   Verdict {
