@@ -82,6 +82,20 @@ test "a lot can be shared by its address, and won" {
   expect heading(tab).starts_with("Lot ") and heading(tab) != "Lot {lot}"
 }
 
+// The page runs as JavaScript, and the tests of the rules as native code.
+test "a shared address deals in the browser just what the rules do" {
+  tab = open_court("/?lot=451")
+  expect tab.texts(css(".told .fact"))[0] == "Doris gave my goat to Kleon."
+  expect tab.texts(css(".limit")) == ["77", "73", "70"]
+  for lot in [1, 451, 999] {
+    tab.visit("/?case=2&lot={lot}")
+    case = case_for(lot)
+    expect heading(tab) == "Lot {lot}" and tab.value("Your speech") == case.long_speech
+    expect tab.texts(css(".told .fact")) == case.trial.facts.map(told => told.sentence())
+    expect tab.texts(css(".limit")) == case.trial.wreath_limits().map(limit => "{limit}")
+  }
+}
+
 test "the last case of the story leads on to the lots" {
   tab = open_court("/?case=8")
   plead(tab, ask_lysias(tab))

@@ -47,3 +47,16 @@ test "lists beat Lysias at the banquet, as its lesson says" {
 test "the titles differ, since saved progress goes by them" {
   expect Set.of(story_cases().map(case => case.title)).size == story_cases().size
 }
+
+test "the titles and the pots are those that players' bests were saved with" {
+  expect story_cases().map(case => "{case.title} {case.trial.par()}/{case.trial.pot}") == [
+    "The Stolen Goat 33/43",
+    "The Crooked Sale 41/49",
+    "The Goat in the Jar 52/58",
+    "The Midnight Ride 57/62",
+    "The Temple Offering 59/65",
+    "The Sacred Geese 71/76",
+    "The Ruined Banquet 83/87",
+    "The Goat Comes Home 101/106",
+  ]
+}

@@ -1,4 +1,5 @@
-// Cases drawn by lot, for after the story. The same number always gives the same case.
+// Cases drawn by lot, for after the story. The same number always gives the same case, so this
+// draws only with `below` and `sample`, which Stet promises not to change between releases.
 import random { Rng }
 import ./cases { Case, Filing }
 import ./facts { Deed, Fact, Kind, Thing, capitalized }
@@ -30,12 +31,12 @@ fn draw_cast(edit rng: Rng) -> List<Thing> {
 
 fn draw_facts(edit rng: Rng) -> List<Fact> {
   cast = draw_cast(edit rng)
-  count = rng.between(5, 7)
+  count = 5 + rng.below(3)
   var facts = List<Fact>()
   while facts.size < count {
     deed = pick(Deed.all, edit rng)
     choices = likely_facts(deed, cast).filter(fact => can_follow(facts, fact))
-    if rng.choice(choices) is some(fact) { facts.push(fact) }
+    if not choices.is_empty() { facts.push(pick(choices, edit rng)) }
   }
 
   facts
