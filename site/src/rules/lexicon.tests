@@ -1,3 +1,4 @@
+import ./english
 import ./water { drops }
 
 test "no phrase has two meanings" { expect dictionary.size == entries().size }
@@ -24,4 +25,33 @@ test "the jury knows every label that the page shows" {
   }
 
   for deed in Deed.all { expect meaning_of(deed.label) == some(:verb(Verb { deed })) }
+}
+
+fn in_english() -> List<(Text, Meaning)> {
+  var known: List<(Text, Meaning)> = [
+    ("a", :article(:a)), ("an", :article(:a)), ("my", :article(:my)), ("the", :article(:the)),
+    ("at", :link(:at)), ("from", :link(:from)), ("in", :link(:inside)), ("to", :link(:to)),
+    ("he", :pronoun(:he)), ("her", :pronoun(:her)), ("him", :pronoun(:him)), ("it", :pronoun(:it)),
+    ("she", :pronoun(:she)), ("them", :pronoun(:them)), ("they", :pronoun(:they)),
+    ("and", :conjunction), ("but", :conjunction), ("then", :comma),
+  ]
+  for (name, thing) in english.names { known.push((name.lower_ascii(), :name(thing))) }
+  for (verb, deed) in english.verbs { known.push((verb, :verb(Verb { deed }))) }
+  for (verb, deed) in english.turned_verbs {
+    known.push((verb, :verb(Verb { deed, is_turned: true })))
+  }
+
+  for word in english.empty_words { known.push((word, :flourish)) }
+  known
+}
+
+test "each word means what it does in English" {
+  for (phrase, meaning) in in_english() {
+    expect (phrase, meaning_of(phrase)) == (phrase, some(meaning))
+  }
+}
+
+test "the jury knows no word whose meaning hasn't been checked" {
+  checked = in_english().map(((phrase, _)) => phrase)
+  expect dictionary.keys().filter(phrase => not checked.has(phrase)) == []
 }
