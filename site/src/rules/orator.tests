@@ -1,0 +1,194 @@
+// An orator who knows what he means, and says it in every way that the help allows. He keeps his
+// own account of the pronouns and has his own dictionary, so he shares no mistake with the jury.
+import random { Rng }
+import ./english
+import ./facts { Deed, Fact, Thing }
+import ./jury { hear }
+import ./markup { mark_up }
+import ./swaps { swaps_for, with_swap }
+import ./verdict { judge }
+import ./water { drops }
+
+// `meant` has the facts that he has told, and `pronouns_meant` what each of his pronouns was for.
+type Orator {
+  rng: Rng,
+  cast: List<Thing>,
+  speech: Text = "",
+  named: List<Thing> = [],
+  meant: List<Fact> = [],
+  pronouns_meant: List<Thing> = [],
+}
+
+// The forms for before the verb and for after it.
+table pronouns_for(thing: Thing) -> (Str, Str) {
+  :speaker                             => ("I", "me")
+  :kleon or :timon                     => ("he", "him")
+  :doris or :myrto                     => ("she", "her")
+  :guards or :geese or :figs or :coins => ("they", "them")
+  else                                 => ("it", "it")
+}
+
+table link_for(deed: Deed, is_turned: Bool) -> Str? {
+  :sell or :give | true  => "from"
+  :sell or :give | false => "to"
+  :hide          | _     => "in"
+  :throw         | _     => "at"
+  _              | _     => none
+}
+
+// A small cast makes for many pronouns, and for several things that each could mean.
+fn orate(seed: Int) -> Orator {
+  var rng = random.new(seed)
+  cast = rng.sample(Thing.all, 6)
+  var orator = Orator { rng, cast }
+  for _ in 0..=orator.rng.below(3) { orator.say_sentence() }
+  orator
+}
+
+fn Orator.say_sentence(edit self) {
+  var doers = @say_nouns(is_subject: true)
+  @say_predicate(doers)
+  while @rng.chance(0.5) {
+    // After "and", a list of new doers would sound like more targets.
+    joint = @pick([",", "then", "and", "but", ", and then"])
+    @say(joint)
+    if @rng.chance(0.5) {
+      doers = if joint is "," | "then" {
+        @say_nouns(is_subject: true)
+      } else {
+        [@say_noun(is_subject: true)]
+      }
+    }
+
+    @say_predicate(doers)
+  }
+
+  @say(@pick([".", "!", "?", ";", ":", "…", "\n"]))
+}
+
+fn Orator.say_predicate(edit self, doers: [Thing]) {
+  var verbs = List<(Deed, Bool)>()
+  count = @list_size()
+  for index in 0..count {
+    @say_list_joint(index, count)
+    is_turned = @rng.chance(0.3)
+    known = if is_turned { english.turned_verbs } else { english.verbs }
+    (word, deed) =
+      @pick(known.filter(it => index == count - 1 or link_for(it.1, is_turned) is none))
+    @say(word)
+    verbs.push((deed, is_turned))
+  }
+
+  link = link_for(verbs[count - 1].0, verbs[count - 1].1)
+  var other: Thing? = none
+  if link == some("to") and @rng.chance(0.5) { other = @say_noun(is_subject: false) }
+  targets = @say_nouns(is_subject: false)
+  if other is none and link is some(word) {
+    @say(word)
+    other = @say_noun(is_subject: false)
+  }
+
+  for doer in doers {
+    for (deed, is_turned) in verbs {
+      third = if link_for(deed, is_turned) is none { none } else { other }
+      for target in targets {
+        @meant.push(match (is_turned, third) {
+          (false, _) => Fact { doer, deed, target, third }
+          (true, none) => Fact { doer: target, deed, target: doer }
+          (true, some(giver)) => Fact { doer: giver, deed, target, third: doer }
+        })
+      }
+    }
+  }
+}
+
+fn Orator.say_nouns(edit self, is_subject: Bool) -> List<Thing> {
+  var things = List<Thing>()
+  count = @list_size()
+  for index in 0..count {
+    @say_list_joint(index, count)
+    things.push(@say_noun(is_subject))
+  }
+
+  things
+}
+
+fn Orator.say_noun(edit self, is_subject: Bool) -> Thing {
+  thing = @pick(copy @cast)
+  forms = pronouns_for(thing)
+  pronoun = if is_subject { forms.0 } else { forms.1 }
+  if thing == :speaker {
+    @say(@pick([pronoun, "your humble petitioner"]))
+  } else if @named.last_where(it => pronouns_for(it) == forms) == some(thing) and @rng.chance(0.8) {
+    @say(pronoun)
+    @pronouns_meant.push(thing)
+  } else {
+    @say_name(thing)
+  }
+
+  thing
+}
+
+fn Orator.say_name(edit self, thing: Thing) {
+  match thing {
+    :kleon | :timon | :doris | :myrto => {}
+    :goat | :figs | :cloak => @say(@pick(["my", "the"]))
+    :guards | :geese | :coins => @say("the")
+    _ if @named.has(thing) => @say("the")
+    else => @say(@pick(["a", "an", "the"]))
+  }
+
+  @say(@pick(english.names.filter(it => it.1 == thing)).0)
+  @named.push(thing)
+}
+
+fn Orator.list_size(edit self) -> Int { @pick([1, 1, 1, 1, 1, 1, 2, 2, 3, 5]) }
+
+fn Orator.say_list_joint(edit self, index: Int, count: Int) {
+  if index > 0 {
+    @say(if index < count - 1 { "," } else { @pick(["and", ", and"]) })
+  }
+}
+
+fn Orator.say(edit self, words: Str) {
+  if @rng.chance(0.1) { @speech.add("{@pick(english.empty_words)} ") }
+  @speech.add(if @rng.chance(0.1) { words.upper_ascii() } else { words })
+  @speech.add(@pick([" ", " ", " ", "  ", "\t", "\u{a0}", "-", " “", "” ", " (", ") ", `"`]))
+}
+
+fn Orator.pick<T: Copy>(edit self, choices: [T]) -> T { choices[@rng.below(choices.size)] }
+
+test "the jury thinks just what the orator meant, and the tablet labels his pronouns so" (
+  seed: u32,
+) {
+  for speech_number in 0..10 {
+    orator = orate(10 * Int(seed) + speech_number)
+    hearing = hear(orator.speech)
+    expect hearing.muddles == []
+    expect hearing.thoughts.map(thought => thought.fact()) == orator.meant
+    expect mark_up(hearing, 40).filter_map(piece => piece.means) == orator.pronouns_meant
+  }
+}
+
+test "his speech wins with a drop for each letter, and with just the facts that he meant" (
+  seed: u32,
+) {
+  orator = orate(seed)
+  hearing = hear(orator.speech)
+  letters = Size(orator.speech.bytes.count(byte => byte is 'a'..='z' | 'A'..='Z'))
+  expect judge(hearing, orator.meant, letters).is_won()
+  expect not judge(hearing, orator.meant, letters - 1).is_won()
+  for untrue in orator.meant {
+    expect not judge(hearing, orator.meant.filter(fact => fact != untrue), letters).is_won()
+  }
+}
+
+test "a briefer word saves what it says, and never changes what he meant" (seed: u32) {
+  orator = orate(seed)
+  hearing = hear(orator.speech)
+  for swap in swaps_for(hearing) {
+    swapped = hear(with_swap(hearing, swap))
+    expect swapped.thoughts.map(thought => thought.fact()) == orator.meant and swapped.muddles == []
+    expect 0 < swap.saving == drops(hearing.speech) - drops(swapped.speech)
+  }
+}
