@@ -1,5 +1,6 @@
 import test_tabs { BrowserTab, TestColor, css, wait }
 import ./helpers { open_court }
+import ./rules/facts { Thing }
 
 with test_tabs
 
@@ -107,4 +108,91 @@ test "a third party is drawn in its own place" {
   tab.type("Your speech", "Kleon gave my figs to Timon.")
   wait(1s)
   expect paint_at(tab, 315.5, 109.0) == kleon_red and paint_at(tab, 444.5, 109.0) == timon_gray
+}
+
+fn still_court() -> BrowserTab {
+  tab = open_court()
+  tab.set_reduced_motion(true)
+  tab
+}
+
+fn picture(tab: BrowserTab, speech: Str) {
+  tab.type("Your speech", speech)
+  wait(500ms)
+}
+
+// A point of each figure, in the figure's own units, where no other figure has that color.
+table telltale(thing: Thing) -> (F64, F64, Str) {
+  :speaker => (0.0, -35.0, "5d7a2a")
+  :kleon   => (8.0, -70.0, "c2421f")
+  :timon   => (0.0, -35.0, "7c8791")
+  :doris   => (0.0, -35.0, "e9a521")
+  :myrto   => (0.0, -35.0, "7b3f8c")
+  :guards  => (11.0, -90.0, "33589c")
+  :goat    => (-6.0, -38.0, "f8eed8")
+  :dog     => (24.0, -33.7, "f0c04f")
+  :mule    => (43.0, -49.0, "f8eed8")
+  :geese   => (10.0, -26.0, "ffffff")
+  :figs    => (16.0, -9.0, "6d3370")
+  :cheese  => (8.0, -30.0, "f9dc7e")
+  :jar     => (0.0, -15.0, "c9642a")
+  :cloak   => (0.0, -16.0, "33589c")
+  :lyre    => (0.0, -5.0, "8a4b22")
+  :cart    => (-24.0, -44.0, "8a4b22")
+  :coins   => (19.0, -14.0, "e4e9ec")
+}
+
+// Whether this is who's seen in the second juror's bubble.
+fn is_the_seen(tab: BrowserTab, thing: Thing) -> Bool {
+  (x, y, hex) = telltale(thing)
+  color = paint_at(tab, 625.0 - 0.76 * x, 136.0 + 0.76 * y)
+  [color.r, color.g, color.b].map(part => part.hex(2)).join("") == hex
+}
+
+test "everything that a pronoun can mean is drawn as itself, and as nothing else" {
+  set_time_limit(120s)
+  tab = still_court()
+
+  // Some of the telltales are thin lines, which would be blurred on a coarser screen.
+  tab.resize(1280, 800, pixel_ratio: 2.0)
+  for thing in Thing.all {
+    pronoun = match thing.gender {
+      :first_person => "me"
+      :male => "him"
+      :female => "her"
+      :neuter => "it"
+      :plural => "them"
+    }
+
+    picture(tab, "I hit {thing.phrase()}. I saw {pronoun}.")
+    expect Thing.all.filter(other => is_the_seen(tab, other)) == [thing]
+  }
+}
+
+// Whether there's a tag over the giver, the gift and the taker in the second juror's bubble.
+fn tags_on_a_gift(tab: BrowserTab) -> List<Bool> {
+  [(502.0, 41.0), (575.0, 65.0), (658.0, 41.0)].map(((x, y)) => paint_at(tab, x, y) == tag_teal)
+}
+
+test "a tag hangs over the doer, the target or the third party, and over no one else" {
+  tab = still_court()
+  picture(tab, "Kleon threw a cheese at Doris. He gave the cheese to Doris.")
+  expect tags_on_a_gift(tab) == [true, false, false]
+  picture(tab, "Kleon threw a cheese at Doris. Kleon gave it to Doris.")
+  expect tags_on_a_gift(tab) == [false, true, false]
+  picture(tab, "Kleon threw a cheese at Doris. She got the cheese from Kleon.")
+  expect tags_on_a_gift(tab) == [false, false, true]
+}
+
+// The colors along a line through the word on the tag of whoever is seen.
+fn lettering(tab: BrowserTab, speech: Str) -> List<TestColor> {
+  picture(tab, speech)
+  List.filled_by(12, step => paint_at(tab, 614.0 + 2.0 * F64(step), 42.0))
+}
+
+test "the word on a tag is the pronoun, and not the name" {
+  tab = still_court()
+  him = lettering(tab, "I hit Kleon. I saw him.")
+  expect lettering(tab, "I hit Timon. I saw him.") == him
+  expect lettering(tab, "I hit Doris. I saw her.") != him
 }

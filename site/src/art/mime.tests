@@ -18,3 +18,8 @@ test "what's sold or given goes from the doer to the third party" {
   (first, last) = (act_out(deed, 0.0, 58.0), act_out(deed, 0.99, 58.0))
   expect first.doer.x < first.target.x < 0.0 < last.target.x < last.third.x
 }
+
+test "every play opens with its doer on the left, facing the target" {
+  play = act_out(each(Deed.all), 0.0, 58.0)
+  expect play.doer.x < play.target.x and not play.doer.faces_left
+}
