@@ -75,8 +75,10 @@ test "the letters that there's no water for are marked" {
   tab = open_court()
   tab.type("Your speech", "Kleon stole my goat. Doris saw Kleon. My goat bit Kleon.")
   expect tally(tab) == "43 of 43 drops" and tab.count(css(".dry")) == 0
+  expect tab.count(css(".tally.over")) == 0
   tab.type("Your speech", "Kleon stole my goat. Doris saw Kleon. The goat bit Kleon")
   expect tab.texts(css(".dry")) == ["n"] and remark(tab) == "The speech is 1 letter too long."
+  expect tab.count(css(".tally.over")) == 1
 }
 
 test "the longest case fits a phone, and delivering brings the jury into view" {

@@ -15,6 +15,7 @@ test "a speech is given a drop at a time, and the jury follows as it goes" {
   expect tally(tab) == "0 of 43 drops" and thoughts(tab) == []
   wait(1s + 90ms * 13 + 45ms)
   expect tally(tab) == "14 of 43 drops" and thoughts(tab) == []
+  expect tab.texts(css(".marked .dry"))[..2] == ["t", "."]
   wait(90ms)
   expect tally(tab) == "15 of 43 drops" and thoughts(tab) == ["Kleon stole goat"]
   expect tab.texts(css(".told .fact")) == ["Kleon stole my goat."]

@@ -196,3 +196,16 @@ test "the word on a tag is the pronoun, and not the name" {
   expect lettering(tab, "I hit Timon. I saw him.") == him
   expect lettering(tab, "I hit Doris. I saw her.") != him
 }
+
+// The colors along a line through the caption in the first juror's bubble.
+fn caption(tab: BrowserTab, speech: Str) -> List<TestColor> {
+  picture(tab, speech)
+  List.filled_by(16, step => paint_at(tab, 335.0 + 6.0 * F64(step), 150.0))
+}
+
+test "a bubble has a caption, which follows the thought and not its wording" {
+  tab = still_court()
+  chased = caption(tab, "Timon chased Myrto.")
+  expect caption(tab, "Myrto fled old Timon.") == chased
+  expect caption(tab, "Myrto chased Timon.") != chased
+}

@@ -23,3 +23,24 @@ test "every play opens with its doer on the left, facing the target" {
   play = act_out(each(Deed.all), 0.0, 58.0)
   expect play.doer.x < play.target.x and not play.doer.faces_left
 }
+
+test "each deed has the sign that tells it from the others" {
+  deed = each(Deed.all)
+  play = act_out(deed, 0.7, 58.0)
+  expect match deed {
+    :steal => play.effect is :dash(_, _) and play.target.y < -20.0
+    :eat => play.effect is :crumbs(_, _)
+    :bite => play.effect is :teeth(_, _)
+    :chase => play.effect is :dash(_, _) and play.target.x - play.doer.x > 60.0
+    :hit => play.effect is :stars(_, _) and play.target.split == 0.0
+    :see => play.effect is :gaze(_)
+    :smash => play.target.split == 1.0
+    :kiss => play.effect is :hearts(_, _)
+    :ride => play.doer.y < -20.0
+    :wake => play.effect is :word("OI!", _, _)
+    :sell => play.effect is :coin(_, _)
+    :give => play.effect is :arrow
+    :hide => play.effect is :word("shh", _, _)
+    :throw => play.target.tilt == 360.0
+  }
+}

@@ -89,3 +89,27 @@ test "missing pieces" {
   expect trouble("I saw it, it, it, it and him") is none
   expect trouble("I saw it, it, it, it, it and him") == some(("him", :list_too_long))
 }
+
+test "each form stands only in its own place" {
+  (subject, object) = each(("i", "me"), ("he", "him"), ("she", "her"), ("they", "them"))
+  expect trouble("{subject} hit {object}") is none
+  expect trouble("{object} hit it") == some((object, :wrong_form))
+  expect trouble("It hit {subject}") == some((subject, :wrong_form))
+}
+
+test "only “to” can be dropped to save its water" {
+  expect trouble("I threw him it") == some(("it", :link_missing(:at)))
+  expect trouble("I got him it") == some(("it", :link_missing(:from)))
+  expect trouble("I bought him it") == some(("it", :link_missing(:from)))
+}
+
+test "“and” can't split a clause" {
+  expect trouble("I hit and him") == some(("him", :target_missing))
+  expect trouble("I sold it and to her") == some(("to", :link_missing(:to)))
+  expect trouble("I sold it to and her") == some(("her", :target_missing))
+}
+
+test "a comma after an article joins nothing" {
+  expect clauses("I sold Doris my poor, innocent goat") == ["i sell goat doris"]
+  expect trouble("I saw it my poor, innocent goat bit me") == some(("goat", :join_missing))
+}

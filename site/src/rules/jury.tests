@@ -22,6 +22,11 @@ test "a pronoun that stands for nothing loses its clause, and is reported once" 
     == ["Nothing that fits “HIM” has been named yet.", "Nothing that fits “It” has been named yet."]
 }
 
+test "muddles come in the order of the speech, so the advice is for the first" {
+  hearing = hear("Zonk. I saw him.")
+  expect hearing.muddles.map(muddle => hearing.typed(muddle.at)) == ["Zonk", "him"]
+}
+
 expect hear("I saw Kleon. I observed him.").beliefs() == [fact(:speaker, :see, :kleon)]
 
 const babble: List<Text> = [

@@ -27,6 +27,9 @@ pub fn faults(hearing: Hearing, verdict: Verdict) -> List<Text> {
 }
 
 pub fn headline(verdict: Verdict) -> Str {
+  claim (result == "The jury finds for you!") == verdict.is_won()
+  claim (result == "The water ran out.") == (verdict.drops_left < 0)
+
   if verdict.is_won() { return "The jury finds for you!" }
   if verdict.drops_left < 0 { "The water ran out." } else { "The jury finds against you." }
 }

@@ -29,3 +29,10 @@ test "the words come in order, and hold every letter of the speech" (speech: Tex
 
   expect letters == drops(speech)
 }
+
+test "which marks end a sentence, which join clauses, and which are only gaps" {
+  for mark in ".!?;:…\n".chars { expect meanings("{mark}") == [:stop] }
+  for mark in ",—–".chars { expect meanings("{mark}") == [:comma] }
+  for mark in " \t\r\u{a0}-\"“”()".chars { expect meanings("{mark}") == [] }
+  for mark in "0123456789#$%&'*+/<=>@[]^_|~".chars { expect meanings("{mark}") == [:unknown] }
+}
