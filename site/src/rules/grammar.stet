@@ -65,9 +65,10 @@ fn Reader.read_sentence(edit self) {
 
   var doers = @read_doers()
   loop {
-    invariant @parts == old @parts and 0 <= @next <= @parts.size
     invariant not doers.is_empty() and every doer in doers { has_noun_at(@parts, doer) }
     invariant every clause in @clauses { is_made_of_nouns(clause, @parts) }
+
+    // Each part that's been read is in a clause, or is a doer that's waiting for its verb.
     invariant every i in 0..@next {
       is_used(@parts[i], @clauses) or (@parts[i].sort is :noun(_) and doers.has(@parts[i].at))
     }

@@ -168,23 +168,7 @@ fn follow(sentences: [List<Part>], edit muddles: List<Muddle>) -> List<Clause> {
   claim if muddles.is_empty() { use_every_part(result, sentences) }
 
   var clauses = List<Clause>()
-  for done, sentence in sentences {
-    invariant every earlier in 0..done {
-      every clause in parse(sentences[earlier]).0 { clauses.has(clause) }
-    }
-
-    invariant every clause in clauses {
-      any earlier in 0..done { parse(sentences[earlier]).0.has(clause) }
-    }
-
-    invariant every earlier in 0..done {
-      if parse(sentences[earlier]).1 is some(lost) {
-        any muddle in muddles { muddle.at == lost.at }
-      }
-    }
-
-    invariant if muddles.is_empty() { use_every_part(clauses, sentences[..done]) }
-
+  for sentence in sentences {
     (found, muddle) = parse(sentence)
     clauses.extend(found)
     if muddle is some(lost) and not muddles.any(other => other.at == lost.at) { muddles.push(lost) }

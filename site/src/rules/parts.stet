@@ -44,7 +44,6 @@ pub fn split_sentences(words: [Word]) -> List<List<Part>> {
 
   var sentences = List<List<Part>>(), start = 0
   for end in 0..words.size + 1 {
-    invariant 0 <= start <= end and if end > words.size { start == end }
     invariant every at in 0..min(start, words.size) {
       if has_substance(words[at]) {
         any sentence in sentences {

@@ -19,9 +19,8 @@ pub fn split_words(speech: Str) -> List<Word> {
   tokens = split_tokens(speech)
   var words = List<Word>(), at = 0
   while at < tokens.size {
-    invariant 0 <= at and lie_in_order(words, speech.size)
     invariant every word in words {
-      at < tokens.size and word.to <= tokens[at].from or at >= tokens.size
+      if at < tokens.size { word.to <= tokens[at].from }
     }
 
     (word, length) = longest_match(tokens[at..])

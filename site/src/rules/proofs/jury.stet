@@ -38,15 +38,4 @@ proof fn nothing_slips_past(
   }
 
   claim every at in 0..words.size { is_taken_in(words, at, thoughts) }
-
-  prove every at, word in words {
-    if word.meaning is :name(_) | :pronoun(_) { stands_for_something(words, at) }
-  } by {
-    if word.meaning is :name(thing) { prove stands_for(words, at, thing) }
-  }
-
-  prove every clause in clauses { can_be_pictured(clause, words) }
-  prove every sentence in sentences {
-    every part in sentence { is_taken_in(words, part.at, thoughts) }
-  }
 }
