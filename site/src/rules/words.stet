@@ -12,13 +12,28 @@ pub spec fn lie_in_order(words: [Word], size: Int) -> Bool {
   }
 }
 
+// None of the letters from A to Z that come before `end` has been left out of the words.
+spec fn skip_no_letter(words: [Word], speech: Str, end: Int) -> Bool {
+  every byte in 0..min(end, speech.size) {
+    if speech[byte] is 'a'..='z' | 'A'..='Z' {
+      any word in words { word.from <= byte < word.to }
+    }
+  }
+}
+
 // Where phrases overlap the longest wins, so "gave chase to" has nothing to do with giving.
 pub fn split_words(speech: Str) -> List<Word> {
-  claim lie_in_order(result, speech.size)
+  claim lie_in_order(result, speech.size) and skip_no_letter(result, speech, speech.size)
 
   tokens = split_tokens(speech)
   var words = List<Word>(), at = 0
   while at < tokens.size {
+    invariant 0 <= at <= tokens.size and every taken in 0..at {
+      any word in words {
+        word.from <= tokens[taken].from and tokens[taken].to <= word.to
+      }
+    }
+
     invariant every word in words {
       if at < tokens.size { word.to <= tokens[at].from }
     }
@@ -49,12 +64,12 @@ fn longest_match(tokens: [Word]) -> (Word, Int) {
 // Splits at spaces and punctuation. Anything else belongs to a word, so that a stray digit or
 // symbol is reported and not skipped.
 fn split_tokens(speech: Str) -> List<Word> {
-  claim lie_in_order(result, speech.size)
+  claim lie_in_order(result, speech.size) and skip_no_letter(result, speech, speech.size)
 
   var tokens = List<Word>(), start = 0, end = 0
   for character in speech.chars {
-    invariant 0 <= start <= end and end + _rest.size == speech.size
-    invariant lie_in_order(tokens, start)
+    invariant 0 <= start <= end <= speech.size and _rest == speech.bytes[end..]
+    invariant lie_in_order(tokens, start) and skip_no_letter(tokens, speech, start)
 
     at = end
     end += character.utf8_size()
