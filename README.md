@@ -24,29 +24,45 @@ Where the brief is silent, the game decides these things:
 - Facts can be told in any order.
 - Sense plays no part in what fits, so in "Kleon hit him" he hits himself. "Kleon and Doris" is two named things, and isn't "they". "I" and "me" are always the speaker.
 - The jury knows a small English, in the past tense. Nouns need "the", "my" or "a", and "a" is only for one new thing that isn't yours. A comma can join clauses, but a list needs its "and", and has at most five items.
-- If a speech has more thoughts than there are jurors, the bubbles show the last eight. The tablet still labels every pronoun.
+- If a speech has more thoughts and muddles than there are jurors, the bubbles show the last eight. A clause that the jury can't follow isn't pictured. The tablet still labels every pronoun that stands for something, on two rows if labels would cover each other.
 - Fitting the pot earns one wreath, matching Lysias earns three, and getting halfway between earns two. He doesn't use lists, so he can sometimes be beaten.
+- A lot's address always deals the same facts, long speech and pot, in later versions too.
 
 ## What's proved
 
-These hold for every input, in calls that return.
+These hold for every input, in calls that return. They're about what the rules hand to the page, and not about what it then draws.
 
+**The water**
 - A speech's cost is the number of its characters that Unicode calls letters.
-- A pronoun stands for the nearest earlier name of its gender, and for nothing only if there's no such name. Everyone in every thought is the one that this rule gives for the word that put them there.
-- A speech is judged a win exactly when it fits the pot, the jury has no muddle, every required fact is among its thoughts, and it has no other thought.
+- The water cuts a speech off just before the first letter that there's no drop for. In court the jury hears no letter past that, and it hears out any speech that fits. The tablet's text runs dry at the cut for the water that it's given.
+
+**Pronouns**
+- A pronoun stands for the nearest earlier name of its gender, and for nothing only if there's no such name. One that stands for nothing always muddles the jury.
+- Everyone in every thought, and every figure in every bubble, is the one that this rule gives for the word that put them there. A figure has a tag exactly when that word is a pronoun, and the tag is that word.
+- A bubble shows only a thought or a muddle whose last word has been said. Every such thought has a bubble, unless it and those at or after its last word come to more than eight. The order of the bubbles is only tested.
+- The tablet's pieces make up the speech. Every pronoun that stands for something has a label, which is the jury's choice, and nothing else has one.
+
+**Winning**
+- A speech is judged a win exactly when it fits the pot, the jury has no muddle, every required fact is among its thoughts, and it has no other thought. The jury's mood, the headline and whether there's a fault to point out all agree with that.
+- The jury pictures every clause that the grammar finds, true or false, unless a pronoun in it stands for nothing. It makes none up. It's muddled wherever the grammar gets lost, and otherwise only by such a pronoun.
+- No letter from A to Z is left out of a speech's words. A winning speech has no unknown word, each of its names and pronouns stands for someone in a required fact, and each of its verbs is the deed of one.
 - No case can have a pot without a speech that wins with that pot. This is checked each time that a case is made, and the proof is that nothing gets round the check.
-- Recording a win leaves that case's best at the lower of the old best and the new cost.
+
+**Progress**
+- Recording a win leaves that case's best at the lower of the old best and the speech's cost, and recording a loss changes nothing. Neither touches another case's best or any draft, or takes a wreath away. Recording a draft changes only that draft.
+- A cost earns one, two or three wreaths just as the rule above says.
 
 ## What's only tested
 
-- Cutting a speech into words, each word's meaning and gender, the grammar that finds who did what and where the jury is muddled, and reading a thought as a fact. The claims above take these as given.
+- Where one word ends and the next begins, each word's meaning and gender, which noun the grammar takes for the doer, the target or the third party, and which sentences it refuses. The claims above take these as given. Every word is checked against a list that's written by hand. An orator with his own account of the pronouns makes up speeches, which the jury has to understand just as he meant them. Bad grammar is tried by examples.
 - That Lysias's speech passes the check. A test tries all 8 cases and all 999 lots, and that each long speech is true and too long. Nothing shows that his is the briefest possible.
-- Wreaths, briefer-word swaps, and where the water cuts a speech off.
-- The page: its counts, lists and labels, the delivery, saving, and the fit on a phone. Tests read the canvas's pixels for the water in both pots, the colors of the bubbles, and the figures and tags in a few of them. The other drawings were only looked at, and the sound has been run but not listened to.
+- That no lot has changed. All 999 are compared with digests of what was first published, and three are opened in the browser.
+- Briefer-word swaps, the wording of facts and advice, and that no speech makes the jury panic.
+- The page: that it gives the rules the right case and speech, its counts and lists, where its labels stand, the delivery, the browser's storage, and the fit on a phone. Tests read the canvas's pixels for the water in both pots, the colors of the bubbles, a point of each of the 17 figures, and where the tags hang in two of the plays. They can see that the lettering of a tag or a caption changes, but can't read it. The other drawings were only looked at, and the sound has been run but not listened to.
 
 ## The code
 
-- site/src/rules/ has no vars or views. A speech goes through `words`, `parts`, `grammar` and `pronouns` to the `jury`, and then to a `verdict`. `speechwriter` proposes a version, and `trial` checks it.
+- site/src/rules/ has no vars or views. A speech goes through `words`, `parts`, `grammar` and `pronouns` to the `jury`, and then to a `verdict`. `speechwriter` proposes a version, and `trial` checks it. Its proofs/ has the longer lemmas. A new word has to go in `english.tests` as well as the `lexicon`.
 - site/src/art/ paints the canvas from a `Scene`.
 - site/src/ has the views, starting from `app` and `courtroom`.
 
