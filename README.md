@@ -39,7 +39,7 @@ These hold for every input, in calls that return. They're about what the rules h
 **Pronouns**
 - A pronoun stands for the nearest earlier name of its gender, and for nothing only if there's no such name. One that stands for nothing always muddles the jury.
 - Everyone in every thought, and every figure in every bubble, is the one that this rule gives for the word that put them there. A figure has a tag exactly when that word is a pronoun, and the tag is that word.
-- A bubble shows only a thought or a muddle whose last word has been said. Every such thought has a bubble, unless it and those at or after its last word come to more than eight. The order of the bubbles is only tested.
+- A bubble shows only a thought or a muddle whose last word has been said. Every such thought has a bubble, unless more than eight thoughts and muddles have come from its last word on. The order of the bubbles is only tested.
 - The tablet's pieces make up the speech. Every pronoun that stands for something has a label, which is the jury's choice, and nothing else has one.
 
 **Winning**
