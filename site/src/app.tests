@@ -135,3 +135,10 @@ test "two tabs in different cases lose none of each other's wins or drafts" {
   expect first.texts(css(".best")) == ["Your best is 47."]
   expect first.value("Your speech") == second_speech
 }
+
+test "a case opens with its latest draft, whichever tab that was written in" {
+  (first, second) = (open_court("/?case=1"), open_court("/?case=2"))
+  second.type("Your speech", "Doris saw me, hit Kleon.")
+  first.click(case_link(2))
+  expect first.value("Your speech") == "Doris saw me, hit Kleon."
+}

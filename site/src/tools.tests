@@ -50,3 +50,14 @@ test "and it shows at once if that case has been opened again" {
   tab.click("Undo")
   expect tab.value("Your speech") == "Kleon took"
 }
+
+test "undoing a wipe doesn't lose what's been written since" {
+  tab = open_court()
+  tab.type("Your speech", "Kleon took")
+  tab.click("Wipe")
+  tab.type("Your speech", "Doris saw Kleon.")
+  tab.click("Undo")
+  expect tab.value("Your speech") == "Kleon took"
+  tab.click("Undo")
+  expect tab.value("Your speech") == "Doris saw Kleon."
+}
