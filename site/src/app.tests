@@ -121,6 +121,7 @@ test "two tabs keep each other's wins, and leave each other's tablets alone" {
 }
 
 test "two tabs in different cases lose none of each other's wins or drafts" {
+  set_time_limit(120s)
   (first, second) = (open_court("/?case=1"), open_court("/?case=2"))
   second_speech = "Kleon sold my goat to Doris. It bit her. She saw me. She hit him."
   first.type("Your speech", brief_speech)

@@ -19,13 +19,13 @@ const time_for_a_letter = 90ms
 
 pub view Courtroom(case: Case, on.next) {
   var phase = Phase.drafting
-  live speech = saved.drafts.get(case.title) else case.long_speech
+  live speech = saved.draft(case)
   live hearing = hear(@speech)
   live verdict = case.trial.judge(@hearing)
   live spent = @phase.spent(@speech)
   live is_delivering = @phase is :filling | :speaking(_)
 
-  fn rewrite(text: Str) { saved.keep_draft(case.title, text) }
+  task take_up_the_draft { saved.catch_up(case) }
 
   // A delivery or a verdict is for the words as they were.
   task back_to_drafting {
@@ -72,7 +72,7 @@ pub view Courtroom(case: Case, on.next) {
         speech={@speech}
         pieces={mark_up(@hearing, min(@spent, case.trial.pot))}
         is_delivering={@is_delivering}
-        on.write={rewrite(value)}
+        on.write={saved.keep_draft(case, value)}
       />
       if @phase == :decided {
         <Outcome trial={case.trial} hearing={@hearing} on.revise={revise()} on.next={on.next()}/>
@@ -87,7 +87,7 @@ pub view Courtroom(case: Case, on.next) {
         />
       }
       if @phase == :drafting {
-        <Tools hearing={@hearing} long_speech={case.long_speech} on.write={rewrite(value)}/>
+        <Tools case={case} hearing={@hearing}/>
       }
     </div>
     <aside>

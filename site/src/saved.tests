@@ -54,3 +54,18 @@ test "a draft can always be got back, unless the player was editing it" {
   tab.reload()
   expect tab.value("Your speech") == work
 }
+
+test "a tab's own drafts are never taken for another's, even if they couldn't be saved" {
+  tab = open_court("/?case=1")
+  tab.type("Your speech", "Doris")
+  tab.set_storage_full(each(false, true))
+  tab.type("Your speech", "Doris observed")
+  tab.hide()
+  tab.show()
+  tab.type("Your speech", work)
+  tab.click(css("nav a:nth-child(2)"))
+  tab.back()
+  expect tab.value("Your speech") == work and tab.count("Undo") == 0
+  tab.click("Wipe")
+  expect tab.count("Undo") == 1
+}

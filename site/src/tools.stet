@@ -1,19 +1,16 @@
 // Quick changes to the speech: briefer words, a clean tablet, or the long speech again.
 import icons { Icon }
-import widgets/toasts
+import ./rules/cases { Case }
 import ./rules/jury { Hearing }
 import ./rules/swaps { swaps_for, with_swap }
+import ./saved
 
-pub view Tools(hearing: Hearing, long_speech: Str, on.write: Text) {
+pub view Tools(case: Case, hearing: Hearing) {
   live offered = swaps_for(hearing)
 
-  action start_from(text: Text, notice: Text) {
-    overlap if running
-
-    before = copy hearing.speech
-    on.write(text)
+  fn start_from(speech: Str, notice: Str) {
+    saved.replace_draft(case, speech, notice)
     Window.focus("speech")
-    if await toasts.show_with_button(notice, "Undo") { await on.write(before) }
   }
 
   <section class="tools" tabindex="-1">
@@ -29,8 +26,8 @@ pub view Tools(hearing: Hearing, long_speech: Str, on.write: Text) {
       </button>
       <button
         class="ghost small"
-        disabled={hearing.speech == long_speech}
-        on.click={start_from(long_speech, "The long speech is back.")}
+        disabled={hearing.speech == case.long_speech}
+        on.click={start_from(case.long_speech, "The long speech is back.")}
       >
         <Icon name={icons.rotate_ccw}/>
         "Start over"
@@ -38,7 +35,7 @@ pub view Tools(hearing: Hearing, long_speech: Str, on.write: Text) {
     </header>
     <div class="swaps">
       for swap in @offered {
-        <button class="swap" on.click={on.write(with_swap(hearing, swap))}>
+        <button class="swap" on.click={saved.keep_draft(case, with_swap(hearing, swap))}>
           <span>"{swap.typed} → " <strong>{swap.briefer}</strong></span>
           <small>" −{swap.saving}"</small>
         </button>
