@@ -87,3 +87,17 @@ test "a double click neither skips the speech nor gives it twice" {
   wait(1s + 90ms * 4 + 45ms)
   expect verdict_shown(tab) == [] and tally(tab) == "5 of 43 drops"
 }
+
+test "the verdict doesn't hold against a speech what the water cut off" {
+  tab = open_court()
+  plead(tab, "Kleon stole my goat. Doris saw Kleon. My goat bit Kleon. I ate Doris. Zonk.")
+  expect tab.count(css(".mistaken")) == 0 and thoughts(tab).size == 3
+  expect verdict_shown(tab) == ["The water ran out.", "The speech is 13 letters too long."]
+  plead(tab, "I ate Doris. Zonk. Kleon stole my goat. Doris saw Kleon. My goat bit Kleon.")
+  expect verdict_shown(tab) == [
+    "The water ran out.",
+    "The jury doesn't know the word “Zonk”.",
+    "The jury has it wrong. It thinks: “I ate Doris.”",
+    "The speech is 13 letters too long.",
+  ]
+}
