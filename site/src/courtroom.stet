@@ -81,7 +81,7 @@ pub view Courtroom(case: Case, on.next) {
           phase={@phase}
           spent={@spent}
           pot={case.trial.pot}
-          fault={faults(@hearing, @verdict).first()}
+          fault={faults(case.trial, @hearing, :drafting).first()?.remark(@hearing)}
           on.deliver={@phase = :filling}
           on.skip={decide()}
         />

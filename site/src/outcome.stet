@@ -16,7 +16,9 @@ pub view Outcome(trial: Trial, hearing: Hearing, on.revise, on.next) {
     <div class="words" role="alert">
       <h2>{headline(@verdict)}</h2>
       if @verdict.is_won() { <p>{praise(@spent, trial.par())}</p> }
-      for fault in faults(hearing, @verdict) { <p>{fault}</p> }
+      for index, fault in faults(trial, hearing, :decided) key index {
+        <p>{fault.remark(hearing)}</p>
+      }
     </div>
     <button autofocus={not @verdict.is_won()} on.click={on.revise()}>"Revise it"</button>
     if @verdict.is_won() {

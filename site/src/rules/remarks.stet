@@ -1,29 +1,62 @@
 // What stands between a speech and a win, in words.
+import ./facts { Fact }
 import ./jury { Hearing }
-import ./verdict { Verdict }
+import ./muddles { Muddle }
+import ./scene { is_heard }
+import ./sitting { Phase, beliefs_so_far, bytes_heard }
+import ./trial { Trial }
+import ./verdict { Verdict, wins }
+import ./water { drops }
 
-// There's at most one remark of each kind, and the most pressing comes first.
-pub fn faults(hearing: Hearing, verdict: Verdict) -> List<Text> {
-  // The lectern says that a speech will do whenever there's no remark.
-  claim if verdict.is_muddled == not hearing.muddles.is_empty() {
-    result.is_empty() == verdict.is_won()
+pub type Fault = muddle(Muddle) | mistaken(Fact) | too_long(letters: Int) | untold(Fact)
+
+// There's at most one fault of each kind, and the most pressing comes first.
+pub fn faults(trial: Trial, hearing: Hearing, phase: Phase) -> List<Fault> {
+  // The lectern says that a speech will do whenever there's no fault.
+  claim if phase is :drafting | :decided {
+    result.is_empty() == wins(hearing, trial.facts, trial.pot)
   }
 
-  var remarks = List<Text>()
-  if hearing.muddles.first() is some(muddle) { remarks.push(hearing.advice_on(muddle)) }
-  if verdict.mistaken.first() is some(belief) {
-    remarks.push("The jury has it wrong. It thinks: “{belief.sentence()}”")
+  // Each fault is true of the jury as the player sees it, which may not have heard everything.
+  claim every fault in result {
+    match fault {
+      :muddle(muddle) => hearing.muddles.has(muddle)
+      :mistaken(fact) =>
+        beliefs_so_far(trial, hearing, phase).has(fact) and not trial.facts.has(fact)
+      :too_long(letters) => 0 < letters == drops(hearing.speech) - trial.pot
+      :untold(fact) => trial.facts.has(fact) and not beliefs_so_far(trial, hearing, phase).has(fact)
+    }
   }
 
-  if verdict.drops_left < 0 {
-    remarks.push("The speech is {(-verdict.drops_left).with_noun("letter", "letters")} too long.")
+  claim every fault in result {
+    if fault is :muddle(muddle) {
+      is_heard(hearing, muddle.at, bytes_heard(trial, hearing, phase))
+    }
   }
 
-  if verdict.untold.first() is some(fact) {
-    remarks.push("The jury hasn't heard: “{fact.sentence()}”")
+  // A false belief is always pointed out.
+  claim every fact: Fact {
+    if beliefs_so_far(trial, hearing, phase).has(fact) and not trial.facts.has(fact) {
+      any fault in result { fault is :mistaken(_) }
+    }
   }
 
-  remarks
+  verdict = trial.judge(hearing)
+  var found = List<Fault>()
+  if hearing.muddles.first() is some(muddle) { found.push(:muddle(muddle)) }
+  if verdict.mistaken.first() is some(belief) { found.push(:mistaken(belief)) }
+  if verdict.drops_left < 0 { found.push(:too_long(-verdict.drops_left)) }
+  if verdict.untold.first() is some(fact) { found.push(:untold(fact)) }
+  found
+}
+
+pub fn Fault.remark(self, hearing: Hearing) -> Text {
+  match self {
+    :muddle(muddle) => hearing.advice_on(muddle)
+    :mistaken(belief) => "The jury has it wrong. It thinks: “{belief.sentence()}”"
+    :too_long(letters) => "The speech is {letters.with_noun("letter", "letters")} too long."
+    :untold(fact) => "The jury hasn't heard: “{fact.sentence()}”"
+  }
 }
 
 pub fn headline(verdict: Verdict) -> Str {

@@ -18,7 +18,7 @@ pub fn Phase.spent(self, speech: Str) -> Int {
   }
 }
 
-fn bytes_heard(trial: Trial, hearing: Hearing, phase: Phase) -> Int {
+pub fn bytes_heard(trial: Trial, hearing: Hearing, phase: Phase) -> Int {
   spec speech = hearing.speech
   claim 0 <= result <= speech.size and speech.is_boundary(result)
   claim match phase {
