@@ -42,9 +42,17 @@ pub fn faults(trial: Trial, hearing: Hearing, phase: Phase) -> List<Fault> {
   }
 
   verdict = trial.judge(hearing)
+  heard = bytes_heard(trial, hearing, phase)
+  beliefs = beliefs_so_far(trial, hearing, phase)
   var found = List<Fault>()
-  if hearing.muddles.first() is some(muddle) { found.push(:muddle(muddle)) }
-  if verdict.mistaken.first() is some(belief) { found.push(:mistaken(belief)) }
+  if hearing.muddles.first_where(it => hearing.words[it.at].to <= heard) is some(muddle) {
+    found.push(:muddle(muddle))
+  }
+
+  if verdict.mistaken.first_where(it => beliefs.has(it)) is some(belief) {
+    found.push(:mistaken(belief))
+  }
+
   if verdict.drops_left < 0 { found.push(:too_long(-verdict.drops_left)) }
   if verdict.untold.first() is some(fact) { found.push(:untold(fact)) }
   found
