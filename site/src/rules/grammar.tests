@@ -113,3 +113,14 @@ test "a comma after an article joins nothing" {
   expect clauses("I sold Doris my poor, innocent goat") == ["i sell goat doris"]
   expect trouble("I saw it my poor, innocent goat bit me") == some(("goat", :join_missing))
 }
+
+test "a flourish between commas doesn't part a doer from his verb, or a buyer from his goods" {
+  expect clauses("Doris saw Kleon and my poor bleating quadruped, quite rightly, bit him")
+    == ["doris see kleon", "bleating quadruped bite him"]
+  expect clauses("Kleon sold Doris, alas, my goat") == ["kleon sell goat doris"]
+}
+
+test "what comes after “but” isn't another target" {
+  expect clauses("Kleon took my goat but Doris and Timon saw him")
+    == ["kleon steal goat", "doris see him", "timon see him"]
+}
