@@ -53,7 +53,7 @@ fn Orator.say_sentence(edit self) {
     joint = @pick([",", "then", "and", "but", ", and then"])
     @say(joint)
     if @rng.chance(0.5) {
-      doers = if joint is "," | "then" {
+      doers = if joint is "," | "then" | "but" {
         @say_nouns(is_subject: true)
       } else {
         [@say_noun(is_subject: true)]
@@ -151,9 +151,15 @@ fn Orator.say_list_joint(edit self, index: Int, count: Int) {
 }
 
 fn Orator.say(edit self, words: Str) {
-  if @rng.chance(0.1) { @speech.add("{@pick(english.empty_words)} ") }
+  if @rng.chance(0.1) { @say_flourish() }
   @speech.add(if @rng.chance(0.1) { words.upper_ascii() } else { words })
   @speech.add(@pick([" ", " ", " ", "  ", "\t", "\u{a0}", "-", " “", "” ", " (", ") ", `"`]))
+}
+
+// Like the long speeches, he often sets a flourish off with commas.
+fn Orator.say_flourish(edit self) {
+  flourish = @pick(english.empty_words)
+  @speech.add(if @rng.chance(0.5) { ", {flourish}, " } else { "{flourish} " })
 }
 
 fn Orator.pick<T: Copy>(edit self, choices: [T]) -> T { choices[@rng.below(choices.size)] }
