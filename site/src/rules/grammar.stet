@@ -94,14 +94,19 @@ fn Reader.read_predicate(edit self, doers: [Int]) {
   link = verbs[verbs.size - 1].link()
   var third: Int? = none
 
-  // In "sold Doris the goat", the third party comes first and needs no "to".
-  if link == some(:to) and @is_noun(@next + 1) and @parts[@next + 1].joint == :tight {
-    third = @read_object()
-  }
-
+  if link == some(:to) and @has_third_first() { third = @read_object() }
   targets = @read_targets()
   if third is none and link is some(needed) { third = @read_third(needed) }
   @clauses.extend(combinations(doers, verbs, targets, third))
+}
+
+// In "sold Doris the goat", the third party comes first and needs no "to".
+fn Reader.has_third_first(self) -> Bool {
+  @is_noun(@next + 1) and match @parts[@next + 1].joint {
+    :tight => true
+    :aside => @parts.get(@end_of_run(@next))?.sort != some(:link(:to))
+    else => false
+  }
 }
 
 // Each doer does each deed to each target.
@@ -170,7 +175,7 @@ fn Reader.read_verbs(edit self) -> List<Verb> {
 fn Reader.read_targets(edit self) -> List<Int> {
   if not @is_noun(@next) or @follows_and() { fail @muddle(:target_missing) }
   var end = @end_of_run(@next)
-  if end > @next + 1 and @is_verb(end) and @parts[end].joint == :tight { end -= 1 }
+  if end > @next + 1 and @is_verb(end) and @parts[end].joint is :tight | :aside { end -= 1 }
   while end > @next + 1 and @parts[end - 1].joint != :conjunction { end -= 1 }
   @read_nouns(end, :object)
 }
@@ -206,7 +211,7 @@ fn Reader.read_nouns(edit self, end: Int, place: Place) -> List<Int> {
 fn Reader.check_list(self, start: Int, end: Int) {
   last = @parts[end - 1]
   if end - start > longest_list { fail Muddle { at: last.at, trouble: :list_too_long } }
-  if end - start > 1 and last.joint != :conjunction {
+  if end - start > 1 and last.joint is not :conjunction | :but {
     fail Muddle { at: last.at, trouble: :and_missing }
   }
 }
@@ -216,13 +221,13 @@ fn Reader.end_of_run(self, start: Int) -> Int {
   claim result > start and every i in start + 1..result { @is_noun(i) }
 
   var end = start + 1
-  while @is_noun(end) and @parts[end].joint != :tight { end += 1 }
+  while @is_noun(end) and @parts[end].joint is not :tight | :but { end += 1 }
   end
 }
 
 fn Reader.is_noun(self, at: Int) -> Bool { @parts.get(at)?.sort is some(:noun(_)) }
 fn Reader.is_verb(self, at: Int) -> Bool { @parts.get(at)?.sort is some(:verb(_)) }
-fn Reader.follows_and(self) -> Bool { @parts.get(@next)?.joint == some(:conjunction) }
+fn Reader.follows_and(self) -> Bool { @parts.get(@next)?.joint is some(:conjunction | :but) }
 
 // Blames the next part, or the last if the sentence has run out. A part that's broken in itself
 // gives the better explanation.

@@ -124,3 +124,21 @@ test "what comes after “but” isn't another target" {
   expect clauses("Kleon took my goat but Doris and Timon saw him")
     == ["kleon steal goat", "doris see him", "timon see him"]
 }
+
+test "a flourish between commas still does for a comma where one is needed" {
+  expect clauses("I hit it, alas, he saw me, thereupon, bit me")
+    == ["i hit it", "he see me", "he bite me"]
+  expect clauses("I sold it, alas, him and them to her")
+    == ["i sell it her", "i sell him her", "i sell them her"]
+}
+
+test "one comma or “then” after a list of targets keeps the doer" {
+  joint = each(",", ", promptly", ", alas, then", ", then, alas,")
+  expect clauses("I hit him and it{joint} saw her") == ["i hit him", "i hit it", "i see her"]
+}
+
+test "“but” can join verbs, and not nouns" {
+  expect clauses("I saw but fled it") == ["i see it", "it chase i"]
+  expect trouble("Kleon but Doris hit me") == some(("doris", :verb_missing))
+  expect trouble("I hit him but her") == some(("her", :wrong_form))
+}

@@ -5,7 +5,9 @@ import ./lexicon { Article, Place, Verb }
 import ./muddles { Trouble }
 import ./words { Word }
 
-pub type Joint = tight | comma | conjunction
+// An aside is a flourish between commas. It can do for a comma, but parts nothing that belongs
+// together. "But" is like "and", except that it never joins nouns.
+pub type Joint = tight | aside | comma | conjunction | but
 
 // A noun is a name or a pronoun, and holds the place that its form ties it to, if any.
 pub type Sort = noun(Place?) | verb(Verb) | link(Link) | broken(Trouble)
@@ -70,18 +72,11 @@ fn parts_of(words: [Word], start: Int) -> List<Part> {
     }
   }
 
-  var parts = List<Part>(), joint = Joint.tight, article: Article? = none
+  var parts = List<Part>(), gap_start = start, article: Article? = none
   for at in start..words.size {
     sort: Sort = match words[at].meaning {
-      :flourish | :stop => continue
-      :comma => {
-        if joint == :tight and article is none { joint = :comma }
-        continue
-      }
-      :conjunction if leads_on(words[at + 1..]) => {
-        joint = :conjunction
-        continue
-      }
+      :flourish | :comma | :stop => continue
+      :conjunction if leads_on(words[at + 1..]) => continue
       :article(given) if next_meant(words[at + 1..])?.meaning is some(:name(_) | :unknown) => {
         article = given
         continue
@@ -95,12 +90,31 @@ fn parts_of(words: [Word], start: Int) -> List<Part> {
       :unknown => :broken(:unknown_word)
     }
 
-    parts.push(Part { at, sort, joint })
-    joint = :tight
+    parts.push(Part { at, sort, joint: joint_in(words[gap_start..at]) })
+    gap_start = at + 1
     article = none
   }
 
   parts
+}
+
+// The gap is the words between two parts. A comma after an article joins nothing.
+fn joint_in(gap: [Word]) -> Joint {
+  lead = gap[..gap.find_where(word => word.meaning is :article(_)) else gap.size]
+  if lead.any(word => word.text == "but") { return :but }
+  if lead.any(word => word.meaning == :conjunction) { return :conjunction }
+  first_comma = lead.find_where(word => word.meaning == :comma) else return :tight
+  if is_aside(lead[first_comma..]) { :aside } else { :comma }
+}
+
+// The words begin with a comma. There has to be another, and each has to close a flourish.
+fn is_aside(words: [Word]) -> Bool {
+  if words.any(word => word.text == "then") { return false }
+  for at in 1..words.size {
+    if words[at].meaning == :comma and words[at - 1].meaning != :flourish { return false }
+  }
+
+  words.count(word => word.meaning == :comma) > 1
 }
 
 fn leads_on(words: [Word]) -> Bool { next_meant(words) is not none }
