@@ -17,3 +17,11 @@ test "a swap saves what it says, and changes nothing that the jury believes" {
     expect 0 < swap.saving == drops(hearing.speech) - drops(swapped.speech)
   }
 }
+
+test "a swap doesn't leave bad English behind" {
+  expect after_first_swap("I broke an amphora.") == "I broke a jar."
+}
+
+test "the speaker isn't made “I” where the jury can't tell that from “me”" {
+  expect swaps_for(hear("Kleon nicked your humble petitioner.")) == []
+}
