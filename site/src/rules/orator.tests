@@ -198,3 +198,14 @@ test "a briefer word saves what it says, and never changes what he meant" (seed:
     expect 0 < swap.saving == drops(hearing.speech) - drops(swapped.speech)
   }
 }
+
+test "nor does one that's taken while the speech has a typo in it" (seed: u32) {
+  orator = orate(seed)
+  words = hear(orator.speech).words
+  at = words[Int(seed) % words.size].from
+  hearing = hear(orator.speech[..at] + "zonk " + orator.speech[at..])
+  for swap in swaps_for(hearing) {
+    mended = hear(with_swap(hearing, swap).replace("zonk ", ""))
+    expect mended.thoughts.map(thought => thought.fact()) == orator.meant and mended.muddles == []
+  }
+}

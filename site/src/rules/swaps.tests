@@ -1,4 +1,6 @@
 import ./docket { story_cases }
+import ./english
+import ./facts { capitalized }
 
 fn after_first_swap(speech: Str) -> Text {
   hearing = hear(speech)
@@ -24,4 +26,30 @@ test "a swap doesn't leave bad English behind" {
 
 test "the speaker isn't made “I” where the jury can't tell that from “me”" {
   expect swaps_for(hear("Kleon nicked your humble petitioner.")) == []
+}
+
+fn with_every_swap(speech: Str) -> Text {
+  var swapped: Text = speech
+  while swaps_for(hear(swapped)).first() is some(swap) {
+    briefer = with_swap(hear(swapped), swap)
+    expect 0 < swap.saving == drops(swapped) - drops(briefer)
+    swapped = briefer
+  }
+
+  swapped
+}
+
+fn with_a(noun: Str) -> Text {
+  if "aeiou".contains(noun[..1]) { "an {noun}" } else { "a {noun}" }
+}
+
+test "“a” or “an” still suits whichever word follows it" {
+  for (name, thing) in english.names.filter(it => it.1.can_take_a()) {
+    briefest = names_for(thing).min_by(it => drops(it)) else panic("everything has a name")
+    for lead in ["", "enormous ", "priceless "] {
+      expect with_every_swap("I saw {with_a(lead + name)}.") == "I saw {with_a(lead + briefest)}."
+      expect with_every_swap("{capitalized(with_a(lead + name))} hit me.")
+        == "{capitalized(with_a(lead + briefest))} hit me."
+    }
+  }
 }
