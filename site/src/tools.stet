@@ -41,7 +41,7 @@ pub view Tools(case: Case, hearing: Hearing) {
         </button>
       }
       if @offered.is_empty() {
-        <p>"None of the nouns or verbs on your tablet has a briefer form."</p>
+        <p>"There's no briefer word to offer just now."</p>
       }
     </div>
   </section>

@@ -13,7 +13,8 @@ pub fn swaps_for(hearing: Hearing) -> List<Swap> {
   for at, word in hearing.words {
     briefer = briefer_word(hearing, at) else continue
     first_use = Swap { phrase: word.text, typed: hearing.typed(at), briefer, saving: 0 }
-    swaps.get_or_insert(word.text, first_use).saving += drops(word.text) - drops(briefer)
+    saving = drops(word.text) - drops(briefer) + if an_before(hearing, at) is none { 0 } else { 1 }
+    swaps.get_or_insert(word.text, first_use).saving += saving
   }
 
   swaps.values()
@@ -25,6 +26,9 @@ pub fn with_swap(hearing: Hearing, swap: Swap) -> Text {
   for at, word in reverse hearing.words {
     if word.text == swap.phrase and briefer_word(hearing, at) is some(briefer) {
       speech = replaced(speech, word, briefer)
+      if an_before(hearing, at) is some(an) {
+        speech = replaced(speech, an, hearing.typed(at - 1)[..1])
+      }
     }
   }
 
@@ -37,9 +41,15 @@ fn briefer_word(hearing: Hearing, at: Int) -> Text? {
   if word.text == "me" or drops(briefest) >= drops(word.text) { return none }
   if word.meaning != :name(:speaker) { return briefest }
 
-  // Only the grammar can tell whether the speaker is "I" or "me" here.
-  muddles = hear(replaced(hearing.speech, word, "I")).muddles
-  if muddles.any(muddle => muddle.at == at and muddle.trouble == :wrong_form) { "me" } else { "I" }
+  // Only the grammar can tell whether the speaker is "I" or "me" here, and not while it's lost.
+  if not hearing.muddles.is_empty() { return none }
+  if hear(replaced(hearing.speech, word, "I")).muddles.is_empty() { "I" } else { "me" }
+}
+
+// None of the briefest nouns begins with a vowel, so an "an" right before one becomes "a".
+fn an_before(hearing: Hearing, at: Int) -> Word? {
+  word = try hearing.words.get(at - 1)
+  if word.text == "an" { word } else { none }
 }
 
 fn synonyms(meaning: Meaning) -> List<Text> {
