@@ -7,7 +7,7 @@ import widgets/toasts
 import ./courtroom { Courtroom }
 import ./help { Help }
 import ./rules/docket { story_cases }
-import ./rules/lots { Lot, case_for, highest_lot }
+import ./rules/lots { Lot, case_for, lots_to_draw }
 import ./saved
 import ./sound { SoundSwitch }
 import ./wreaths { Wreaths }
@@ -37,10 +37,9 @@ fn choice_in_address() -> Choice? {
 // Neither cases nor lots have a number 0.
 fn number_in_address(name: Str) -> Int { (router.query(name) else "").to_int() else 0 }
 
-// This can draw any lot but the one that's open.
 fn draw_lot() {
-  current = if @chosen is :lot(lot) { lot } else { 0 }
-  router.push("?lot={(current + Random.below(highest_lot - 1)) % highest_lot + 1}")
+  lots = lots_to_draw(if @chosen is :lot(lot) { lot } else { none })
+  router.push("?lot={lots[Random.below(lots.size)]}")
 }
 
 fn go_on() {

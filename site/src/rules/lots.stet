@@ -19,6 +19,11 @@ pub fn case_for(lot: Lot) -> Case {
   Filing("Lot {lot}", lesson, facts, long_speech, spare: u8(facts.size + 2)).admit()
 }
 
+pub fn lots_to_draw(open: Lot?) -> List<Int> {
+  current = open else 0
+  List.filled_by(highest_lot - 1, step => (current + step) % highest_lot + 1)
+}
+
 // A small cast keeps running into itself, which is what makes the pronouns tricky.
 fn draw_cast(edit rng: Rng) -> List<Thing> {
   var cast: List<Thing> = [:goat]

@@ -63,3 +63,8 @@ test "every lot still has the facts, the pot and the long speech that it was pub
 }
 
 expect published_digests.size * lots_in_a_batch == highest_lot
+
+test "any lot can be drawn from the story, and any other from a lot" {
+  expect lots_to_draw(none).has(999) and lots_to_draw(none).size == 999
+  expect not lots_to_draw(451).has(451) and lots_to_draw(451).size == 998
+}
