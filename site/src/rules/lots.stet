@@ -20,6 +20,11 @@ pub fn case_for(lot: Lot) -> Case {
 }
 
 pub fn lots_to_draw(open: Lot?) -> List<Int> {
+  // Any lot can come up but the one that's open, and nothing else can.
+  claim every number: Int {
+    result.has(number) == (1 <= number <= highest_lot and open != some(number))
+  }
+
   current = open else 0
   List.filled_by(highest_lot - 1, step => (current + step) % highest_lot + 1)
 }
