@@ -25,8 +25,12 @@ pub fn lots_to_draw(open: Lot?) -> List<Int> {
     result.has(number) == (1 <= number <= highest_lot and open != some(number))
   }
 
-  current = open else 0
-  List.filled_by(highest_lot - 1, step => (current + step) % highest_lot + 1)
+  var lots = List<Int>()
+  for lot in 1..=highest_lot {
+    if open != some(lot) { lots.push(lot) }
+  }
+
+  lots
 }
 
 // A small cast keeps running into itself, which is what makes the pronouns tricky.
