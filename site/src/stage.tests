@@ -209,3 +209,18 @@ test "a bubble has a caption, which follows the thought and not its wording" {
   expect caption(tab, "Myrto fled old Timon.") == chased
   expect caption(tab, "Myrto chased Timon.") != chased
 }
+
+// How much of a line along the top of the second juror's bubble is taken up by tags.
+fn width_of_tags(tab: BrowserTab, speech: Str) -> Int {
+  picture(tab, speech)
+  List
+    .filled_by(22, step => paint_at(tab, 584.0 + 4.0 * F64(step), 47.2))
+    .count(it => it == tag_teal)
+}
+
+test "the tag of what's hidden isn't covered by the tag of its hiding place" {
+  tab = still_court()
+  one = width_of_tags(tab, "Doris saw my goat. Kleon hid my goat in her.")
+  both = width_of_tags(tab, "Doris saw my goat. Kleon hid it in her.")
+  expect one >= 5 and both >= one + 3
+}
