@@ -2,15 +2,15 @@
 import ../rules/scene { Actor, Bubble, Picture }
 import ./brush { Brush, deep_water, glaze, ivory, wine }
 import ./effects { draw_effect }
-import ./figures { draw_figure, height }
-import ./mime { Pose, act_out, climax, ramp }
+import ./figures { draw_figure }
+import ./mime { Pose, climax, ramp }
+import ./staging { Tag, figure_scale, stage, tag_height, tags_for }
 
 const outline = "M-70,-134 H70 Q95,-134 95,-109 V-25 Q95,0 70,0 H-70 Q-95,0 -95,-25 V-109 "
   + "Q-95,-134 -70,-134Z"
 
 const wrong_ground = "#fbd5c6"
 const ground_y = -26.0
-const figure_scale = 0.76
 const play_seconds = 3.0
 
 // The origin is the middle of the bubble's lower edge. `age` is how many seconds the juror has had
@@ -44,14 +44,12 @@ fn draw_puzzle(brush: Brush, word: Str) {
 }
 
 fn draw_picture(brush: Brush, picture: Picture, t: F64) {
-  play = act_out(picture.deed, t, height(picture.target.thing) * figure_scale)
-  var cast: List<(Actor, Pose)> = [(picture.target, play.target), (picture.doer, play.doer)]
-  if picture.third is some(third) { cast.push((third, play.third)) }
+  (cast, effect) = stage(picture, t)
   brush.at(0.0, ground_y, () => {
     brush.line("#b99a70", 1.5, "M-95,0.5 H95")
     for (actor, pose) in cast { draw_actor(brush, actor, pose) }
-    draw_effect(brush, play.effect, t)
-    for (actor, pose) in cast { draw_tag(brush, actor, pose) }
+    draw_effect(brush, effect, t)
+    for tag in tags_for(cast) { draw_tag(brush, tag) }
   })
 
   color = if picture.is_true { glaze } else { wine }
@@ -79,14 +77,11 @@ fn draw_half(brush: Brush, actor: Actor, pose: Pose, side: F64) {
   }, tilt: 20.0 * side * pose.split)
 }
 
-// A juror shows what he took a pronoun to mean by hanging the word over it.
-fn draw_tag(brush: Brush, actor: Actor, pose: Pose) {
-  word = actor.pronoun else return
-  top = max(pose.y - height(actor.thing) * pose.scale * figure_scale - 3.0, -81.0)
-  reach = 3.5 * F64(word.size)
-  brush.at((pose.x + pose.tag_shift).clamp(-64.0, 64.0), top, () => {
-    brush.line(deep_water, 19.0, "M{-reach},-14.5 H{reach}")
+fn draw_tag(brush: Brush, tag: Tag) {
+  brush.at(tag.x, tag.y, () => {
+    reach = (tag.width() - tag_height) / 2.0
+    brush.line(deep_water, tag_height, "M{-reach},-14.5 H{reach}")
     brush.fill(deep_water, "M-5,-6 H5 L0,0Z")
-    brush.write("#ffffff", word, 0.0, -9.5, 16.0, room: 2.0 * reach + 10.0)
+    brush.write("#ffffff", tag.word, 0.0, -9.5, 16.0, room: 2.0 * reach + 10.0)
   })
 }
