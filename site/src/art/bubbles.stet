@@ -81,7 +81,8 @@ fn draw_tag(brush: Brush, tag: Tag) {
   brush.at(tag.x, tag.y, () => {
     reach = (tag.width() - tag_height) / 2.0
     brush.line(deep_water, tag_height, "M{-reach},-14.5 H{reach}")
-    brush.fill(deep_water, "M-5,-6 H5 L0,0Z")
+    tip = tag.points_at - tag.x
+    brush.fill(deep_water, "M{tip.clamp(-reach, reach) - 5.0},-6 h10 L{tip},0Z")
     brush.write("#ffffff", tag.word, 0.0, -9.5, 16.0, room: 2.0 * reach + 10.0)
   })
 }

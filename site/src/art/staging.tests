@@ -22,6 +22,10 @@ test "all through every play, each tag is in the bubble and clear of the others"
     (cast, _) = stage(Picture { doer, deed, target, third, is_true: true }, F64(step) / 100.0)
     tags = tags_for(cast)
     expect tags.size == cast.size
+    for (_, pose) in cast {
+      expect tags.any(tag => (tag.points_at - pose.x - pose.tag_shift).abs() <= 8.0)
+    }
+
     for tag in tags {
       expect tag.x.abs() + tag.width() / 2.0 < 90.0 and tag.y >= -81.0
       expect tags.count(other => overlap(tag, other)) == 1
