@@ -11,6 +11,16 @@ It's written in Stet, whose pages are experimental. It has been tried only in Ch
     stet test           # runs the tests
     stet release        # writes the site to site/dist
 
+## Questions for the owner
+
+The brief doesn't settle these, and each can cost a player something.
+
+1. **Where does a new clause begin, if it could begin at either "and"?** At the last. So in "Kleon hit me, and Doris and Timon saw him", Kleon hits Doris. The jury could instead go by the comma, or be muddled and say so.
+2. **Can "Kleon and Doris" be "they"?** Not now, so "they" goes back to the last plural thing, such as the geese. The pair could count as one named thing.
+3. **Should a winning speech be kept?** Only its cost is, so trying to shorten it writes over it.
+4. **Should the jury forget the rest of a sentence that the water cuts off?** It shows nothing past the cut, but its grammar reads on, so a mistake just past the cut can cost it a thought from before. Such a speech loses either way.
+5. **Must every pronoun have a bubble?** Past eight thoughts, or in a clause that the jury can't follow, only the tablet shows the choice.
+
 ## The rules
 
 1. **Each letter costs exactly one drop,** in any alphabet. Everything else is free.
@@ -23,9 +33,11 @@ Where the brief is silent, the game decides these things:
 - A speech also loses if the jury believes anything else, or can't follow some part of it.
 - Facts can be told in any order.
 - Sense plays no part in what fits, so in "Kleon hit him" he hits himself. "Kleon and Doris" is two named things, and isn't "they". "I" and "me" are always the speaker.
-- The jury knows a small English, in the past tense. Nouns need "the", "my" or "a", and "a" is only for one new thing that isn't yours. A comma can join clauses, but a list needs its "and", and has at most five items.
+- The jury knows a small English, in the past tense. Nouns need "the", "my" or "a", and "a" is only for one new thing that isn't yours. A comma can join clauses, but a list needs its "and", and has at most five items. "But" joins clauses or verbs, and never nouns. A flourish between commas doesn't part a doer from the verb, so in "Kleon hit me and Doris, alas, saw him" it's Doris who sees.
+- The tablet holds 1,000 characters.
 - If a speech has more thoughts and muddles than there are jurors, the bubbles show the last eight. A clause that the jury can't follow isn't pictured. The tablet still labels every pronoun that stands for something, on two rows if labels would cover each other.
 - Fitting the pot earns one wreath, matching Lysias earns three, and getting halfway between earns two. He doesn't use lists, so he can sometimes be beaten.
+- A case opens at its latest draft, from whichever tab, and another tab never changes a tablet that's open. Wiping, starting over, undoing and writing over another tab's draft each offer **Undo**. If two tabs save within a few milliseconds, one of the saves may be lost.
 - A lot's address always deals the same facts, long speech and pot, in later versions too.
 
 ## What's proved
@@ -34,7 +46,7 @@ These hold for every input, in calls that return. They're about what the rules h
 
 **The water**
 - A speech's cost is the number of its characters that Unicode calls letters.
-- The water cuts a speech off just before the first letter that there's no drop for. In court the jury hears no letter past that, and it hears out any speech that fits. The tablet's text runs dry at the cut for the water that it's given.
+- The water cuts a speech off just before the first letter that there's no drop for. In court the jury shows no thought or muddle that ends past that, and it hears out any speech that fits. The tablet's text runs dry at the cut for the water that it's given.
 
 **Pronouns**
 - A pronoun stands for the nearest earlier name of its gender, and for nothing only if there's no such name. One that stands for nothing always muddles the jury.
@@ -44,6 +56,7 @@ These hold for every input, in calls that return. They're about what the rules h
 
 **Winning**
 - A speech is judged a win exactly when it fits the pot, the jury has no muddle, every required fact is among its thoughts, and it has no other thought. The jury's mood, the headline and whether there's a fault to point out all agree with that.
+- Each fault that's pointed out is real: a muddle or a false belief from words that have been said, a required fact that the jury doesn't have, or just how many letters too long the speech is. If the jury has a false belief, one is pointed out.
 - The jury pictures every clause that the grammar finds, true or false, unless a pronoun in it stands for nothing. It makes none up. It's muddled wherever the grammar gets lost, and otherwise only by such a pronoun.
 - No letter from A to Z is left out of a speech's words. A winning speech has no unknown word, each of its names and pronouns stands for someone in a required fact, and each of its verbs is the deed of one.
 - No case can have a pot without a speech that wins with that pot. This is checked each time that a case is made, and the proof is that nothing gets round the check.
@@ -52,13 +65,16 @@ These hold for every input, in calls that return. They're about what the rules h
 - Recording a win leaves that case's best at the lower of the old best and the speech's cost, and recording a loss changes nothing. Neither touches another case's best or any draft, or takes a wreath away. Recording a draft changes only that draft.
 - A cost earns one, two or three wreaths just as the rule above says.
 
+**Lots**
+- A lot is drawn from a list that has every lot but the open one, and nothing else.
+
 ## What's only tested
 
 - Where one word ends and the next begins, each word's meaning and gender, which noun the grammar takes for the doer, the target or the third party, and which sentences it refuses. The claims above take these as given. Every word is checked against a list that's written by hand. An orator with his own account of the pronouns makes up speeches, which the jury has to understand just as he meant them. Bad grammar is tried by examples.
 - That Lysias's speech passes the check. A test tries all 8 cases and all 999 lots, and that each long speech is true and too long. Nothing shows that his is the briefest possible.
 - That no lot has changed. All 999 are compared with digests of what was first published, and three are opened in the browser.
 - Briefer-word swaps, the wording of facts and advice, and that no speech makes the jury panic.
-- The page: that it gives the rules the right case and speech, its counts and lists, where its labels stand, the delivery, the browser's storage, and the fit on a phone. Tests read the canvas's pixels for the water in both pots, the colors of the bubbles, a point of each of the 17 figures, and where the tags hang in two of the plays. They can see that the lettering of a tag or a caption changes, but can't read it. The other drawings were only looked at, and the sound has been run but not listened to.
+- The page: that it gives the rules the right case and speech, its counts and lists, where its labels stand, the delivery, the browser's storage, that a draft which is written over can be got back, that the tags in a bubble keep clear of each other, and the fit on a phone. Tests read the canvas's pixels for the water in both pots, the colors of the bubbles, a point of each of the 17 figures, and where the tags hang in three of the plays. They can see that the lettering of a tag or a caption changes, but can't read it. The other drawings were only looked at, and the sound has been run but not listened to.
 
 ## The code
 
