@@ -56,7 +56,7 @@ These hold for every input, in calls that return. They're about what the rules h
 
 **Winning**
 - A speech is judged a win exactly when it fits the pot, the jury has no muddle, every required fact is among its thoughts, and it has no other thought. The jury's mood, the headline and whether there's a fault to point out all agree with that.
-- Each fault that's pointed out is real: a muddle or a false belief from words that have been said, a required fact that the jury doesn't have, or just how many letters too long the speech is. If the jury has a false belief, one is pointed out.
+- Each fault that's pointed out is real: a muddle or a false belief from words that have been said, a required fact that the jury doesn't have, or just how many letters too long the speech is. If the jury has any false belief, one is among the faults.
 - The jury pictures every clause that the grammar finds, true or false, unless a pronoun in it stands for nothing. It makes none up. It's muddled wherever the grammar gets lost, and otherwise only by such a pronoun.
 - No letter from A to Z is left out of a speech's words. A winning speech has no unknown word, each of its names and pronouns stands for someone in a required fact, and each of its verbs is the deed of one.
 - No case can have a pot without a speech that wins with that pot. This is checked each time that a case is made, and the proof is that nothing gets round the check.
