@@ -101,3 +101,16 @@ test "the verdict doesn't hold against a speech what the water cut off" {
     "The speech is 13 letters too long.",
   ]
 }
+
+test "a list of doers after “, and” can win the banquet" {
+  tab = open_court("/?case=7")
+  plead(
+    tab,
+    "Kleon gave Timon my goat, and he and Myrto kissed it. It ate my figs, broke a jar, a lyre and "
+      + "a cart.",
+  )
+  expect verdict_shown(tab)
+    == ["The jury finds for you!", "You took 74 drops, and beat Lysias by 9!"]
+  expect wreaths(tab) == "3 of 3 wreaths"
+  expect tab.texts(css(".marked small")) == ["Timon", "goat", "goat"]
+}

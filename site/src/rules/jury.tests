@@ -56,3 +56,33 @@ test "any text at all can be heard and advised on" (speech: Text) {
   hearing = hear(speech)
   for muddle in hearing.muddles { expect not hearing.advice_on(muddle).is_empty() }
 }
+
+fn thinks(speech: Str) -> List<Text> { hear(speech).thoughts.map(it => it.fact().sentence()) }
+
+fn advice_for(speech: Str) -> List<Text> {
+  hearing = hear(speech)
+  hearing.muddles.map(muddle => hearing.advice_on(muddle))
+}
+
+test "a list of doers can follow “, and”" {
+  pair = "Kleon took my goat, and Doris and I saw him."
+  expect thinks(pair) == ["Kleon stole my goat.", "Doris saw Kleon.", "I saw Kleon."]
+  three = "Kleon took my goat, and Doris, Myrto, and I saw him."
+  expect thinks(three)
+    == ["Kleon stole my goat.", "Doris saw Kleon.", "Myrto saw Kleon.", "I saw Kleon."]
+  expect advice_for(pair) == [] and advice_for(three) == []
+}
+
+test "the last “, and” begins the clause, but not if it would leave half a list" {
+  expect thinks("Kleon took my goat, and the jar, and Doris saw him.")
+    == ["Kleon stole my goat.", "Kleon stole the jar.", "Doris saw Kleon."]
+  expect thinks("Kleon hit me, Timon, and Doris and Myrto saw him.")
+    == ["Kleon hit me.", "Kleon hit Timon.", "Kleon hit Doris.", "Myrto saw Timon."]
+}
+
+test "the jury goes by the comma, and not by sense" {
+  expect thinks("Kleon took my goat and Doris and Myrto saw him.")
+    == ["Kleon stole my goat.", "Kleon stole Doris.", "Myrto saw Kleon."]
+  expect thinks("Kleon took my goat, and the jar and Doris saw him.")
+    == ["Kleon stole my goat.", "The jar saw Kleon.", "Doris saw Kleon."]
+}
