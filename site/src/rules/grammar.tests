@@ -142,3 +142,58 @@ test "“but” can join verbs, and not nouns" {
   expect trouble("Kleon but Doris hit me") == some(("doris", :verb_missing))
   expect trouble("I hit him but her") == some(("her", :wrong_form))
 }
+
+// Every way to join a run of nouns. A run has the joint that comes before each noun but its first.
+fn runs_of(noun_count: Int) -> List<List<Text>> {
+  var runs: List<List<Text>> = [[]]
+  for _ in 1..noun_count {
+    runs = runs.flat_map(run => [",", " and", ", and"].map(joint => run + [Text(joint)]))
+  }
+
+  runs
+}
+
+// How many of the nouns are targets, by the README's rule.
+fn targets_in(run: [Text]) -> Int {
+  counts = List.filled_by(run.size, index => index + 1)
+  whole = counts.filter(count => count == 1 or run[count - 2].ends_with("and"))
+  by_comma = whole.filter(count => {
+    run[count - 1] == ", and" and (count == run.size or run[run.size - 1].ends_with("and"))
+  })
+
+  by_comma.last() else whole[whole.size - 1]
+}
+
+test "however nouns run on from targets into doers, the clause begins where the rule says" {
+  noun_count = each(2..=10)
+  for run in runs_of(noun_count) {
+    speech = "Kleon hit it" + run.map(joint => "{joint} it").join("") + " saw me"
+    targets = targets_in(run)
+    doers = noun_count - targets
+    if targets > 5 or doers > 5 {
+      expect trouble(speech) == some(("it", :list_too_long))
+    } else if doers > 1 and run[run.size - 1] == "," {
+      expect trouble(speech) == some(("it", :and_missing))
+    } else {
+      expect clauses(speech)
+        == List.filled(targets, Text("kleon hit it")) + List.filled(doers, Text("it see me"))
+      expect trouble(speech) is none
+    }
+  }
+}
+
+test "only a comma before the “and” decides, whatever flourishes are round it" {
+  decisive = each(", and", " — and", " then and", ", alas, and", ", alas and", ", and then")
+  expect clauses("I hit him{decisive} Doris and Timon saw it")
+    == ["i hit him", "doris see it", "timon see it"]
+  idle = each(" and", " and,", " and then", " and, alas,", " and poor, innocent")
+  expect clauses("I hit him{idle} Doris and Timon saw it")
+    == ["i hit him", "i hit doris", "timon see it"]
+}
+
+test "the comma leaves a list of targets alone if no new doer follows" {
+  expect clauses("I hit him, and Doris and Timon, saw it")
+    == ["i hit him", "i hit doris", "i hit timon", "i see it"]
+  expect clauses("I sold it, and him and them to her")
+    == ["i sell it her", "i sell him her", "i sell them her"]
+}

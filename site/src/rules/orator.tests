@@ -10,6 +10,7 @@ import ./verdict { judge }
 import ./water { drops }
 
 // `meant` has the facts that he has told, and `pronouns_meant` what each of his pronouns was for.
+// A parted pair is two nouns with a comma before their "and", as in "my goat, and the jar".
 type Orator {
   rng: Rng,
   cast: List<Thing>,
@@ -17,6 +18,7 @@ type Orator {
   named: List<Thing> = [],
   meant: List<Fact> = [],
   pronouns_meant: List<Thing> = [],
+  ends_in_parted_pair: Bool = false,
 }
 
 // The forms for before the verb and for after it.
@@ -49,21 +51,26 @@ fn Orator.say_sentence(edit self) {
   var doers = @say_nouns(is_subject: true)
   @say_predicate(doers)
   while @rng.chance(0.5) {
-    // After "and", a list of new doers would sound like more targets.
-    joint = @pick([",", "then", "and", "but", ", and then"])
+    joint = @pick([",", "then", "and", "but", ", and", "— and", ", and then"])
     @say(joint)
-    if @rng.chance(0.5) {
-      doers = if joint is "," | "then" | "but" {
-        @say_nouns(is_subject: true)
-      } else {
-        [@say_noun(is_subject: true)]
-      }
-    }
-
+    if @rng.chance(0.5) { doers = @say_new_doers(joint) else doers }
     @say_predicate(doers)
   }
 
   @say(@pick([".", "!", "?", ";", ":", "…", "\n"]))
+}
+
+// He says only what can be taken one way. After a bare "and", a list of doers would sound like more
+// targets. And beside other nouns, the comma in a parted pair can sound like the start of a clause.
+fn Orator.say_new_doers(edit self, joint: Str) -> List<Thing>? {
+  match joint {
+    "but" => @say_nouns(is_subject: true)
+    "and" if @ends_in_parted_pair => none
+    "and" => [@say_noun(is_subject: true)]
+    "," | "then" if @ends_in_parted_pair => [@say_noun(is_subject: true)]
+    "," | "then" => @say_nouns(is_subject: true)
+    else => @say_nouns(is_subject: true, can_part_a_pair: false)
+  }
 }
 
 fn Orator.say_predicate(edit self, doers: [Thing]) {
@@ -102,18 +109,27 @@ fn Orator.say_predicate(edit self, doers: [Thing]) {
   }
 }
 
-fn Orator.say_nouns(edit self, is_subject: Bool) -> List<Thing> {
+fn Orator.say_nouns(edit self, is_subject: Bool, can_part_a_pair: Bool = true) -> List<Thing> {
   var things = List<Thing>()
   count = @list_size()
   for index in 0..count {
-    @say_list_joint(index, count)
+    joint_start = @speech.size
+    if count == 2 and index == 1 and not can_part_a_pair {
+      @speech.add("and ")
+    } else {
+      @say_list_joint(index, count)
+    }
+
+    is_parted = count == 2 and @speech[joint_start..].has(',')
     things.push(@say_noun(is_subject))
+    @ends_in_parted_pair = is_parted
   }
 
   things
 }
 
 fn Orator.say_noun(edit self, is_subject: Bool) -> Thing {
+  @ends_in_parted_pair = false
   thing = @pick(copy @cast)
   forms = pronouns_for(thing)
   pronoun = if is_subject { forms.0 } else { forms.1 }
