@@ -170,14 +170,33 @@ fn Reader.read_verbs(edit self) -> List<Verb> {
   verbs
 }
 
-// The targets run as far as the last "and". But a noun that has a verb right after it begins a new
-// clause, so in "Kleon hit me and Doris saw him", Doris isn't hit.
+// The targets run as far as the last "and". But if a verb comes right after the nouns, some of them
+// are its doers. A comma can say which, and otherwise the targets only stop short of the last noun,
+// so in "Kleon hit me and Doris saw him", Doris isn't hit.
 fn Reader.read_targets(edit self) -> List<Int> {
   if not @is_noun(@next) or @follows_and() { fail @muddle(:target_missing) }
   var end = @end_of_run(@next)
-  if end > @next + 1 and @is_verb(end) and @parts[end].joint is :tight | :aside { end -= 1 }
-  while end > @next + 1 and @parts[end - 1].joint != :conjunction { end -= 1 }
+  if end > @next + 1 and @is_verb(end) and @parts[end].joint is :tight | :aside {
+    end = @clause_at_comma(@next, end) else (end - 1)
+  }
+
+  while not @is_whole(@next, end) { end -= 1 }
   @read_nouns(end, :object)
+}
+
+// The noun after the last ", and" that leaves each side whole.
+fn Reader.clause_at_comma(self, start: Int, end: Int) -> Int? {
+  for at in reverse start + 1..end {
+    if @parts[at].joint != :conjunction(follows_comma: true) { continue }
+    if @is_whole(start, at) and @is_whole(at, end) { return at }
+  }
+
+  none
+}
+
+// There's just one noun, or a list that has "and" before its last.
+fn Reader.is_whole(self, start: Int, end: Int) -> Bool {
+  end == start + 1 or @parts[end - 1].joint is :conjunction(_)
 }
 
 fn Reader.read_third(edit self, link: Link) -> Int {
@@ -211,7 +230,7 @@ fn Reader.read_nouns(edit self, end: Int, place: Place) -> List<Int> {
 fn Reader.check_list(self, start: Int, end: Int) {
   last = @parts[end - 1]
   if end - start > longest_list { fail Muddle { at: last.at, trouble: :list_too_long } }
-  if end - start > 1 and last.joint is not :conjunction | :but {
+  if end - start > 1 and last.joint is not :conjunction(_) | :but {
     fail Muddle { at: last.at, trouble: :and_missing }
   }
 }
@@ -227,7 +246,7 @@ fn Reader.end_of_run(self, start: Int) -> Int {
 
 fn Reader.is_noun(self, at: Int) -> Bool { @parts.get(at)?.sort is some(:noun(_)) }
 fn Reader.is_verb(self, at: Int) -> Bool { @parts.get(at)?.sort is some(:verb(_)) }
-fn Reader.follows_and(self) -> Bool { @parts.get(@next)?.joint is some(:conjunction | :but) }
+fn Reader.follows_and(self) -> Bool { @parts.get(@next)?.joint is some(:conjunction(_) | :but) }
 
 // Blames the next part, or the last if the sentence has run out. A part that's broken in itself
 // gives the better explanation.

@@ -7,7 +7,7 @@ import ./words { Word }
 
 // An aside is a flourish between commas. It can do for a comma, but parts nothing that belongs
 // together. "But" is like "and", except that it never joins nouns.
-pub type Joint = tight | aside | comma | conjunction | but
+pub type Joint = tight | aside | comma | conjunction(follows_comma: Bool) | but
 
 // A noun is a name or a pronoun, and holds the place that its form ties it to, if any.
 pub type Sort = noun(Place?) | verb(Verb) | link(Link) | broken(Trouble)
@@ -102,7 +102,10 @@ fn parts_of(words: [Word], start: Int) -> List<Part> {
 fn joint_in(gap: [Word]) -> Joint {
   lead = gap[..gap.find_where(word => word.meaning is :article(_)) else gap.size]
   if lead.any(word => word.text == "but") { return :but }
-  if lead.any(word => word.meaning == :conjunction) { return :conjunction }
+  if lead.find_where(word => word.meaning == :conjunction) is some(at) {
+    return :conjunction(follows_comma: lead[..at].any(word => word.meaning == :comma))
+  }
+
   first_comma = lead.find_where(word => word.meaning == :comma) else return :tight
   if is_aside(lead[first_comma..]) { :aside } else { :comma }
 }
