@@ -86,3 +86,16 @@ test "the jury goes by the comma, and not by sense" {
   expect thinks("Kleon took my goat, and the jar and Doris saw him.")
     == ["Kleon stole my goat.", "The jar saw Kleon.", "Doris saw Kleon."]
 }
+
+test "a part that the clause has no place for is to be left out" {
+  speech = each("Kleon stole my goat from me.", "Kleon stole my goat, from me.")
+  expect thinks(speech) == ["Kleon stole my goat."]
+  expect advice_for(speech) == ["The jury can't use “from” here. Leave that part out."]
+  expect advice_for("Kleon hit me in the cart.")
+    == ["The jury can't use “in” here. Leave that part out."]
+}
+
+test "a clause that isn't complete still asks for its own link" {
+  expect advice_for("Kleon sold my goat from Doris.")
+    == ["At “from”, the jury is waiting for “to” and a name."]
+}
