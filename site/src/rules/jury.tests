@@ -99,3 +99,34 @@ test "a clause that isn't complete still asks for its own link" {
   expect advice_for("Kleon sold my goat from Doris.")
     == ["At “from”, the jury is waiting for “to” and a name."]
 }
+
+// One for each way in which a clause can end.
+const complete_clauses: List<Text> = [
+  "Kleon hit me",
+  "Kleon fled the dog",
+  "Kleon hit me, the dog and the mule",
+  "Kleon hit me, and Doris and I saw and bit him",
+  "Kleon sold my goat to Doris",
+  "Kleon sold Doris my goat",
+  "Kleon sold Doris my goat and the jar",
+  "Kleon sold Doris, alas, my goat",
+  "Kleon got my goat from Doris",
+  "Kleon hid my goat in the jar",
+  "Kleon threw the jar at me",
+]
+
+test "any link after any complete clause is named as the part to leave out" {
+  clause = each(complete_clauses)
+  link = each("to", "from", "in", "at", "FROM")
+  expect advice_for(clause) == []
+  for joint in ["", ",", " and", ", and", " but", " then", " alas", ", alas,"] {
+    for rest in ["", " Timon", " the cart, Myrto hit me"] {
+      speech = "{clause}{joint} {link}{rest}."
+      expect advice_for(speech) == ["The jury can't use “{link}” here. Leave that part out."]
+      expect thinks(speech) == thinks(clause)
+    }
+  }
+
+  expect advice_for("{clause}. {link} me.")
+    == ["At “{link}”, the jury is waiting to hear who did it."]
+}
