@@ -75,6 +75,7 @@ fn Reader.read_sentence(edit self) {
 
     @read_predicate(doers)
     if @next == @parts.size { return }
+    if @parts[@next].sort is :link(_) { fail @muddle(:link_unwanted) }
     if @parts[@next].joint == :tight { fail @muddle(:join_missing) }
 
     // Where no new doer is named, the last one carries on.
@@ -100,11 +101,15 @@ fn Reader.read_predicate(edit self, doers: [Int]) {
   @clauses.extend(combinations(doers, verbs, targets, third))
 }
 
-// In "sold Doris the goat", the third party comes first and needs no "to".
+// In "sold Doris the goat", the third party comes first and needs no "to". An aside after it
+// can instead be the first comma of a list that "to" follows, but that takes three nouns.
 fn Reader.has_third_first(self) -> Bool {
   @is_noun(@next + 1) and match @parts[@next + 1].joint {
     :tight => true
-    :aside => @parts.get(@end_of_run(@next))?.sort != some(:link(:to))
+    :aside => {
+      end = @end_of_run(@next)
+      end - @next < 3 or @parts.get(end)?.sort != some(:link(:to))
+    }
     else => false
   }
 }

@@ -14,6 +14,7 @@ pub type Trouble =
   | verb_missing
   | target_missing
   | link_missing(Link)
+  | link_unwanted
   | join_missing
   | and_missing
   | and_dangling
@@ -36,6 +37,7 @@ pub table advice(trouble: Trouble, word: Str) -> Text {
   :verb_missing       | _ => "At “{word}”, the jury is waiting to hear what was done."
   :target_missing     | _ => "At “{word}”, the jury is waiting to hear whom, or what."
   :link_missing(link) | _ => "At “{word}”, the jury is waiting for “{link.word()}” and a name."
+  :link_unwanted      | _ => "The jury can't use “{word}” here. Leave that part out."
   :join_missing       | _ => "“{word}” needs a full stop, a comma or “and” before it."
   :and_missing        | _ => "A list needs an “and” before its last item, “{word}”."
   :and_dangling       | _ => "The jury is waiting for something after “{word}”."
