@@ -4,7 +4,8 @@ li { position: relative; display: flex; gap: 0.55rem; align-items: center; margi
 li :global(svg) { flex: none; }
 .told :global(svg) { color: var(--olive); }
 .untold { color: var(--faded); }
-.mistaken { color: var(--alarm); }
+.mistaken, .more { color: var(--alarm); }
+.more { margin: 0.2rem 0 0; font-style: italic; }
 
 .targets { display: flex; gap: 1.1rem; margin: 0; font-size: 1.05rem; }
 .target { display: inline-flex; gap: 0.35rem; align-items: center; }

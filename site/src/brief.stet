@@ -4,9 +4,12 @@ import ./rules/facts { Fact }
 import ./rules/trial { Trial }
 import ./wreaths { Wreaths }
 
+const most_mistakes_listed = 8
+
 // The facts that the jury has to end up believing, and any that it mustn't.
 pub view Brief(facts: [Fact], beliefs: Set<Fact>) {
   live mistaken = beliefs.keys().filter(belief => not facts.has(belief))
+  live listed = min(@mistaken.size, most_mistakes_listed)
 
   <section class="brief">
     <h3>"The jury must understand"</h3>
@@ -25,13 +28,14 @@ pub view Brief(facts: [Fact], beliefs: Set<Fact>) {
     if not @mistaken.is_empty() {
       <h3>"But it wrongly thinks"</h3>
       <ul>
-        for index, belief in @mistaken key index {
+        for index, belief in @mistaken[..@listed] key index {
           <li class="mistaken">
             <Icon name={icons.circle_x}/>
             <span class="fact">{belief.sentence()}</span>
           </li>
         }
       </ul>
+      if @mistaken.size > @listed { <p class="more">"and {@mistaken.size - @listed} more"</p> }
     }
   </section>
 }

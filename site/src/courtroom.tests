@@ -32,6 +32,35 @@ test "each pronoun is labeled with the jury's choice, and a wrong one is spelled
   expect remark(tab) == "The jury has it wrong. It thinks: “Doris saw the dog.”"
 }
 
+test "the first eight false beliefs are listed, and the rest are counted" {
+  tab = open_court()
+  tab.type("Your speech", "Kleon, Timon and Doris hit the dog, the mule and the jar.")
+  expect tab.texts(css(".mistaken .fact")) == [
+    "Kleon hit the dog.",
+    "Kleon hit the mule.",
+    "Kleon hit the jar.",
+    "Timon hit the dog.",
+    "Timon hit the mule.",
+    "Timon hit the jar.",
+    "Doris hit the dog.",
+    "Doris hit the mule.",
+  ]
+
+  expect tab.texts(css(".more")) == ["and 1 more"]
+  tab.type("Your speech", "Kleon and Timon hit and bit the dog and the mule.")
+  expect tab.count(css(".mistaken")) == 8 and tab.count(css(".more")) == 0
+}
+
+test "neither a true belief nor a repeated one is counted among the rest" {
+  tab = open_court()
+  tab.type(
+    "Your speech",
+    "Kleon took my goat. Kleon, Timon and Doris hit, bit and kissed the dog, the mule and the jar. "
+      + "Doris saw Kleon, kissed the jar.",
+  )
+  expect tab.count(css(".mistaken")) == 8 and tab.texts(css(".more")) == ["and 19 more"]
+}
+
 test "each label stands right over its pronoun, even one in the wrong form or without water" {
   tab = open_court()
   tab.type("Your speech", "Kleon took my goat. It bit he. Doris caught sight of him, hit it.")
