@@ -5,7 +5,7 @@ import ./rules/cases { Case }
 import ./rules/jury { Hearing }
 import ./rules/progress { Progress }
 
-live slot = storage.slot("progress", Progress {})
+live slot = storage.slot("progress", Progress())
 
 pub live progress = @slot.value
 

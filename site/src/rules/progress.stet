@@ -1,18 +1,43 @@
-// What's kept between visits. Both maps go by a case's title.
+// What's kept between visits. The maps go by a case's title.
 import json { Json }
 import ./cases { Case }
 import ./jury { Hearing }
 import ./verdict { wins }
 import ./water { drops }
 
-pub data Progress { drafts: Map<Text, Text> = Map(), bests: Map<Text, Int> = Map() }
-Progress is Json
+// A best that was saved before speeches were kept has none in `speeches`.
+pub type Progress {
+  pub readonly drafts: Map<Text, Text> = Map(),
+  pub readonly bests: Map<Text, Int> = Map(),
+  pub readonly speeches: Map<Text, Text> = Map(),
+}
+  // A kept speech costs exactly the best that's shown with it.
+  claim every title, speech in @speeches { @bests.get(title) == some(drops(speech)) }
+
+pub Progress is Json
+
+pub fn Progress.new() -> Progress { Progress {} }
 
 // Only a win is kept, and only at what the speech really cost.
 pub fn Progress.record_verdict(edit self, case: Case, hearing: Hearing) {
   spec cost = drops(hearing.speech)
-  claim if wins(hearing, case.trial.facts, case.trial.pot) {
+  spec is_won = wins(hearing, case.trial.facts, case.trial.pot)
+  claim if is_won {
     @bests.get(case.title) == some(min(cost, (old @bests).get(case.title) else cost))
+  } else {
+    identical(self, old self)
+  }
+
+  // Only a cheaper win replaces a kept speech. If there's none, a win that's no dearer than the
+  // best supplies one.
+  spec kept = (old @speeches).get(case.title)
+  spec is_keeper = is_won and match kept {
+    some(speech) => cost < drops(speech)
+    none => cost <= ((old @bests).get(case.title) else cost)
+  }
+
+  claim if is_keeper {
+    @speeches.get(case.title) == hearing.speech
   } else {
     identical(self, old self)
   }
@@ -21,11 +46,20 @@ pub fn Progress.record_verdict(edit self, case: Case, hearing: Hearing) {
     other == case.title or @bests.get(other) == (old @bests).get(other)
   }
 
-  claim identical(self, Progress { ..old self, bests: @bests })
+  claim every other: Text {
+    other == case.title or @speeches.get(other) == (old @speeches).get(other)
+  }
+
+  claim identical(self, Progress { ..old self, bests: @bests, speeches: @speeches })
 
   if not case.trial.judge(hearing).is_won() { return }
   spent = drops(hearing.speech)
-  @bests[case.title] = min(spent, @bests.get(case.title) else spent)
+  if @bests.get(case.title) is some(best) {
+    if spent > best or (spent == best and @speeches.has(case.title)) { return }
+  }
+
+  @bests[case.title] = spent
+  @speeches[case.title] = hearing.speech
 }
 
 pub fn Progress.record_draft(edit self, title: Str, speech: Str) {

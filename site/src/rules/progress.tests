@@ -1,0 +1,54 @@
+import json
+import ./docket { story_cases }
+import ./jury { hear }
+import ./lots { case_for }
+
+const title = "The Stolen Goat"
+
+// Speeches for the first case, each with its cost if it wins.
+table Plea   | speech: Str                                       | cost: Int? {
+  briefest   | "Doris saw Kleon. He took my goat. It bit him."   | 33
+  brief      | "Kleon took my goat, it bit him. Doris saw him."  | 34
+  as_brief   | "  KLEON took my goat —\nit bit him!\tDoris saw “him”…\n" | 34
+  dearer     | "Kleon stole my goat, it bit him. Doris saw him." | 35
+  dearest    | "Kleon stole my goat. My goat bit Kleon. Doris saw him." | 41
+  unfinished | "Kleon took my goat."                             | none
+  untrue     | "Kleon took my goat, it bit her. Doris saw him."  | none
+}
+
+// This is just what the page saved before it kept speeches.
+fn saved_earlier(best: Int) -> Progress {
+  json.decode<Progress>(`{"drafts":{"Lot 7":"Kleon took"},"bests":{"The Stolen Goat":` + "{best}}}")
+}
+
+fn reloaded(progress: Progress) -> Progress { json.decode<Progress>(json.encode(progress)) }
+
+test "the kept speech is the first of the cheapest wins, unless an older best beats them all" (
+  pleas: List<Plea>,
+) {
+  earlier: Int? = each(none, some(34), some(43))
+  case = story_cases()[0]
+  var progress = if earlier is some(best) { saved_earlier(best) } else { Progress() }
+  for plea in pleas {
+    progress.record_draft(title, plea.speech)
+    progress.record_verdict(case, hear(plea.speech))
+    progress = reloaded(progress)
+  }
+
+  best = (pleas.filter_map(plea => plea.cost) + [earlier].filter_map(it => it)).min()
+  first = pleas.first_where(plea => plea.cost is not none and plea.cost == best)
+  expect progress.bests.get(title) == best
+  expect progress.speeches.get(title) == first?.speech
+  expect progress.drafts.has("Lot 7") == (earlier is not none)
+}
+
+test "a speech is kept only for the case that it won, be that a story case or a lot" {
+  (story, lot) = (story_cases()[0], case_for(451))
+  var progress = Progress()
+  progress.record_verdict(lot, hear(Plea.brief.speech))
+  expect progress.speeches.is_empty() and progress.bests.is_empty()
+  progress.record_verdict(story, hear(Plea.brief.speech))
+  progress.record_verdict(lot, hear(lot.trial.checked))
+  expect progress.speeches.keys() == [title, "Lot 451"]
+  expect progress.speeches.values() == [Text(Plea.brief.speech), lot.trial.checked]
+}
