@@ -9,4 +9,5 @@ li :global(svg) { flex: none; }
 
 .targets { display: flex; gap: 1.1rem; margin: 0; font-size: 1.05rem; }
 .target { display: inline-flex; gap: 0.35rem; align-items: center; }
-.best { margin: 0.2rem 0 0; color: var(--faded); }
+.record { display: flex; flex-wrap: wrap; gap: 0.2rem 0.75rem; align-items: center; margin-top: 0.2rem; }
+.best { margin: 0; color: var(--faded); }

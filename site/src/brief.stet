@@ -1,7 +1,8 @@
 // What the player is aiming for.
 import icons { Icon }
+import ./rules/cases { Case }
 import ./rules/facts { Fact }
-import ./rules/trial { Trial }
+import ./saved
 import ./wreaths { Wreaths }
 
 const most_mistakes_listed = 8
@@ -40,14 +41,29 @@ pub view Brief(facts: [Fact], beliefs: Set<Fact>) {
   </section>
 }
 
-pub view Targets(trial: Trial, best: Int?) {
+pub view Targets(case: Case) {
+  fn bring_back(speech: Str) {
+    saved.replace_draft(case, speech, "Your best speech is back.")
+    Window.focus("speech")
+  }
+
   <section>
     <h3>"Drops to aim for"</h3>
     <p class="targets">
-      for index, limit in trial.wreath_limits() key index {
+      for index, limit in case.trial.wreath_limits() key index {
         <span class="target"><Wreaths won={index + 1}/><span class="limit">"{limit}"</span></span>
       }
     </p>
-    if best is some(spent) { <p class="best">"Your best is {spent}."</p> }
+    if saved.progress.bests.get(case.title) is some(spent) {
+      <div class="record">
+        <p class="best">"Your best is {spent}."</p>
+        if saved.progress.speeches.get(case.title) is some(kept) {
+          <button class="small" disabled={kept == saved.draft(case)} on.click={bring_back(kept)}>
+            <Icon name={icons.history}/>
+            "Bring it back"
+          </button>
+        }
+      </div>
+    }
   </section>
 }

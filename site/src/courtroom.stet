@@ -92,7 +92,7 @@ pub view Courtroom(case: Case, on.next) {
     </div>
     <aside>
       <Brief facts={case.trial.facts} beliefs={beliefs_so_far(case.trial, @hearing, @phase)}/>
-      <Targets trial={case.trial} best={saved.progress.bests.get(case.title)}/>
+      <Targets case={case}/>
       <Advice trial={case.trial}/>
     </aside>
   </main>

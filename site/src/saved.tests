@@ -1,5 +1,5 @@
 import test_tabs { BrowserTab, css }
-import ./helpers { open_court }
+import ./helpers { open_court, plead }
 
 with test_tabs
 
@@ -9,7 +9,7 @@ const work = "Doris observed Kleon. He took my goat."
 type Origin = this_tab | another_tab | another_tab_before_coming_back
 
 // Every way in which the page writes a draft.
-type Overwrite = typing | swapping | wiping | starting_over | undoing
+type Overwrite = typing | swapping | wiping | starting_over | bringing_back | undoing
 
 fn write_the_work(tab: BrowserTab, origin: Origin) {
   writer = if origin == :this_tab { tab } else { open_court("/?case=1") }
@@ -33,6 +33,7 @@ test "a draft can always be got back, unless the player was editing it" {
   set_time_limit(120s)
   (origin, overwrite) = (each(Origin.all), each(Overwrite.all))
   tab = open_court("/?case=1")
+  if overwrite == :bringing_back { plead(tab, "Doris saw Kleon. He took my goat. It bit him.") }
   tab.type("Your speech", "Kleon purloined")
   if overwrite == :undoing { tab.click("Wipe") }
   write_the_work(tab, origin)
@@ -42,6 +43,7 @@ test "a draft can always be got back, unless the player was editing it" {
     :swapping => tab.click(css(".swap"))
     :wiping => tab.click("Wipe")
     :starting_over => tab.click("Start over")
+    :bringing_back => tab.click("Bring it back")
     :undoing => tab.click("Undo")
   }
 
