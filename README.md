@@ -33,7 +33,7 @@ Where the brief is silent, these hold:
 - "But it wrongly thinks" lists the first eight false beliefs, and then counts the rest in one line, such as "and 19 more".
 - Fitting the pot earns one wreath, matching Lysias earns three, and getting halfway between earns two. He doesn't use lists, so he can sometimes be beaten.
 - Each best is kept with the speech that earned it, exactly as typed, in story cases and lots alike. A kept speech is one that won that very case, and costs exactly the best that's shown with it. Only a cheaper win ever replaces it. **Bring it back** puts it on the tablet, and is disabled while the tablet holds it.
-- No saved best, wreath or draft is lost to a new version. A best from before speeches were kept has no button, until a win at that cost or less supplies a speech.
+- No saved best, wreath or draft is lost to a new version. A best from before speeches were kept has no button, until a win at that cost or less supplies a speech. If a tab that still runs that older version saves, it keeps every best and draft, but drops the kept speeches.
 - A case opens at its latest draft, from whichever tab, and another tab never changes a tablet that's open. Wiping, starting over, bringing a speech back, undoing and writing over another tab's draft each offer **Undo**. If two tabs save within a few milliseconds, one of the saves may be lost.
 - A story case, or a lot's address, always deals the same facts, long speech and pot, in later versions too.
 
@@ -59,7 +59,9 @@ These hold for every input, in calls that return. They're about what the rules h
 - No case can have a pot without a speech that wins with that pot. This is checked each time that a case is made, and the proof is that nothing gets round the check.
 
 **Progress**
-- Recording a win leaves that case's best at the lower of the old best and the speech's cost, and recording a loss changes nothing. Neither touches another case's best or any draft, or takes a wreath away. Recording a draft changes only that draft.
+- Recording a win leaves that case's best at the lower of the old best and the speech's cost, and recording a loss changes nothing. Neither touches another case's best or kept speech, or any draft, or takes a wreath away. Recording a draft changes only that draft.
+- Recording a verdict keeps the speech, unchanged, exactly when it wins that case and costs less than the speech that's kept. If none is kept, it only has to win and cost no more than any old best.
+- A kept speech costs exactly its case's best. What's read from the browser's storage is checked for this, but not for whether its speeches win.
 - A cost earns one, two or three wreaths just as the rule above says.
 
 **Lots**
@@ -67,11 +69,11 @@ These hold for every input, in calls that return. They're about what the rules h
 
 ## What's only tested
 
-- Where one word ends and the next begins, each word's meaning and gender, which noun the grammar takes for the doer, the target or the third party, and which sentences it refuses. The claims above take these as given. Every word is checked against a list that's written by hand. An orator with his own account of the pronouns makes up speeches, which the jury has to understand just as he meant them. Bad grammar is tried by examples.
+- Where one word ends and the next begins, each word's meaning and gender, which noun the grammar takes for the doer, the target or the third party, and which sentences it refuses. The claims above take these as given. Every word is checked against a list that's written by hand. An orator with his own account of the pronouns makes up speeches, which the jury has to understand just as he meant them. Where a new clause begins is compared with a slow model, for every way to join up to ten nouns. Bad grammar is tried by examples.
 - That Lysias's speech passes the check. A test tries all 8 cases and all 999 lots, and that each long speech is true and too long. Nothing shows that his is the briefest possible.
 - That no lot has changed. All 999 are compared with digests of what was first published, and three are opened in the browser.
 - Briefer-word swaps, the wording of facts and advice, and that no speech makes the jury panic.
-- The page: that it gives the rules the right case and speech, its counts and lists, where its labels stand, the delivery, the browser's storage, that a draft which is written over can be got back, that the tags in a bubble keep clear of each other, and the fit on a phone. Tests read the canvas's pixels for the water in both pots, the colors of the bubbles, a point of each of the 17 figures, and where the tags hang in three of the plays. They can see that the lettering of a tag or a caption changes, but can't read it. The other drawings were only looked at, and the sound has been run but not listened to.
+- The page: that it gives the rules the right case and speech, its counts and lists, where its labels stand, the delivery, the browser's storage, that a save from before speeches were kept still opens, Bring it back, that a draft which is written over can be got back, that the tags in a bubble keep clear of each other, and the fit on a phone. Tests read the canvas's pixels for the water in both pots, the colors of the bubbles, a point of each of the 17 figures, and where the tags hang in three of the plays. They can see that the lettering of a tag or a caption changes, but can't read it. The other drawings were only looked at, and the sound has been run but not listened to.
 
 ## The code
 
