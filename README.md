@@ -2,7 +2,7 @@
 
 A word puzzle in an Athenian court. Your goat has been stolen, your speech about it is far too long, and the water clock charges a drop for every letter. Retype the speech with briefer words, joined clauses and pronouns, while eight jurors act out what they understand in thought bubbles. Say "Kleon hid a cheese in a cart and ate it", and they'll watch him eat the cart.
 
-Write on the tablet, and press **Deliver the speech** when it fits. Eight cases teach the tricks, and **Draw lots** gives 999 more, each with an address that you can share. **Word list** has the words that a case needs, and **Ask Lysias** shows a winning version a clause at a time. Drafts, best scores and the speeches that earned them are kept in the browser.
+Write on the tablet, and press **Deliver the speech** when it fits. Eleven cases teach the tricks, and **Draw lots** gives 999 more, each with an address that you can share. **Word list** has the words that a case needs, and **Ask Lysias** shows a winning version a clause at a time. Drafts, best scores and the speeches that earned them are kept in the browser.
 
 It's written in Stet, whose pages are experimental. It has been tried only in Chromium. Running it needs Node 22.15 or later, and its page tests need Chromium.
 
@@ -14,26 +14,31 @@ It's written in Stet, whose pages are experimental. It has been tried only in Ch
 ## The rules
 
 1. **Each letter costs exactly one drop,** in any alphabet. Everything else is free.
-2. **A pronoun means the most recently named thing that fits, and the jurors show their choice.** A man fits "he", a woman "she", one animal or object "it", and something plural "they". The choice is tagged in the juror's bubble, and written over the word on the tablet.
+2. **A pronoun means the most recently named thing or group that fits, and the jurors show all of their choice.** A man fits "he", a woman "she", one animal or object "it", and something plural "they". A group fits "we" if the speaker is in it, and otherwise "they". "Who" fits any person or animal but the speaker, "which" fits anything but a person, and a group fits either if every member does. Each member is tagged in its bubble, and all are named over the word on the tablet.
 3. **A winning speech fits the pot and conveys every required fact.**
-4. **The pot always holds enough for a version that the game has checked.** Lysias searches for a brief version, the jury hears it, and the pot is that speech's cost and a few drops more.
+4. **The pot always holds enough for a version that the game has checked.** Lysias proposes a brief version, the jury hears it, and the pot is that speech's cost and a few drops more.
+5. **What's said of a group, the jury thinks of each member.** Nobody is left out, and nobody is added.
 
 Where the brief is silent, these hold:
 
 - A speech also loses if the jury believes anything else, or can't follow some part of it.
 - Facts can be told in any order.
-- Sense plays no part in what fits, so in "Kleon hit him" he hits himself. A list such as "Kleon and Doris" is several named things, and isn't "they". "I" and "me" are always the speaker.
+- Sense plays no part in what fits, so in "Kleon hit him" he hits himself. "I" and "me" are always the speaker. "We" goes where "I" would and "us" where "me" would, and only a group fits them.
+- A list of nouns that stands for two or more different things also names a group of them, just after its last item. Its members can still be "he", "she" or "it". A pronoun in a list brings in all that it stands for, and a list that stands for more than five different things is too long. Something that a list has twice is one member, but gets a thought each time.
+- Only a list that the jury has followed names a group. So one that's itself a muddle doesn't, and nor does one that comes after the jury has got lost in that sentence. The names in it still count.
+- "Who" or "which" can only be the sole doer of a clause that follows a complete clause in the same sentence, with or without a comma, "and" or "but" between them. It carries on to later verbs as any doer does. Anywhere else it's a muddle, even in good English such as "Kleon, who took my goat, hit me". The advice is then to use it only straight after a complete clause, whether or not anything fits it.
 - The jury knows a small English, in the past tense. Nouns need "the", "my" or "a", and "a" is only for one new thing that isn't yours. A comma can join clauses, but a list needs its "and", and has at most five items. "But" joins clauses or verbs, and never nouns. A flourish between commas doesn't part a doer from the verb, so in "Kleon hit me and Doris, alas, saw him" it's Doris who sees.
-- Where nouns run on from one clause's targets into the next clause's doers, the comma decides. The new clause begins at the last ", and" that leaves one noun or a whole list on each side, and a whole list has "and" before its last item. So in "Kleon took my goat, and Doris and I saw him", he takes only the goat. A dash or "then" before the "and" counts as a comma, as it does elsewhere, and flourishes between the two make no difference. If there's no such comma, the last noun is a doer, and the targets are the longest whole list before it, or else just the first noun.
+- A list can be the doers or the targets, follow "to", "from", "in" or "at", or come first, as in "gave Doris and me a jar". An item that needs "the", "my" or "a" and has none borrows, for free, the one that the item just before it in the same list has or borrowed. That has to suit it as if it had been typed, so "my goat and jar" is a muddle.
+- Where nouns run on from one clause's targets into the next clause's doers, the comma decides. The new clause begins at the last ", and" that leaves one noun or a whole list on each side, and a whole list has "and" before its last item. So in "Kleon took my goat, and Doris and I saw him", he takes only the goat. A dash or "then" before the "and" counts as a comma, as it does elsewhere, and flourishes between the two make no difference. If there's no such comma, the last noun is a doer, and the targets are the longest whole list before it, or else just the first noun. The same goes for the nouns after "to", "from", "in" or "at".
 - That rule has a limit, since the words can't always settle it and the jury doesn't go by sense. In "Kleon took my goat and Doris and Myrto saw him" he steals Doris, and in "Kleon took my goat, and the jar and Doris saw him" the jar sees him. A full stop always settles it.
 - "To", "from", "in" or "at" straight after a complete clause in the same sentence is a muddle, with or without a comma or an "and" between them. The jury keeps the clause, and the advice is to leave that part out.
 - The jury shows nothing past the water's cut, but its grammar may read past it, so a mistake just past the cut can cost it a thought from before. Such a speech loses anyway.
 - The tablet holds 1,000 characters.
-- If a speech has more thoughts and muddles than there are jurors, the bubbles show the last eight. A clause that the jury can't follow isn't pictured. The tablet still labels every pronoun that stands for something, on two rows if labels would cover each other, and that's enough to show the jury's choice.
+- If a speech has more thoughts and muddles than there are jurors, the bubbles show the last eight. A clause that the jury can't follow isn't pictured. The tablet still labels every pronoun that stands for something, with a group's members one above another, and higher up if labels would cover each other, and that's enough to show the jury's choice.
 - "But it wrongly thinks" lists the first eight false beliefs, and then counts the rest in one line, such as "and 19 more".
-- Fitting the pot earns one wreath, matching Lysias earns three, and getting halfway between earns two. He doesn't use lists, so he can sometimes be beaten.
+- Fitting the pot earns one wreath, matching Lysias earns three, and getting halfway between earns two. In cases 1 to 8 and the lots he uses no lists, groups, "who" or "which", so he can sometimes be beaten. In cases 9 to 11 his version uses the lesson's word, and the pot is too small for his old English.
 - Each best is kept with the speech that earned it, exactly as typed, in story cases and lots alike. A kept speech is one that won that very case, and costs exactly the best that's shown with it. Only a cheaper win ever replaces it. **Bring it back** puts it on the tablet, and is disabled while the tablet holds it.
-- No saved best, wreath or draft is lost to a new version. A best from before speeches were kept has no button, until a win at that cost or less supplies a speech. If a tab that still runs that older version saves, it keeps every best and draft, but drops the kept speeches.
+- No saved best, wreath or draft is lost to a new version. A best from before speeches were kept has no button, until a win at that cost or less supplies a speech. The same goes for a best whose kept speech no longer wins, now that the jury knows more English. If a tab that still runs that older version saves, it keeps every best and draft, but drops the kept speeches.
 - A case opens at its latest draft, from whichever tab, and another tab never changes a tablet that's open. Wiping, starting over, bringing a speech back, undoing and writing over another tab's draft each offer **Undo**. If two tabs save within a few milliseconds, one of the saves may be lost.
 - A story case, or a lot's address, always deals the same facts, long speech and pot, in later versions too.
 
