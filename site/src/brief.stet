@@ -57,7 +57,7 @@ pub view Targets(case: Case) {
     if saved.progress.bests.get(case.title) is some(spent) {
       <div class="record">
         <p class="best">"Your best is {spent}."</p>
-        if saved.progress.speeches.get(case.title) is some(kept) {
+        if saved.progress.kept_speech(case) is some(kept) {
           <button class="small" disabled={kept == saved.draft(case)} on.click={bring_back(kept)}>
             <Icon name={icons.history}/>
             "Bring it back"

@@ -1,11 +1,12 @@
 // What's kept between visits. The maps go by a case's title.
 import json { Json }
 import ./cases { Case }
-import ./jury { Hearing }
+import ./jury { Hearing, hear }
 import ./verdict { wins }
 import ./water { drops }
 
-// A best that was saved before speeches were kept has none in `speeches`.
+// A best that was saved before speeches were kept has none in `speeches`. One that's there may have
+// won only while the jury knew less English, so read it with `kept_speech`.
 pub type Progress {
   pub readonly drafts: Map<Text, Text> = Map(),
   pub readonly bests: Map<Text, Int> = Map(),
@@ -17,6 +18,19 @@ pub type Progress {
 pub Progress is Json
 
 pub fn Progress.new() -> Progress { Progress {} }
+
+// A speech that no longer wins counts as none, though its best stands.
+pub fn Progress.kept_speech(self, case: Case) -> Text? {
+  claim match @speeches.get(case.title) {
+    some(speech) if wins(hear(speech), case.trial.facts, case.trial.pot) => result == speech
+    else => result is none
+  }
+
+  claim if result is some(speech) { @bests.get(case.title) == some(drops(speech)) }
+
+  speech = try @speeches.get(case.title)
+  if case.trial.judge(hear(speech)).is_won() { speech } else { none }
+}
 
 // Only a win is kept, and only at what the speech really cost.
 pub fn Progress.record_verdict(edit self, case: Case, hearing: Hearing) {
@@ -30,7 +44,7 @@ pub fn Progress.record_verdict(edit self, case: Case, hearing: Hearing) {
 
   // Only a cheaper win replaces a kept speech. If there's none, a win that's no dearer than the
   // best supplies one.
-  spec kept = (old @speeches).get(case.title)
+  spec kept = (old self).kept_speech(case)
   spec is_keeper = is_won and match kept {
     some(speech) => cost < drops(speech)
     none => cost <= ((old @bests).get(case.title) else cost)
@@ -55,7 +69,7 @@ pub fn Progress.record_verdict(edit self, case: Case, hearing: Hearing) {
   if not case.trial.judge(hearing).is_won() { return }
   spent = drops(hearing.speech)
   if @bests.get(case.title) is some(best) {
-    if spent > best or (spent == best and @speeches.has(case.title)) { return }
+    if spent > best or (spent == best and @kept_speech(case) is not none) { return }
   }
 
   @bests[case.title] = spent

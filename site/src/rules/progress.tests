@@ -52,3 +52,22 @@ test "a speech is kept only for the case that it won, be that a story case or a 
   expect progress.speeches.keys() == [title, "Lot 451"]
   expect progress.speeches.values() == [Text(Plea.brief.speech), lot.trial.checked]
 }
+
+test "a kept speech that no longer wins is treated just as if its best had none" (
+  pleas: List<Plea>,
+) {
+  case = story_cases()[0]
+  var speechless = saved_earlier(34)
+  var stale = Progress {
+    ..speechless,
+    speeches: Map.of([title], it => (Text(it), Text(Plea.untrue.speech))),
+  }
+
+  expect stale.kept_speech(case) is none and stale.wreaths(case) == 2
+  for plea in pleas {
+    speechless.record_verdict(case, hear(plea.speech))
+    stale.record_verdict(case, hear(plea.speech))
+    expect stale.bests == speechless.bests
+    expect stale.kept_speech(case) == speechless.speeches.get(title)
+  }
+}
