@@ -2,7 +2,7 @@
 // positions of words, so it has no say in what a pronoun means.
 //
 //     sentence  = doers predicate (joint [doers] predicate)*
-//     predicate = verbs targets [link noun]  |  verb noun targets
+//     predicate = verbs targets [link thirds]  |  verbs thirds targets
 import ./facts { Deed, Link }
 import ./lexicon { Place, Verb }
 import ./muddles { Muddle, Trouble }
@@ -93,39 +93,56 @@ fn Reader.read_doers(edit self) -> List<Int> {
 fn Reader.read_predicate(edit self, doers: [Int]) {
   verbs = @read_verbs()
   link = verbs[verbs.size - 1].link()
-  var third: Int? = none
+  var thirds = List<Int>()
 
-  if link == some(:to) and @has_third_first() { third = @read_object() }
-  targets = @read_targets()
-  if third is none and link is some(needed) { third = @read_third(needed) }
-  @clauses.extend(combinations(doers, verbs, targets, third))
-}
-
-// In "sold Doris the goat", the third party comes first and needs no "to". An aside after it
-// can instead be the first comma of a list that "to" follows, but that takes three nouns.
-fn Reader.has_third_first(self) -> Bool {
-  @is_noun(@next + 1) and match @parts[@next + 1].joint {
-    :tight => true
-    :aside => {
-      end = @end_of_run(@next)
-      end - @next < 3 or @parts.get(end)?.sort != some(:link(:to))
-    }
-    else => false
+  if link == some(:to) and @end_of_first_thirds() is some(end) {
+    thirds = @read_nouns(end, :object)
   }
+
+  targets = @read_objects()
+  if thirds.is_empty() and link is some(needed) { thirds = @read_thirds(needed) }
+  @clauses.extend(combinations(doers, verbs, targets, thirds))
 }
 
-// Each doer does each deed to each target.
-fn combinations(doers: [Int], verbs: [Verb], targets: [Int], third: Int?) -> List<Clause> {
+// In "sold Doris and me the goat", the third parties come first and need no "to". They end where a
+// noun follows them with nothing between, or with only an aside. But an aside can instead be a
+// comma in a list that "to" follows, if two more nouns come before that.
+fn Reader.end_of_first_thirds(self) -> Int? {
+  end = @end_of_run(@next)
+  if @is_noun(end) and @parts[end].joint == :tight and @is_whole(@next, end) { return end }
+  is_before_to = @parts.get(end)?.sort == some(:link(:to))
+  for at in @next + 1..end {
+    if @parts[at].joint != :aside or not @is_whole(@next, at) { continue }
+    return if is_before_to and end - at >= 2 { none } else { at }
+  }
+
+  none
+}
+
+// Each doer does each deed to each target, and with each third party if the deed has one.
+fn combinations(doers: [Int], verbs: [Verb], targets: [Int], thirds: [Int]) -> List<Clause> {
   claim every doer in doers {
     every verb in verbs {
-      every target in targets { result.has(clause(doer, verb, target, third)) }
+      every target in targets {
+        if verb.deed.link is none {
+          result.has(clause(doer, verb, target, none))
+        } else {
+          every third in thirds { result.has(clause(doer, verb, target, third)) }
+        }
+      }
     }
   }
 
   claim every found in result {
     any doer in doers {
       any verb in verbs {
-        any target in targets { found == clause(doer, verb, target, third) }
+        any target in targets {
+          if verb.deed.link is none {
+            found == clause(doer, verb, target, none)
+          } else {
+            any third in thirds { found == clause(doer, verb, target, third) }
+          }
+        }
       }
     }
   }
@@ -133,7 +150,13 @@ fn combinations(doers: [Int], verbs: [Verb], targets: [Int], third: Int?) -> Lis
   var clauses = List<Clause>()
   for doer in doers {
     for verb in verbs {
-      for target in targets { clauses.push(clause(doer, verb, target, third)) }
+      for target in targets {
+        if verb.deed.link is none {
+          clauses.push(clause(doer, verb, target, none))
+        } else {
+          for third in thirds { clauses.push(clause(doer, verb, target, third)) }
+        }
+      }
     }
   }
 
@@ -142,12 +165,8 @@ fn combinations(doers: [Int], verbs: [Verb], targets: [Int], third: Int?) -> Lis
 
 fn clause(subject: Int, verb: Verb, object: Int, third: Int?) -> Clause {
   deed = verb.deed
-  other = if deed.link is none { none } else { third }
-  if not verb.is_turned {
-    return Clause { doer: subject, deed, target: object, third: other }
-  }
-
-  match other {
+  if not verb.is_turned { return Clause { doer: subject, deed, target: object, third } }
+  match third {
     some(source) => Clause { doer: source, deed, target: object, third: subject }
     none => Clause { doer: object, deed, target: subject, third: none }
   }
@@ -175,10 +194,10 @@ fn Reader.read_verbs(edit self) -> List<Verb> {
   verbs
 }
 
-// The targets run as far as the last "and". But if a verb comes right after the nouns, some of them
-// are its doers. A comma can say which, and otherwise the targets only stop short of the last noun,
-// so in "Kleon hit me and Doris saw him", Doris isn't hit.
-fn Reader.read_targets(edit self) -> List<Int> {
+// The targets, or the third parties after a link, run as far as the last "and". But if a verb comes
+// right after the nouns, some of them are its doers. A comma can say which, and otherwise the list
+// only stops short of the last noun, so in "Kleon hit me and Doris saw him", Doris isn't hit.
+fn Reader.read_objects(edit self) -> List<Int> {
   if not @is_noun(@next) or @follows_and() { fail @muddle(:target_missing) }
   var end = @end_of_run(@next)
   if end > @next + 1 and @is_verb(end) and @parts[end].joint is :tight | :aside {
@@ -204,18 +223,13 @@ fn Reader.is_whole(self, start: Int, end: Int) -> Bool {
   end == start + 1 or @parts[end - 1].joint is :conjunction(_)
 }
 
-fn Reader.read_third(edit self, link: Link) -> Int {
+fn Reader.read_thirds(edit self, link: Link) -> List<Int> {
   if @parts.get(@next)?.sort != some(:link(link)) or @follows_and() {
     fail @muddle(:link_missing(link))
   }
 
   @next += 1
-  @read_object()
-}
-
-fn Reader.read_object(edit self) -> Int {
-  if not @is_noun(@next) or @follows_and() { fail @muddle(:target_missing) }
-  @read_nouns(@next + 1, :object)[0]
+  @read_objects()
 }
 
 fn Reader.read_nouns(edit self, end: Int, place: Place) -> List<Int> {

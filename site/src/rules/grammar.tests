@@ -165,9 +165,11 @@ fn targets_in(run: [Text]) -> Int {
 }
 
 test "however nouns run on from targets into doers, the clause begins where the rule says" {
+  set_time_limit(120s)
+  (opening, told) = each(("Kleon hit it", "kleon hit it"), ("I hid me in it", "i hide me it"))
   noun_count = each(2..=10)
   for run in runs_of(noun_count) {
-    speech = "Kleon hit it" + run.map(joint => "{joint} it").join("") + " saw me"
+    speech = opening + run.map(joint => "{joint} it").join("") + " saw me"
     targets = targets_in(run)
     doers = noun_count - targets
     if targets > 5 or doers > 5 {
@@ -176,7 +178,7 @@ test "however nouns run on from targets into doers, the clause begins where the 
       expect trouble(speech) == some(("it", :and_missing))
     } else {
       expect clauses(speech)
-        == List.filled(targets, Text("kleon hit it")) + List.filled(doers, Text("it see me"))
+        == List.filled(targets, Text(told)) + List.filled(doers, Text("it see me"))
       expect trouble(speech) is none
     }
   }
@@ -196,4 +198,38 @@ test "the comma leaves a list of targets alone if no new doer follows" {
     == ["i hit him", "i hit doris", "i hit timon", "i see it"]
   expect clauses("I sold it, and him and them to her")
     == ["i sell it her", "i sell him her", "i sell them her"]
+}
+
+test "a list can follow any link" {
+  expect clauses("I sold it to him and her") == ["i sell it him", "i sell it her"]
+  expect clauses("I got it from him and her") == ["him give it i", "her give it i"]
+  expect clauses("I hid it in him and her") == ["i hide it him", "i hide it her"]
+  expect clauses("I threw it at him, her and them")
+    == ["i throw it him", "i throw it her", "i throw it them"]
+  expect trouble("I threw it at him and she") == some(("she", :wrong_form))
+  expect trouble("I threw it at it, it, it, it, it and him") == some(("him", :list_too_long))
+}
+
+test "a list of third parties can come first" {
+  gap = each("", " alas", ", alas,")
+  expect clauses("I gave him and her{gap} it and them")
+    == ["i give it him", "i give it her", "i give them him", "i give them her"]
+  expect clauses("I gave him, her, and me{gap} it, he saw me")
+    == ["i give it him", "i give it her", "i give it me", "he see me"]
+  expect trouble("I gave him and she{gap} it") == some(("she", :wrong_form))
+  expect trouble("I gave it, it, it, it, it and him{gap} it") == some(("him", :list_too_long))
+  expect trouble("I gave him, her it") == some(("her", :link_missing(:to)))
+  expect trouble("I threw him and her{gap} it") == some(("it", :link_missing(:at)))
+}
+
+test "an aside can be a comma in the list that comes first, or in the one before “to”" {
+  expect clauses("I gave him, alas, her and me it")
+    == ["i give it him", "i give it her", "i give it me"]
+  expect clauses("I gave him and her, alas, it and them to me")
+    == ["i give him me", "i give her me", "i give it me", "i give them me"]
+}
+
+test "a deed that has no third party is done once, however many the last verb has" {
+  expect clauses("I took and sold it to him and her")
+    == ["i steal it", "i sell it him", "i sell it her"]
 }

@@ -113,6 +113,8 @@ const complete_clauses: List<Text> = [
   "Kleon got my goat from Doris",
   "Kleon hid my goat in the jar",
   "Kleon threw the jar at me",
+  "Kleon threw the jar at Doris and me",
+  "Kleon sold Doris and me my goat",
 ]
 
 test "any link after any complete clause is named as the part to leave out" {
@@ -129,4 +131,11 @@ test "any link after any complete clause is named as the part to leave out" {
 
   expect advice_for("{clause}. {link} me.")
     == ["At “{link}”, the jury is waiting to hear who did it."]
+}
+
+test "the nouns after a link run on into the next doers just as targets do" {
+  expect thinks("Kleon threw a jar at Doris and Myrto saw him.")
+    == ["Kleon threw the jar at Doris.", "Myrto saw Kleon."]
+  expect thinks("Kleon threw a jar at Doris and Myrto, and I saw him.")
+    == ["Kleon threw the jar at Doris.", "Kleon threw the jar at Myrto.", "I saw Kleon."]
 }

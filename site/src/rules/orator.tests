@@ -87,23 +87,30 @@ fn Orator.say_predicate(edit self, doers: [Thing]) {
   }
 
   link = link_for(verbs[count - 1].0, verbs[count - 1].1)
-  var other: Thing? = none
-  if link == some("to") and @rng.chance(0.5) { other = @say_noun(is_subject: false) }
+  var others = List<Thing>()
+  if link == some("to") and @rng.chance(0.5) { others = @say_nouns(is_subject: false) }
   targets = @say_nouns(is_subject: false)
-  if other is none and link is some(word) {
+  if others.is_empty() and link is some(word) {
     @say(word)
-    other = @say_noun(is_subject: false)
+    others = @say_nouns(is_subject: false)
   }
 
   for doer in doers {
     for (deed, is_turned) in verbs {
-      third = if link_for(deed, is_turned) is none { none } else { other }
+      thirds: List<Thing?> = if link_for(deed, is_turned) is none {
+        [none]
+      } else {
+        others.map(it => some(it))
+      }
+
       for target in targets {
-        @meant.push(match (is_turned, third) {
-          (false, _) => Fact { doer, deed, target, third }
-          (true, none) => Fact { doer: target, deed, target: doer }
-          (true, some(giver)) => Fact { doer: giver, deed, target, third: doer }
-        })
+        for third in thirds {
+          @meant.push(match (is_turned, third) {
+            (false, _) => Fact { doer, deed, target, third }
+            (true, none) => Fact { doer: target, deed, target: doer }
+            (true, some(giver)) => Fact { doer: giver, deed, target, third: doer }
+          })
+        }
       }
     }
   }
