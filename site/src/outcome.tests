@@ -114,3 +114,15 @@ test "a list of doers after “, and” can win the banquet" {
   expect wreaths(tab) == "3 of 3 wreaths"
   expect tab.texts(css(".marked small")) == ["Timon", "goat", "goat"]
 }
+
+test "borrowed articles cost nothing" {
+  tab = open_court("/?case=7")
+  plead(
+    tab,
+    "Kleon gave Timon my goat, and he and Myrto kissed it. It ate my figs, broke a jar, lyre and "
+      + "cart.",
+  )
+  expect verdict_shown(tab)
+    == ["The jury finds for you!", "You took 72 drops, and beat Lysias by 11!"]
+  expect wreaths(tab) == "3 of 3 wreaths"
+}

@@ -53,7 +53,9 @@ pub fn parse(sentence: [Part]) -> (List<Clause>, Muddle?) {
   (reader.clauses, none)
 }
 
-type Reader { parts: [Part], next: Int = 0, clauses: List<Clause> = [] }
+// `snag` is a muddle that cut the last list short. The jury finishes that clause before it gives
+// up.
+type Reader { parts: [Part], next: Int = 0, clauses: List<Clause> = [], snag: Muddle? = none }
 
 fn Reader.read_sentence(edit self) {
   proved require @next == 0 and @clauses.is_empty()
@@ -74,6 +76,7 @@ fn Reader.read_sentence(edit self) {
     }
 
     @read_predicate(doers)
+    if @snag is some(snag) { fail snag }
     if @next == @parts.size { return }
     if @parts[@next].sort is :link(_) { fail @muddle(:link_unwanted) }
     if @parts[@next].joint == :tight { fail @muddle(:join_missing) }
@@ -204,8 +207,38 @@ fn Reader.read_objects(edit self) -> List<Int> {
     end = @clause_at_comma(@next, end) else (end - 1)
   }
 
-  while not @is_whole(@next, end) { end -= 1 }
-  @read_nouns(end, :object)
+  if @first_snag(@next, end) is some((at, snag)) {
+    @snag = snag
+    end = at
+  }
+
+  @read_nouns(@end_of_whole(@next, end), :object)
+}
+
+// The first item that can't borrow an article ends the list, as it would if that had been typed. A
+// broken part can also end it before its "and", and then the bare items that are left over aren't
+// to blame.
+fn Reader.first_snag(self, start: Int, end: Int) -> (Int, Muddle)? {
+  whole = @end_of_whole(start, end)
+  is_cut_short = @is_broken_item(end) and @parts[whole..end].any(part => part.bare is not none)
+  for at in start + 1..if is_cut_short { end + 1 } else { whole } {
+    if @trouble_in_list(start, at) is some(trouble) {
+      return (at, Muddle { at: @parts[at].at, trouble })
+    }
+  }
+
+  none
+}
+
+fn Reader.is_broken_item(self, at: Int) -> Bool {
+  @parts.get(at)?.sort is some(:broken(trouble)) and (trouble == :and_dangling or @is_joined_on(at))
+}
+
+// A bare name borrows the article that the item before it has or borrowed.
+fn Reader.trouble_in_list(self, start: Int, at: Int) -> Trouble? {
+  if @parts[at].sort is :broken(own) { return own }
+  bare = try @parts[at].bare
+  bare.trouble_with(@parts[start..at].last_where(part => part.bare is none)?.article)
 }
 
 // The noun after the last ", and" that leaves each side whole.
@@ -223,6 +256,12 @@ fn Reader.is_whole(self, start: Int, end: Int) -> Bool {
   end == start + 1 or @parts[end - 1].joint is :conjunction(_)
 }
 
+fn Reader.end_of_whole(self, start: Int, limit: Int) -> Int {
+  var end = limit
+  while not @is_whole(start, end) { end -= 1 }
+  end
+}
+
 fn Reader.read_thirds(edit self, link: Link) -> List<Int> {
   if @parts.get(@next)?.sort != some(:link(link)) or @follows_and() {
     fail @muddle(:link_missing(link))
@@ -234,7 +273,11 @@ fn Reader.read_thirds(edit self, link: Link) -> List<Int> {
 
 fn Reader.read_nouns(edit self, end: Int, place: Place) -> List<Int> {
   nouns = @parts[@next..end]
-  for noun in nouns {
+  for index, noun in nouns {
+    if @trouble_in_list(@next, @next + index) is some(trouble) {
+      fail Muddle { at: noun.at, trouble }
+    }
+
     if noun.sort is :noun(some(form)) and form != place {
       fail Muddle { at: noun.at, trouble: :wrong_form }
     }
@@ -259,18 +302,19 @@ fn Reader.end_of_run(self, start: Int) -> Int {
   claim result > start and every i in start + 1..result { @is_noun(i) }
 
   var end = start + 1
-  while @is_noun(end) and @parts[end].joint is not :tight | :but { end += 1 }
+  while @is_noun(end) and @is_joined_on(end) { end += 1 }
   end
 }
 
 fn Reader.is_noun(self, at: Int) -> Bool { @parts.get(at)?.sort is some(:noun(_)) }
 fn Reader.is_verb(self, at: Int) -> Bool { @parts.get(at)?.sort is some(:verb(_)) }
+fn Reader.is_joined_on(self, at: Int) -> Bool { @parts[at].joint is not :tight | :but }
 fn Reader.follows_and(self) -> Bool { @parts.get(@next)?.joint is some(:conjunction(_) | :but) }
 
 // Blames the next part, or the last if the sentence has run out. A part that's broken in itself
-// gives the better explanation.
+// gives the better explanation, and so does a bare name that no list has taken in.
 fn Reader.muddle(self, trouble: Trouble) -> Muddle {
-  part = @parts[min(@next, @parts.size - 1)]
-  if part.sort is :broken(own) { return Muddle { at: part.at, trouble: own } }
-  Muddle { at: part.at, trouble }
+  if @snag is some(snag) { return snag }
+  part = @parts.get(@next) else return Muddle { at: @parts[@parts.size - 1].at, trouble }
+  Muddle { at: part.at, trouble: @trouble_in_list(@next, @next) else trouble }
 }

@@ -233,3 +233,55 @@ test "a deed that has no third party is done once, however many the last verb ha
   expect clauses("I took and sold it to him and her")
     == ["i steal it", "i sell it him", "i sell it her"]
 }
+
+test "an item borrows the article of the one before it, in any list" {
+  expect clauses("I broke a jar, lyre and cart") == ["i smash jar", "i smash lyre", "i smash cart"]
+  expect clauses("The dog and geese bit me") == ["dog bite me", "geese bite me"]
+  expect clauses("I hid it in my cloak and figs") == ["i hide it cloak", "i hide it figs"]
+  expect clauses("I gave a dog and poor mule it") == ["i give it dog", "i give it mule"]
+  expect trouble("I saw my goat, cloak, a dog and mule") is none
+  expect trouble("I sold my goat and cloak") == some(("cloak", :link_missing(:to)))
+}
+
+test "a borrowed article has to suit its noun" {
+  expect trouble("I saw the jar, my goat, cloak and dog") == some(("dog", :not_mine))
+  expect trouble("I saw a dog and goat") == some(("goat", :not_just_any))
+  expect trouble("I saw a dog and hound") == some(("hound", :not_just_any))
+  expect trouble("A dog, mule and geese saw me") == some(("geese", :not_just_any))
+  expect trouble("I sold my goat and dog to him") == some(("dog", :not_mine))
+  expect trouble("I saw the dog and Doris") is none
+}
+
+test "nothing is borrowed from another list, or across an item that has no article" {
+  speech = each(
+    "I hit the dog and mule bit me",
+    "I hit my goat and mule bit me",
+    "I hit the dog, mule and cart bit me",
+    "I hit the dog, and mule and cart bit me",
+    "I hit the dog but mule",
+    "I hit the dog. Mule bit me",
+    "I hit the dog mule",
+    "I hit the dog, mule zonked me",
+    "The dog hit mule",
+    "I gave the dog, alas, mule",
+    "I hid the dog in mule",
+    "I hit the dog, Doris and mule",
+    "I hit the dog, cart, it and mule",
+    "I hit mule and the dog",
+  )
+  expect trouble(speech) == some(("mule", :article_missing))
+}
+
+test "a list that goes wrong is heard as far as it would be with its articles typed" {
+  (borrowing, typed) = each(
+    ("my goat and jar", "my goat and my jar"),
+    ("a jar and lyre and goat", "a jar and a lyre and a goat"),
+    ("a jar, lyre and goat", "a jar, a lyre and a goat"),
+    ("a jar, lyre and my cart", "a jar, a lyre and my cart"),
+    ("a jar, lyre and zonk", "a jar, a lyre and zonk"),
+    ("a jar, lyre and", "a jar, a lyre and"),
+  )
+  expect clauses("I saw {borrowing}") == clauses("I saw {typed}")
+  expect trouble("I saw {borrowing}") == trouble("I saw {typed}")
+  expect clauses("I saw {typed}") != [] and trouble("I saw {typed}") is not none
+}

@@ -139,3 +139,11 @@ test "the nouns after a link run on into the next doers just as targets do" {
   expect thinks("Kleon threw a jar at Doris and Myrto, and I saw him.")
     == ["Kleon threw the jar at Doris.", "Kleon threw the jar at Myrto.", "I saw Kleon."]
 }
+
+test "the advice for an item that can't borrow its article" {
+  expect advice_for("Kleon took my goat and jar.")
+    == ["You can't say “my jar” of what isn't yours."]
+  speech = each("Kleon hit the dog and mule bit him.", "Kleon hit the dog, Doris and mule.")
+  expect advice_for(speech) == ["“mule” needs a word such as “the” in front of it."]
+  expect thinks(speech) == ["Kleon hit the dog."]
+}

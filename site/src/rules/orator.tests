@@ -11,6 +11,7 @@ import ./water { drops }
 
 // `meant` has the facts that he has told, and `pronouns_meant` what each of his pronouns was for.
 // A parted pair is two nouns with a comma before their "and", as in "my goat, and the jar".
+// `to_borrow` is the article of the item before, while he's in a list.
 type Orator {
   rng: Rng,
   cast: List<Thing>,
@@ -19,6 +20,7 @@ type Orator {
   meant: List<Fact> = [],
   pronouns_meant: List<Thing> = [],
   ends_in_parted_pair: Bool = false,
+  to_borrow: Text? = none,
 }
 
 // The forms for before the verb and for after it.
@@ -74,6 +76,7 @@ fn Orator.say_new_doers(edit self, joint: Str) -> List<Thing>? {
 }
 
 fn Orator.say_predicate(edit self, doers: [Thing]) {
+  @to_borrow = none
   var verbs = List<(Deed, Bool)>()
   count = @list_size()
   for index in 0..count {
@@ -132,11 +135,13 @@ fn Orator.say_nouns(edit self, is_subject: Bool, can_part_a_pair: Bool = true) -
     @ends_in_parted_pair = is_parted
   }
 
+  @to_borrow = none
   things
 }
 
 fn Orator.say_noun(edit self, is_subject: Bool) -> Thing {
   @ends_in_parted_pair = false
+  to_borrow = @to_borrow.take()
   thing = @pick(copy @cast)
   forms = pronouns_for(thing)
   pronoun = if is_subject { forms.0 } else { forms.1 }
@@ -146,19 +151,27 @@ fn Orator.say_noun(edit self, is_subject: Bool) -> Thing {
     @say(pronoun)
     @pronouns_meant.push(thing)
   } else {
-    @say_name(thing)
+    @say_name(thing, to_borrow)
   }
 
   thing
 }
 
-fn Orator.say_name(edit self, thing: Thing) {
-  match thing {
-    :kleon | :timon | :doris | :myrto => {}
-    :goat | :figs | :cloak => @say(@pick(["my", "the"]))
-    :guards | :geese | :coins => @say("the")
-    _ if @named.has(thing) => @say("the")
-    else => @say(@pick(["a", "an", "the"]))
+fn Orator.say_name(edit self, thing: Thing, to_borrow: Text?) {
+  articles: List<Text> = match thing {
+    :kleon | :timon | :doris | :myrto => []
+    :goat | :figs | :cloak => ["my", "the"]
+    :guards | :geese | :coins => ["the"]
+    _ if @named.has(thing) => ["the"]
+    else => ["a", "an", "the"]
+  }
+
+  if to_borrow is some(article) and articles.has(article) and @rng.chance(0.7) {
+    @to_borrow = article
+  } else if not articles.is_empty() {
+    article = @pick(articles)
+    @say(article)
+    @to_borrow = article
   }
 
   @say(@pick(english.names.filter(it => it.1 == thing)).0)

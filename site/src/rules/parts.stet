@@ -12,8 +12,16 @@ pub type Joint = tight | aside | comma | conjunction(follows_comma: Bool) | but
 // A noun is a name or a pronoun, and holds the place that its form ties it to, if any.
 pub type Sort = noun(Place?) | verb(Verb) | link(Link) | broken(Trouble)
 
-// `at` is the position of the part's main word.
-pub data Part { at: Int, sort: Sort, joint: Joint }
+// A name that needs an article and has none. Only the grammar can tell whether it's in a list, and
+// so whether it can borrow one.
+pub data Bare { thing: Thing, is_new: Bool }
+
+pub fn Bare.trouble_with(self, borrowed: Article?) -> Trouble? {
+  article_trouble(@thing, borrowed, @is_new)
+}
+
+// `at` is the position of the part's main word, and `article` is the one that was typed before it.
+pub data Part { at: Int, sort: Sort, joint: Joint, article: Article?, bare: Bare? }
 
 // The other words only join or introduce these, or say nothing.
 pub spec fn has_substance(word: Word) -> Bool {
@@ -90,7 +98,8 @@ fn parts_of(words: [Word], start: Int) -> List<Part> {
       :unknown => :broken(:unknown_word)
     }
 
-    parts.push(Part { at, sort, joint: joint_in(words[gap_start..at]) })
+    bare = if article is none { as_bare(words, at) } else { none }
+    parts.push(Part { at, sort, joint: joint_in(words[gap_start..at]), article, bare })
     gap_start = at + 1
     article = none
   }
@@ -126,9 +135,21 @@ fn next_meant(words: [Word]) -> Word? {
   words.first_where(word => word.meaning is not :flourish | :comma)
 }
 
+fn as_bare(words: [Word], at: Int) -> Bare? {
+  :name(thing) = words[at].meaning else return none
+  if thing.needs_article() { Bare { thing, is_new: is_unnamed(words[..at], thing) } } else { none }
+}
+
+fn is_unnamed(earlier: [Word], thing: Thing) -> Bool {
+  not earlier.any(word => word.meaning == :name(thing))
+}
+
 fn name_sort(earlier: [Word], text: Str, thing: Thing, article: Article?) -> Sort {
-  is_new = not earlier.any(word => word.meaning == :name(thing))
-  if article_trouble(thing, article, is_new) is some(trouble) { return :broken(trouble) }
+  if article is not none
+      and article_trouble(thing, article, is_unnamed(earlier, thing)) is some(trouble) {
+    return :broken(trouble)
+  }
+
   match text {
     "i" => :noun(:subject)
     "me" => :noun(:object)
