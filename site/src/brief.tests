@@ -62,6 +62,22 @@ test "a best from before speeches were kept has no button, until a win matches i
   expect best(tab) == ["Your best is 34."] and brought_back(tab) == at_34
 }
 
+const geese_saw_too = "Myrto sold Kleon my goat. He rode it, woke the geese, fled them and the "
+  + "guards. They saw him."
+
+test "a kept speech that's now heard differently has no button, but its best stands" {
+  set_time_limit(120s)
+  tab = open_court("/?case=6")
+  earlier = `{"drafts":{},"bests":{"The Sacred Geese":70},"speeches":{"The Sacred Geese":"SPEECH"}}`
+  tab.store(:local, "progress", earlier.replace("SPEECH", geese_saw_too))
+  tab.reload()
+  plead(tab, geese_saw_too)
+  expect verdict_shown(tab)
+    == ["The jury finds against you.", "The jury has it wrong. It thinks: “The geese saw Kleon.”"]
+  expect best(tab) == ["Your best is 70."] and tab.count(css("nav svg.won")) == 3
+  expect tab.count("Bring it back") == 0
+}
+
 test "a lot keeps its speech too, exactly as it was typed" {
   set_time_limit(120s)
   tab = open_court("/?lot=451")

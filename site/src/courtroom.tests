@@ -32,6 +32,18 @@ test "each pronoun is labeled with the jury's choice, and a wrong one is spelled
   expect remark(tab) == "The jury has it wrong. It thinks: “Doris saw the dog.”"
 }
 
+test "a group's label names every member, and each is tagged in a bubble of his own" {
+  tab = open_court()
+  tab.type("Your speech", "Kleon and Timon took my goat. It bit them.")
+  expect tab.texts(css(".marked small")) == ["goat", "Kleon, Timon"]
+  expect tab.texts(css(".thoughts li")) == [
+    "Kleon stole goat",
+    "Timon stole goat (wrong)",
+    "goat bit Kleon, “it” = goat, “them” = Kleon",
+    "goat bit Timon, “it” = goat, “them” = Timon (wrong)",
+  ]
+}
+
 test "the first eight false beliefs are listed, and the rest are counted" {
   tab = open_court()
   tab.type("Your speech", "Kleon, Timon and Doris hit the dog, the mule and the jar.")

@@ -11,8 +11,8 @@ pub view Tablet(speech: Str, pieces: [Piece], is_delivering: Bool, on.write: Tex
     <div class="marked" aria-hidden="true">
       for index, piece in pieces key index {
         <span class={piece.mark.name} class.dry={piece.is_dry}>
-          if piece.means is some(thing) {
-            <small class.raised={@raised.has(index)}>{thing.label}</small>
+          if not piece.means.is_empty() {
+            <small class.raised={@raised.has(index)}>{piece.means.map(thing => thing.label).join(", ")}</small>
           }
           {piece.text}
         </span>

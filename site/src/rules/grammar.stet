@@ -9,7 +9,7 @@ import ./muddles { Muddle, Trouble }
 import ./parts { Part }
 
 // Lists multiply one another, so this also keeps a short speech from making millions of clauses.
-const longest_list = 5
+pub const longest_list = 5
 
 // The doer, the target and the third party are positions of words.
 pub data Clause { doer: Int, deed: Deed, target: Int, third: Int? }
@@ -38,8 +38,9 @@ pub spec fn is_made_of_nouns(clause: Clause, parts: [Part]) -> Bool {
     and if clause.third is some(at) { has_noun_at(parts, at) }
 }
 
-// If the jury gets lost, it keeps the clauses that it had already followed.
-pub fn parse(sentence: [Part]) -> (List<Clause>, Muddle?) {
+// If the jury gets lost, it keeps the clauses that it had already followed. `too_long` has the
+// last item of each list that stands for too many things, which the grammar can't tell by itself.
+pub fn parse(sentence: [Part], too_long: [Int]) -> (List<Clause>, Muddle?) {
   require not sentence.is_empty()
 
   // A sentence that the jury follows to its end has nothing left out of its clauses.
@@ -48,14 +49,34 @@ pub fn parse(sentence: [Part]) -> (List<Clause>, Muddle?) {
       and every clause in result.0 { is_made_of_nouns(clause, sentence) }
   }
 
-  var reader = Reader { parts: sentence }
+  var reader = Reader { parts: sentence, too_long }
   reader.read_sentence() catch muddle { return (reader.clauses, muddle) }
   (reader.clauses, none)
 }
 
+// The lists of nouns that the jury follows, if none stands for too many things. This has the
+// position of each one's first item, by that of its last.
+pub fn lists_in(sentences: [List<Part>]) -> Map<Int, Int> {
+  var lists = Map<Int, Int>()
+  for sentence in sentences {
+    var reader = Reader { parts: sentence, too_long: [] }
+    reader.read_sentence() catch _ {}  // `parse` reports the muddle.
+    for (first, last) in reader.lists { lists[last] = first }
+  }
+
+  lists
+}
+
 // `snag` is a muddle that cut the last list short. The jury finishes that clause before it gives
 // up.
-type Reader { parts: [Part], next: Int = 0, clauses: List<Clause> = [], snag: Muddle? = none }
+type Reader {
+  parts: [Part],
+  too_long: [Int],
+  next: Int = 0,
+  clauses: List<Clause> = [],
+  lists: List<(Int, Int)> = [],
+  snag: Muddle? = none,
+}
 
 fn Reader.read_sentence(edit self) {
   proved require @next == 0 and @clauses.is_empty()
@@ -285,13 +306,17 @@ fn Reader.read_nouns(edit self, end: Int, place: Place) -> List<Int> {
 
   @check_list(@next, end)
   positions = nouns.map(noun => noun.at)
+  if positions.size > 1 { @lists.push((positions[0], positions[positions.size - 1])) }
   @next = end
   positions
 }
 
 fn Reader.check_list(self, start: Int, end: Int) {
   last = @parts[end - 1]
-  if end - start > longest_list { fail Muddle { at: last.at, trouble: :list_too_long } }
+  if end - start > longest_list or @too_long.has(last.at) {
+    fail Muddle { at: last.at, trouble: :list_too_long }
+  }
+
   if end - start > 1 and last.joint is not :conjunction(_) | :but {
     fail Muddle { at: last.at, trouble: :and_missing }
   }

@@ -4,7 +4,7 @@ import ./words { split_words }
 // Each clause as "doer deed target third", in the words that were typed.
 fn clauses(speech: Str) -> List<Text> {
   words = split_words(speech)
-  split_sentences(words).flat_map(sentence => parse(sentence).0).map(found => {
+  split_sentences(words).flat_map(sentence => parse(sentence, []).0).map(found => {
     third = found.third.map(at => " {words[at].text}") else ""
     "{words[found.doer].text} {found.deed.name} {words[found.target].text}{third}"
   })
@@ -13,7 +13,7 @@ fn clauses(speech: Str) -> List<Text> {
 // The first muddle, and the word that it blames.
 fn trouble(speech: Str) -> (Text, Trouble)? {
   words = split_words(speech)
-  muddle = try split_sentences(words).filter_map(sentence => parse(sentence).1).first()
+  muddle = try split_sentences(words).filter_map(sentence => parse(sentence, []).1).first()
   (words[muddle.at].text, muddle.trouble)
 }
 
@@ -91,7 +91,8 @@ test "missing pieces" {
 }
 
 test "each form stands only in its own place" {
-  (subject, object) = each(("i", "me"), ("he", "him"), ("she", "her"), ("they", "them"))
+  (subject, object) =
+    each(("i", "me"), ("he", "him"), ("she", "her"), ("they", "them"), ("we", "us"))
   expect trouble("{subject} hit {object}") is none
   expect trouble("{object} hit it") == some((object, :wrong_form))
   expect trouble("It hit {subject}") == some((subject, :wrong_form))

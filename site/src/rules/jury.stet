@@ -1,9 +1,9 @@
 // What the jury makes of a speech.
 import ./facts { Deed, Fact, Thing }
-import ./grammar { Clause, is_made_of_nouns, is_used, parse }
+import ./grammar { Clause, is_made_of_nouns, is_used, lists_in, parse }
 import ./muddles { Muddle, advice }
 import ./parts { Part, has_substance, matches_its_word, split_sentences }
-import ./pronouns { referent, stands_for }
+import ./pronouns { Listed, is_listed_truly, list_things, referents, stands_for, too_long }
 import ./words { Word, lie_in_order, split_words }
 
 part proofs/jury
@@ -38,10 +38,10 @@ pub fn Thought.last_word(self) -> Int {
   max(max(@doer.at, @target.at), @third?.at else 0)
 }
 
-pub spec fn is_faithful(thought: Thought, words: [Word]) -> Bool {
-  stands_for(words, thought.doer.at, thought.doer.thing)
-    and stands_for(words, thought.target.at, thought.target.thing)
-    and if thought.third is some(third) { stands_for(words, third.at, third.thing) }
+pub spec fn is_faithful(thought: Thought, words: [Word], listed: Listed) -> Bool {
+  stands_for(words, listed, thought.doer.at, thought.doer.thing)
+    and stands_for(words, listed, thought.target.at, thought.target.thing)
+    and if thought.third is some(third) { stands_for(words, listed, third.at, third.thing) }
 }
 
 // The thought has this clause's deed, and takes each role from the word that the clause gives it.
@@ -52,19 +52,21 @@ spec fn comes_from(thought: Thought, clause: Clause) -> Bool {
     and thought.third?.at == clause.third
 }
 
-spec fn stands_for_something(words: [Word], at: Int) -> Bool {
-  any thing: Thing { stands_for(words, at, thing) }
+spec fn stands_for_something(words: [Word], listed: Listed, at: Int) -> Bool {
+  any thing: Thing { stands_for(words, listed, at, thing) }
 }
 
-spec fn can_be_pictured(clause: Clause, words: [Word]) -> Bool {
-  stands_for_something(words, clause.doer)
-    and stands_for_something(words, clause.target)
-    and if clause.third is some(at) { stands_for_something(words, at) }
+spec fn can_be_pictured(clause: Clause, words: [Word], listed: Listed) -> Bool {
+  stands_for_something(words, listed, clause.doer)
+    and stands_for_something(words, listed, clause.target)
+    and if clause.third is some(at) { stands_for_something(words, listed, at) }
 }
 
 // The word is a pronoun, and nothing that fits it has been named.
-spec fn is_stray(words: [Word], at: Int) -> Bool {
-  0 <= at < words.size and words[at].meaning is :pronoun(_) and not stands_for_something(words, at)
+spec fn is_stray(words: [Word], listed: Listed, at: Int) -> Bool {
+  0 <= at < words.size
+    and words[at].meaning is :pronoun(_)
+    and not stands_for_something(words, listed, at)
 }
 
 // What the word says has reached the jurors' thoughts.
@@ -82,15 +84,16 @@ pub spec fn is_taken_in(words: [Word], at: Int, thoughts: [Thought]) -> Bool {
 pub type Hearing {
   pub readonly speech: Text,
   pub readonly words: List<Word>,
+  pub readonly listed: Listed,
   pub readonly thoughts: List<Thought>,
   pub readonly muddles: List<Muddle>,
 }
   claim lie_in_order(@words, @speech.size)
-  // No juror ever pictures anyone but the one that the rule for pronouns picks.
-  claim every thought in @thoughts { is_faithful(thought, @words) }
+  // No juror ever pictures anyone but those that the rule for pronouns picks.
+  claim every thought in @thoughts { is_faithful(thought, @words, @listed) }
   // A pronoun that stands for nothing always muddles the jury.
   claim every at in 0..@words.size {
-    if is_stray(@words, at) { @muddles.has(Muddle { at, trouble: :nobody_fits }) }
+    if is_stray(@words, @listed, at) { @muddles.has(Muddle { at, trouble: :nobody_fits }) }
   }
   // Whatever the grammar, nothing slips past a jury that isn't muddled.
   claim if @muddles.is_empty() {
@@ -99,77 +102,95 @@ pub type Hearing {
 
 pub fn hear(speech: Str) -> Hearing {
   spec sentences = split_sentences(result.words)
+  spec overlong = too_long(result.listed)
   claim result.speech == speech and result.words == split_words(speech)
+  claim is_listed_truly(result.words, lists_in(sentences), result.listed)
 
   // The jury drops no clause that it can picture, true or false, and makes none up.
   claim every sentence in sentences {
-    every clause in parse(sentence).0 {
-      if can_be_pictured(clause, result.words) {
+    every clause in parse(sentence, overlong).0 {
+      if can_be_pictured(clause, result.words, result.listed) {
         any thought in result.thoughts { comes_from(thought, clause) }
+      }
+    }
+  }
+
+  // What's said of a group, it thinks of each member.
+  claim every sentence in sentences {
+    every clause in parse(sentence, overlong).0 {
+      every thought: Thought {
+        if comes_from(thought, clause) and is_faithful(thought, result.words, result.listed) {
+          result.thoughts.has(thought)
+        }
       }
     }
   }
 
   claim every thought in result.thoughts {
     any sentence in sentences {
-      any clause in parse(sentence).0 { comes_from(thought, clause) }
+      any clause in parse(sentence, overlong).0 { comes_from(thought, clause) }
     }
   }
 
   // It's muddled wherever the grammar gets lost, and otherwise only by a stray pronoun.
   claim every sentence in sentences {
-    if parse(sentence).1 is some(lost) {
+    if parse(sentence, overlong).1 is some(lost) {
       any muddle in result.muddles { muddle.at == lost.at }
     }
   }
 
   claim every muddle in result.muddles {
-    is_stray(result.words, muddle.at) or any sentence in sentences { parse(sentence).1 == muddle }
+    is_stray(result.words, result.listed, muddle.at)
+      or any sentence in sentences { parse(sentence, overlong).1 == muddle }
   }
 
   words = split_words(speech)
   all_sentences = split_sentences(words)
-  var muddles = stray_pronouns(words)
-  clauses = follow(all_sentences, edit muddles)
+  listed = list_things(words, lists_in(all_sentences))
+  var muddles = stray_pronouns(words, listed)
+  clauses = follow(all_sentences, too_long(listed), edit muddles)
   muddles.sort_by(muddle => muddle.at)
-  thoughts = clauses.filter_map(clause => picture(clause, words))
+  thoughts = clauses.flat_map(clause => picture(clause, words, listed))
   prove every clause in clauses {
-    if can_be_pictured(clause, words) {
+    if can_be_pictured(clause, words, listed) {
       any thought in thoughts { comes_from(thought, clause) }
     }
   }
 
-  proof if muddles.is_empty() { nothing_slips_past(words, all_sentences, clauses, thoughts) }
-  Hearing { speech, words, thoughts, muddles }
+  proof if muddles.is_empty() {
+    nothing_slips_past(words, listed, all_sentences, clauses, thoughts)
+  }
+
+  Hearing { speech, words, listed, thoughts, muddles }
 }
 
 // Returns the sentences' clauses, and adds a muddle at each word where the jury gets lost, unless
 // there's one there already.
-fn follow(sentences: [List<Part>], edit muddles: List<Muddle>) -> List<Clause> {
+fn follow(sentences: [List<Part>], overlong: [Int], edit muddles: List<Muddle>) -> List<Clause> {
   claim every sentence in sentences {
-    every clause in parse(sentence).0 { result.has(clause) }
+    every clause in parse(sentence, overlong).0 { result.has(clause) }
   }
 
   claim every clause in result {
-    any sentence in sentences { parse(sentence).0.has(clause) }
+    any sentence in sentences { parse(sentence, overlong).0.has(clause) }
   }
 
   claim every sentence in sentences {
-    if parse(sentence).1 is some(lost) {
+    if parse(sentence, overlong).1 is some(lost) {
       any muddle in muddles { muddle.at == lost.at }
     }
   }
 
   claim every muddle in old muddles { muddles.has(muddle) }
   claim every muddle in muddles {
-    (old muddles).has(muddle) or any sentence in sentences { parse(sentence).1 == muddle }
+    (old muddles).has(muddle) or any sentence in sentences { parse(sentence, overlong).1 == muddle }
   }
 
   claim if muddles.is_empty() { use_every_part(result, sentences) }
 
   var clauses = List<Clause>()
   for sentence in sentences {
-    (found, muddle) = parse(sentence)
+    (found, muddle) = parse(sentence, overlong)
     clauses.extend(found)
     if muddle is some(lost) and not muddles.any(other => other.at == lost.at) { muddles.push(lost) }
   }
@@ -177,16 +198,16 @@ fn follow(sentences: [List<Part>], edit muddles: List<Muddle>) -> List<Clause> {
   clauses
 }
 
-fn stray_pronouns(words: [Word]) -> List<Muddle> {
+fn stray_pronouns(words: [Word], listed: Listed) -> List<Muddle> {
   claim every at in 0..words.size {
-    if is_stray(words, at) { result.has(Muddle { at, trouble: :nobody_fits }) }
+    if is_stray(words, listed, at) { result.has(Muddle { at, trouble: :nobody_fits }) }
   }
 
-  claim every muddle in result { is_stray(words, muddle.at) }
+  claim every muddle in result { is_stray(words, listed, muddle.at) }
 
   var muddles = List<Muddle>()
   for at, word in words {
-    if word.meaning is :pronoun(_) and referent(words, at) is none {
+    if word.meaning is :pronoun(_) and referents(words, listed, at).is_empty() {
       muddles.push(Muddle { at, trouble: :nobody_fits })
     }
   }
@@ -194,19 +215,35 @@ fn stray_pronouns(words: [Word]) -> List<Muddle> {
   muddles
 }
 
-// A clause can't be pictured if one of its pronouns stands for nothing.
-fn picture(clause: Clause, words: [Word]) -> Thought? {
-  claim if result is some(thought) { is_faithful(thought, words) and comes_from(thought, clause) }
-  claim (result is not none) == can_be_pictured(clause, words)
+// There's a thought for each member of a group, and none if a pronoun stands for nothing.
+fn picture(clause: Clause, words: [Word], listed: Listed) -> List<Thought> {
+  claim every thought: Thought {
+    result.has(thought) == (comes_from(thought, clause) and is_faithful(thought, words, listed))
+  }
 
-  doer = try role_at(words, clause.doer)
-  target = try role_at(words, clause.target)
-  var third: Role? = none
-  if clause.third is some(at) { third = try role_at(words, at) }
-  Thought { doer, deed: clause.deed, target, third }
+  claim result.is_empty() == not can_be_pictured(clause, words, listed)
+
+  targets = roles_at(words, listed, clause.target)
+  thirds: List<Role?> = match clause.third {
+    some(at) => roles_at(words, listed, at).map(role => some(role))
+    none => [none]
+  }
+
+  var thoughts = List<Thought>()
+  for doer in roles_at(words, listed, clause.doer) {
+    for target in targets {
+      for third in thirds {
+        thoughts.push(Thought { doer, deed: clause.deed, target, third })
+      }
+    }
+  }
+
+  thoughts
 }
 
-fn role_at(words: [Word], at: Int) -> Role? { Role { thing: try referent(words, at), at } }
+fn roles_at(words: [Word], listed: Listed, at: Int) -> List<Role> {
+  referents(words, listed, at).map(thing => Role { thing, at })
+}
 
 // Everything that the jury now believes, each fact once.
 pub fn Hearing.beliefs(self) -> List<Fact> {

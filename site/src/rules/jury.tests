@@ -147,3 +147,70 @@ test "the advice for an item that can't borrow its article" {
   expect advice_for(speech) == ["“mule” needs a word such as “the” in front of it."]
   expect thinks(speech) == ["Kleon hit the dog."]
 }
+
+test "what's said of a group is thought of each member" {
+  expect thinks("Kleon and Timon took my goat. It bit them.")
+    == ["Kleon stole my goat.", "Timon stole my goat.", "My goat bit Kleon.", "My goat bit Timon."]
+  expect thinks("Kleon threw a jar at Doris and Myrto. They hit him.") == [
+    "Kleon threw the jar at Doris.",
+    "Kleon threw the jar at Myrto.",
+    "Doris hit Kleon.",
+    "Myrto hit Kleon.",
+  ]
+
+  expect thinks("Kleon gave Doris and me a jar. We broke it.") == [
+    "Kleon gave the jar to Doris.",
+    "Kleon gave the jar to me.",
+    "Doris broke the jar.",
+    "I broke the jar.",
+  ]
+}
+
+test "a group with the speaker is “we” or “us”, and never “they”" {
+  speech = "Doris and I saw Kleon. We hit him. They saw us."
+  expect thinks(speech) == ["Doris saw Kleon.", "I saw Kleon.", "Doris hit Kleon.", "I hit Kleon."]
+  expect advice_for(speech) == ["Nothing that fits “They” has been named yet."]
+  expect advice_for("Doris and I saw Kleon. He hit we.")
+    == ["“we” is the wrong form here. It's “I hit him”, but “he hit me”."]
+}
+
+test "groups and things take their turns as the most recent" {
+  expect thinks("The geese bit Doris and Myrto. They saw Kleon. She hit him.")[2..]
+    == ["Doris saw Kleon.", "Myrto saw Kleon.", "Myrto hit Kleon."]
+  expect thinks("Kleon woke Doris and Myrto. The geese bit them.")[2..]
+    == ["The geese bit the geese."]
+  expect thinks("The geese bit Kleon and him. They saw me.")[2..] == ["The geese saw me."]
+}
+
+const four_hit_a_dog = "Kleon, Timon, Doris and Myrto hit a dog."
+
+test "a list can stand for five different things, and no more" {
+  five = "{four_hit_a_dog} They and the geese saw it."
+  expect advice_for(five) == []
+    and thinks(five)[4..]
+      == ["Kleon", "Timon", "Doris", "Myrto", "The geese"].map(doer => "{doer} saw the dog.")
+  expect advice_for("{four_hit_a_dog} They, he, she and the geese saw it.") == []
+  six = "{four_hit_a_dog} They, the geese and the guards saw it."
+  expect advice_for(six) == ["By “guards”, the list is too long for the jury to remember."]
+  expect thinks(six) == thinks(four_hit_a_dog)
+}
+
+test "a list of six things loses the jury just as one of six items does" {
+  frame = each(
+    "I saw it, and LIST hit Timon and me, bit it.",
+    "I saw it, hit LIST, bit Timon and me.",
+    "I saw it, took and gave it to LIST.",
+    "I saw it, gave LIST it.",
+  )
+  speech = "{four_hit_a_dog} {frame} They saw us. Doris and I hit us."
+  by_things = speech.replace("LIST", "they, the geese and the guards")
+  by_items = speech.replace("LIST", "it, it, it, it, the geese and the guards")
+  in_its_place = if frame.contains("and LIST") {
+    by_things
+  } else {
+    by_things.replace("they", "them")
+  }
+
+  expect thinks(in_its_place) == thinks(by_items)
+    and advice_for(in_its_place) == advice_for(by_items)
+}

@@ -4,15 +4,18 @@ import ./facts { Deed, Gender, Link, Thing }
 // A word's place in its clause: before the verb, or after it.
 pub type Place = subject | object
 
-// The three pronouns that change with their place have a row for each.
-pub table Pronoun | gender: Gender | place: Place? {
-  he              | :male          | :subject
-  him             | :male          | :object
-  she             | :female        | :subject
-  her             | :female        | :object
-  it              | :neuter        | none
-  they            | :plural        | :subject
-  them            | :plural        | :object
+// A pronoun that changes with its place has a row for each. It fits the things of its gender, if it
+// has one, and `pronouns` says what else it fits.
+pub table Pronoun | gender: Gender? | place: Place? {
+  he              | :male           | :subject
+  him             | :male           | :object
+  she             | :female         | :subject
+  her             | :female         | :object
+  it              | :neuter         | none
+  they            | :plural         | :subject
+  them            | :plural         | :object
+  we              | none            | :subject
+  us              | none            | :object
 }
 
 pub type Article = the | a | my

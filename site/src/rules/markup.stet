@@ -1,17 +1,16 @@
 // How a speech is marked up on the player's tablet.
 import ./facts { Thing }
 import ./jury { Hearing }
-import ./pronouns { referent, stands_for }
+import ./pronouns { referents, stands_for }
 import ./water { said_with }
-import ./words { Word }
 
 part proofs/markup
 
 pub type Mark = plain | flourish | pronoun | muddle
 
 // A stretch of the speech. It's dry if the water wouldn't last until it was said, and `means` is
-// what the jury takes a pronoun to be.
-pub data Piece { text: Text, mark: Mark = :plain, means: Thing? = none, is_dry: Bool = false }
+// all that the jury takes a pronoun to be.
+pub data Piece { text: Text, mark: Mark = :plain, means: List<Thing> = [], is_dry: Bool = false }
 
 // The text that the pieces show, one after another.
 spec fn joined(pieces: [Piece]) -> [u8] { pieces.flat_map(piece => piece.text.bytes) }
@@ -22,14 +21,14 @@ spec fn start_of(pieces: [Piece], index: Int) -> Int {
 }
 
 spec fn has_label(pieces: [Piece], byte: Int, thing: Thing) -> Bool {
-  any index, piece in pieces {
-    start_of(pieces, index) == byte and piece.means == some(thing)
-  }
+  any index, piece in pieces { start_of(pieces, index) == byte and piece.means.has(thing) }
 }
 
-spec fn has_pronoun(words: [Word], byte: Int, thing: Thing) -> Bool {
-  any at, word in words {
-    word.from == byte and word.meaning is :pronoun(_) and stands_for(words, at, thing)
+spec fn has_pronoun(hearing: Hearing, byte: Int, thing: Thing) -> Bool {
+  any at, word in hearing.words {
+    word.from == byte
+      and word.meaning is :pronoun(_)
+      and stands_for(hearing.words, hearing.listed, at, thing)
   }
 }
 
@@ -47,10 +46,11 @@ spec fn runs_dry_at(pieces: [Piece], byte: Int) -> Bool {
 pub fn mark_up(hearing: Hearing, water: Int) -> List<Piece> {
   claim joined(result) == hearing.speech.bytes
 
-  // Every pronoun that stands for something is labeled with the jury's choice, and nothing else is.
+  // Every pronoun that stands for something is labeled with all of the jury's choice, and nothing
+  // else is.
   claim every byte: Int {
     every thing: Thing {
-      has_label(result, byte, thing) == has_pronoun(hearing.words, byte, thing)
+      has_label(result, byte, thing) == has_pronoun(hearing, byte, thing)
     }
   }
 
@@ -64,7 +64,7 @@ pub fn mark_up(hearing: Hearing, water: Int) -> List<Piece> {
     invariant joined(pieces) == speech.bytes[..end] and runs_dry_at(pieces, dry_from)
     invariant every byte: Int {
       every thing: Thing {
-        has_label(pieces, byte, thing) == (byte < end and has_pronoun(hearing.words, byte, thing))
+        has_label(pieces, byte, thing) == (byte < end and has_pronoun(hearing, byte, thing))
       }
     }
 
@@ -82,12 +82,17 @@ fn piece_for(hearing: Hearing, at: Int) -> Piece {
   spec word = hearing.words[at]
   claim result.text.bytes == hearing.speech.bytes[word.from..word.to] and not result.is_dry
   claim every thing: Thing {
-    (result.means == some(thing)) == has_pronoun(hearing.words, word.from, thing)
+    result.means.has(thing) == has_pronoun(hearing, word.from, thing)
   }
 
   text = hearing.typed(at)
   meaning = hearing.words[at].meaning
-  means = if meaning is :pronoun(_) { referent(hearing.words, at) } else { none }
+  means: List<Thing> = if meaning is :pronoun(_) {
+    referents(hearing.words, hearing.listed, at)
+  } else {
+    []
+  }
+
   is_muddle = meaning is :unknown or hearing.muddles.any(muddle => muddle.at == at)
   mark: Mark = match meaning {
     _ if is_muddle => :muddle
@@ -108,7 +113,7 @@ fn add(edit pieces: List<Piece>, piece: Piece, from: Int, dry_from: Int) {
     every thing: Thing {
       has_label(pieces, byte, thing)
         == (has_label(old pieces, byte, thing)
-          or (byte == from and piece.means == some(thing) and not piece.text.is_empty()))
+          or (byte == from and piece.means.has(thing) and not piece.text.is_empty()))
     }
   }
 
@@ -120,7 +125,7 @@ fn add(edit pieces: List<Piece>, piece: Piece, from: Int, dry_from: Int) {
   }
 
   if cut < piece.text.size {
-    means = if cut == 0 { piece.means } else { none }
+    means: List<Thing> = if cut == 0 { piece.means } else { [] }
     dry = Piece { text: piece.text[cut..], mark: piece.mark, means, is_dry: true }
     proof adding_a_piece(pieces, dry, dry_from)
     pieces.push(dry)
@@ -134,7 +139,7 @@ const room_for_a_label = 7
 pub fn raised_labels(pieces: [Piece]) -> Set<Int> {
   var raised = Set<Int>(), room = room_for_a_label
   for index, piece in pieces {
-    if piece.means is not none {
+    if not piece.means.is_empty() {
       if room < room_for_a_label {
         raised.add(index)
         room = room_for_a_label

@@ -3,7 +3,7 @@ import ./water { drops }
 
 test "a pronoun that the water runs out in is cut in two, and labeled once" {
   expect mark_up(hear("Kleon hit him."), 9)[4..] == [
-    Piece { text: "h", mark: :pronoun, means: :kleon },
+    Piece { text: "h", mark: :pronoun, means: [:kleon] },
     Piece { text: "im", mark: :pronoun, is_dry: true },
     Piece { text: ".", is_dry: true },
   ]

@@ -9,16 +9,20 @@ import ./swaps { swaps_for, with_swap }
 import ./verdict { judge }
 import ./water { drops }
 
-// `meant` has the facts that he has told, and `pronouns_meant` what each of his pronouns was for.
+// All that he means by one name or pronoun.
+type Noun = List<Thing>
+
+// `named` has each thing and group that he has named, `meant` the facts that he has told, and
+// `pronouns_meant` what each of his pronouns was for.
 // A parted pair is two nouns with a comma before their "and", as in "my goat, and the jar".
 // `to_borrow` is the article of the item before, while he's in a list.
 type Orator {
   rng: Rng,
   cast: List<Thing>,
   speech: Text = "",
-  named: List<Thing> = [],
+  named: List<Noun> = [],
   meant: List<Fact> = [],
-  pronouns_meant: List<Thing> = [],
+  pronouns_meant: List<Noun> = [],
   ends_in_parted_pair: Bool = false,
   to_borrow: Text? = none,
 }
@@ -30,6 +34,15 @@ table pronouns_for(thing: Thing) -> (Str, Str) {
   :doris or :myrto                     => ("she", "her")
   :guards or :geese or :figs or :coins => ("they", "them")
   else                                 => ("it", "it")
+}
+
+fn pronouns_for_all(things: [Thing]) -> (Text, Text) {
+  if things.size > 1 {
+    return if things.has(:speaker) { ("we", "us") } else { ("they", "them") }
+  }
+
+  (subject, object) = pronouns_for(things[0])
+  (subject, object)
 }
 
 table link_for(deed: Deed, is_turned: Bool) -> Str? {
@@ -64,7 +77,7 @@ fn Orator.say_sentence(edit self) {
 
 // He says only what can be taken one way. After a bare "and", a list of doers would sound like more
 // targets. And beside other nouns, the comma in a parted pair can sound like the start of a clause.
-fn Orator.say_new_doers(edit self, joint: Str) -> List<Thing>? {
+fn Orator.say_new_doers(edit self, joint: Str) -> List<Noun>? {
   match joint {
     "but" => @say_nouns(is_subject: true)
     "and" if @ends_in_parted_pair => none
@@ -75,7 +88,7 @@ fn Orator.say_new_doers(edit self, joint: Str) -> List<Thing>? {
   }
 }
 
-fn Orator.say_predicate(edit self, doers: [Thing]) {
+fn Orator.say_predicate(edit self, doers: [Noun]) {
   @to_borrow = none
   var verbs = List<(Deed, Bool)>()
   count = @list_size()
@@ -90,7 +103,7 @@ fn Orator.say_predicate(edit self, doers: [Thing]) {
   }
 
   link = link_for(verbs[count - 1].0, verbs[count - 1].1)
-  var others = List<Thing>()
+  var others = List<Noun>()
   if link == some("to") and @rng.chance(0.5) { others = @say_nouns(is_subject: false) }
   targets = @say_nouns(is_subject: false)
   if others.is_empty() and link is some(word) {
@@ -100,27 +113,37 @@ fn Orator.say_predicate(edit self, doers: [Thing]) {
 
   for doer in doers {
     for (deed, is_turned) in verbs {
-      thirds: List<Thing?> = if link_for(deed, is_turned) is none {
-        [none]
-      } else {
-        others.map(it => some(it))
-      }
-
       for target in targets {
-        for third in thirds {
-          @meant.push(match (is_turned, third) {
-            (false, _) => Fact { doer, deed, target, third }
-            (true, none) => Fact { doer: target, deed, target: doer }
-            (true, some(giver)) => Fact { doer: giver, deed, target, third: doer }
-          })
+        if link_for(deed, is_turned) is none {
+          if is_turned { @mean(target, deed, doer, none) } else { @mean(doer, deed, target, none) }
+          continue
+        }
+
+        for other in others {
+          if is_turned {
+            @mean(other, deed, target, doer)
+          } else {
+            @mean(doer, deed, target, other)
+          }
         }
       }
     }
   }
 }
 
-fn Orator.say_nouns(edit self, is_subject: Bool, can_part_a_pair: Bool = true) -> List<Thing> {
-  var things = List<Thing>()
+fn Orator.mean(edit self, doers: Noun, deed: Deed, targets: Noun, thirds: Noun?) {
+  for doer in doers {
+    for target in targets {
+      match thirds {
+        some(things) => @meant.extend(things.map(third => Fact { doer, deed, target, third }))
+        none => @meant.push(Fact { doer, deed, target })
+      }
+    }
+  }
+}
+
+fn Orator.say_nouns(edit self, is_subject: Bool, can_part_a_pair: Bool = true) -> List<Noun> {
+  var nouns = List<Noun>(), things = Set<Thing>()
   count = @list_size()
   for index in 0..count {
     joint_start = @speech.size
@@ -131,30 +154,39 @@ fn Orator.say_nouns(edit self, is_subject: Bool, can_part_a_pair: Bool = true) -
     }
 
     is_parted = count == 2 and @speech[joint_start..].has(',')
-    things.push(@say_noun(is_subject))
+    nouns.push(@say_noun(is_subject, so_far: things.keys()))
+    things.extend(nouns[index])
     @ends_in_parted_pair = is_parted
   }
 
   @to_borrow = none
+  if count > 1 and things.size > 1 { @named.push(things.keys()) }
+  nouns
+}
+
+// He never takes the list so far past five different things.
+fn Orator.say_noun(edit self, is_subject: Bool, so_far: [Thing] = []) -> Noun {
+  @ends_in_parted_pair = false
+  to_borrow = @to_borrow.take()
+  groups = @named.filter(it => it.size > 1 and @is_latest(it))
+  choices = @cast.map(thing => List.filled(1, thing)) + groups
+  things = @pick(choices.filter(it => Set.of(it + so_far).size <= 5))
+  forms = pronouns_for_all(things)
+  pronoun = if is_subject { forms.0 } else { forms.1 }
+  if things == [:speaker] {
+    @say(@pick([pronoun, "your humble petitioner"]))
+  } else if things.size > 1 or (@is_latest(things) and @rng.chance(0.8)) {
+    @say(pronoun)
+    @pronouns_meant.push(things)
+  } else {
+    @say_name(things[0], to_borrow)
+  }
+
   things
 }
 
-fn Orator.say_noun(edit self, is_subject: Bool) -> Thing {
-  @ends_in_parted_pair = false
-  to_borrow = @to_borrow.take()
-  thing = @pick(copy @cast)
-  forms = pronouns_for(thing)
-  pronoun = if is_subject { forms.0 } else { forms.1 }
-  if thing == :speaker {
-    @say(@pick([pronoun, "your humble petitioner"]))
-  } else if @named.last_where(it => pronouns_for(it) == forms) == some(thing) and @rng.chance(0.8) {
-    @say(pronoun)
-    @pronouns_meant.push(thing)
-  } else {
-    @say_name(thing, to_borrow)
-  }
-
-  thing
+fn Orator.is_latest(self, things: [Thing]) -> Bool {
+  @named.last_where(it => pronouns_for_all(it) == pronouns_for_all(things)) == things
 }
 
 fn Orator.say_name(edit self, thing: Thing, to_borrow: Text?) {
@@ -162,7 +194,7 @@ fn Orator.say_name(edit self, thing: Thing, to_borrow: Text?) {
     :kleon | :timon | :doris | :myrto => []
     :goat | :figs | :cloak => ["my", "the"]
     :guards | :geese | :coins => ["the"]
-    _ if @named.has(thing) => ["the"]
+    _ if @named.has([thing]) => ["the"]
     else => ["a", "an", "the"]
   }
 
@@ -175,7 +207,7 @@ fn Orator.say_name(edit self, thing: Thing, to_borrow: Text?) {
   }
 
   @say(@pick(english.names.filter(it => it.1 == thing)).0)
-  @named.push(thing)
+  @named.push([thing])
 }
 
 fn Orator.list_size(edit self) -> Int { @pick([1, 1, 1, 1, 1, 1, 2, 2, 3, 5]) }
@@ -208,7 +240,8 @@ test "the jury thinks just what the orator meant, and the tablet labels his pron
     hearing = hear(orator.speech)
     expect hearing.muddles == []
     expect hearing.thoughts.map(thought => thought.fact()) == orator.meant
-    expect mark_up(hearing, 40).filter_map(piece => piece.means) == orator.pronouns_meant
+    labels = mark_up(hearing, 40).map(piece => piece.means).filter(means => not means.is_empty())
+    expect labels == orator.pronouns_meant
   }
 }
 

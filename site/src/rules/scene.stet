@@ -2,7 +2,6 @@
 import ./facts { Deed, Fact, Thing }
 import ./jury { Hearing, Role, Thought, is_faithful }
 import ./pronouns { stands_for }
-import ./words { Word }
 
 pub const jury_size = 8
 
@@ -22,21 +21,24 @@ pub data Scene { pot: Int, drops_left: Int, bubbles: List<Bubble>, mood: Mood }
 // How much of its water the pot still has, from 0 to 1.
 pub fn Scene.fullness(self) -> F64 { F64(max(@drops_left, 0)) / F64(max(@pot, 1)) }
 
-// The figure is what the word at this position stands for, and is tagged with it if it's a pronoun.
-spec fn plays(actor: Actor, words: [Word], at: Int) -> Bool {
-  0 <= at < words.size and stands_for(words, at, actor.thing) and match actor.pronoun {
-    some(tag) => words[at].meaning is :pronoun(_) and tag == words[at].text
-    none => words[at].meaning is :name(_)
-  }
+// The word at this position stands for the figure, which is tagged with it if it's a pronoun.
+spec fn plays(actor: Actor, hearing: Hearing, at: Int) -> Bool {
+  words = hearing.words
+  0 <= at < words.size
+    and stands_for(words, hearing.listed, at, actor.thing)
+    and match actor.pronoun {
+      some(tag) => words[at].meaning is :pronoun(_) and tag == words[at].text
+      none => words[at].meaning is :name(_)
+    }
 }
 
-spec fn depicts(picture: Picture, thought: Thought, words: [Word], facts: [Fact]) -> Bool {
-  plays(picture.doer, words, thought.doer.at)
+spec fn depicts(picture: Picture, thought: Thought, hearing: Hearing, facts: [Fact]) -> Bool {
+  plays(picture.doer, hearing, thought.doer.at)
     and picture.deed == thought.deed
-    and plays(picture.target, words, thought.target.at)
+    and plays(picture.target, hearing, thought.target.at)
     and picture.is_true == facts.has(thought.fact())
     and match (picture.third, thought.third) {
-      (some(actor), some(role)) => plays(actor, words, role.at)
+      (some(actor), some(role)) => plays(actor, hearing, role.at)
       (none, none) => true
       else => false
     }
@@ -51,8 +53,7 @@ pub spec fn is_heard(hearing: Hearing, at: Int, heard: Int) -> Bool {
 spec fn was_heard(bubble: Bubble, hearing: Hearing, facts: [Fact], heard: Int) -> Bool {
   match bubble {
     :picture(picture) => any thought in hearing.thoughts {
-      is_heard(hearing, thought.last_word(), heard)
-        and depicts(picture, thought, hearing.words, facts)
+      is_heard(hearing, thought.last_word(), heard) and depicts(picture, thought, hearing, facts)
     }
     :puzzle(word) => any muddle in hearing.muddles {
       is_heard(hearing, muddle.at, heard) and word == hearing.typed(muddle.at)
@@ -80,7 +81,7 @@ pub fn bubbles_for(hearing: Hearing, facts: [Fact], heard: Int) -> List<Bubble> 
     if is_heard(hearing, thought.last_word(), heard)
         and ideas_since(hearing, thought.last_word(), heard) <= jury_size {
       any bubble in result {
-        bubble is :picture(picture) and depicts(picture, thought, hearing.words, facts)
+        bubble is :picture(picture) and depicts(picture, thought, hearing, facts)
       }
     }
   }
@@ -100,7 +101,7 @@ fn ideas_heard(hearing: Hearing, facts: [Fact], heard: Int) -> List<(Int, Bubble
       any idea in result {
         idea.0 == thought.last_word()
           and idea.1 is :picture(picture)
-          and depicts(picture, thought, hearing.words, facts)
+          and depicts(picture, thought, hearing, facts)
       }
     }
   }
@@ -137,7 +138,9 @@ fn latest(ideas: [(Int, Bubble)]) -> List<Bubble> {
 }
 
 fn picture_of(thought: Thought, hearing: Hearing, facts: [Fact]) -> Picture {
-  claim if is_faithful(thought, hearing.words) { depicts(result, thought, hearing.words, facts) }
+  claim if is_faithful(thought, hearing.words, hearing.listed) {
+    depicts(result, thought, hearing, facts)
+  }
 
   Picture {
     doer: actor_of(thought.doer, hearing),

@@ -35,3 +35,10 @@ test "a tag is the pronoun itself, and stays with its figure when a deed is turn
     is_true: false,
   })
 }
+
+test "each member of a group is tagged with the pronoun in its own bubble" {
+  expect described("Doris and I saw Kleon. He sold my goat to us.")[2..] == [
+    "Kleon sold goat to Doris, “he” = Kleon, “us” = Doris",
+    "Kleon sold goat to me, “he” = Kleon, “us” = me (wrong)",
+  ]
+}

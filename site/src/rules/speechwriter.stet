@@ -105,6 +105,7 @@ fn Draft.mention(edit self, thing: Thing, place: Place) -> Text {
 }
 
 fn pronoun_for(gender: Gender, place: Place) -> Text {
-  pronoun = Pronoun.all.first_where(it => it.gender == gender and (it.place else place) == place)
+  pronoun =
+    Pronoun.all.first_where(it => it.gender == some(gender) and (it.place else place) == place)
   pronoun?.name else panic("only the speaker has no pronoun")
 }

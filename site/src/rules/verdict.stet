@@ -24,9 +24,9 @@ pub proof fn a_win_is_earned(hearing: Hearing, facts: [Fact], pot: Int) {
     match word.meaning {
       :unknown => false
       :name(_) | :pronoun(_) => any fact in facts {
-        stands_for(hearing.words, at, fact.doer)
-          or stands_for(hearing.words, at, fact.target)
-          or (fact.third is some(third) and stands_for(hearing.words, at, third))
+        stands_for(hearing.words, hearing.listed, at, fact.doer)
+          or stands_for(hearing.words, hearing.listed, at, fact.target)
+          or (fact.third is some(third) and stands_for(hearing.words, hearing.listed, at, third))
       }
       :verb(verb) => any fact in facts { fact.deed == verb.deed }
       else => true

@@ -13,11 +13,12 @@ spec fn use_every_part(clauses: [Clause], sentences: [List<Part>]) -> Bool {
 // Each word is a part, each part is in a clause, and with no stray pronoun each clause is pictured.
 proof fn nothing_slips_past(
   words: [Word],
+  listed: Listed,
   sentences: [List<Part>],
   clauses: [Clause],
   thoughts: [Thought],
 ) {
-  require every at in 0..words.size { not is_stray(words, at) }
+  require every at in 0..words.size { not is_stray(words, listed, at) }
   require every sentence in sentences {
     every part in sentence { matches_its_word(part, words) }
   }
@@ -32,7 +33,7 @@ proof fn nothing_slips_past(
 
   require use_every_part(clauses, sentences)
   require every clause in clauses {
-    if can_be_pictured(clause, words) {
+    if can_be_pictured(clause, words, listed) {
       any thought in thoughts { comes_from(thought, clause) }
     }
   }

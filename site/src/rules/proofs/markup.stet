@@ -13,7 +13,7 @@ proof fn adding_a_piece(pieces: [Piece], piece: Piece, dry_from: Int) {
   claim every byte: Int {
     every thing: Thing {
       has_label(longer, byte, thing)
-        == (has_label(pieces, byte, thing) or (byte == from and piece.means == some(thing)))
+        == (has_label(pieces, byte, thing) or (byte == from and piece.means.has(thing)))
     }
   }
 
