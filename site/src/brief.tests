@@ -65,7 +65,10 @@ test "a best from before speeches were kept has no button, until a win matches i
 const geese_saw_too = "Myrto sold Kleon my goat. He rode it, woke the geese, fled them and the "
   + "guards. They saw him."
 
-test "a kept speech that's now heard differently has no button, but its best stands" {
+const guards_saw = "Myrto sold Kleon my goat. He rode it, woke the geese, fled them, fled the "
+  + "guards, who saw him."
+
+test "a kept speech that's now heard differently has no button, until a win matches its best" {
   set_time_limit(120s)
   tab = open_court("/?case=6")
   earlier = `{"drafts":{},"bests":{"The Sacred Geese":70},"speeches":{"The Sacred Geese":"SPEECH"}}`
@@ -76,6 +79,11 @@ test "a kept speech that's now heard differently has no button, but its best sta
     == ["The jury finds against you.", "The jury has it wrong. It thinks: “The geese saw Kleon.”"]
   expect best(tab) == ["Your best is 70."] and tab.count(css("nav svg.won")) == 3
   expect tab.count("Bring it back") == 0
+  plead(tab, guards_saw)
+  expect verdict_shown(tab)[1] == "You took 70 drops, and beat Lysias by 1!"
+  tab.type("Your speech", "")
+  tab.reload()
+  expect best(tab) == ["Your best is 70."] and brought_back(tab) == guards_saw
 }
 
 test "a lot keeps its speech too, exactly as it was typed" {

@@ -115,6 +115,15 @@ test "a list of doers after “, and” can win the banquet" {
   expect tab.texts(css(".marked small")) == ["Timon", "goat", "goat"]
 }
 
+test "“who” and “which” can win the first case" {
+  tab = open_court()
+  plead(tab, "Doris saw Kleon, who took my goat, which bit him.")
+  expect verdict_shown(tab)
+    == ["The jury finds for you!", "You took 37 drops. Lysias can do it in 33."]
+  expect wreaths(tab) == "2 of 3 wreaths"
+  expect tab.texts(css(".marked small")) == ["Kleon", "goat", "Kleon"]
+}
+
 test "borrowed articles cost nothing" {
   tab = open_court("/?case=7")
   plead(

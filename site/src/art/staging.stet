@@ -7,8 +7,10 @@ import ./mime { Pose, act_out }
 pub const figure_scale = 0.76
 pub const tag_height = 19.0
 
-// A tag that's centered any farther from the middle would be cut off by the bubble's edge.
+// A tag that's centered any farther from the middle would be cut off by the bubble's edge. One
+// that's wider than "them" has to stay nearer still.
 const farthest_tag = 64.0
+const farthest_end = 87.5
 
 // The figures come in the order that they're drawn in.
 pub fn stage(picture: Picture, t: F64) -> (List<(Actor, Pose)>, Effect) {
@@ -23,6 +25,8 @@ pub fn stage(picture: Picture, t: F64) -> (List<(Actor, Pose)>, Effect) {
 pub data Tag { word: Text, x: F64, y: F64, points_at: F64 }
 
 pub fn Tag.width(self) -> F64 { 7.0 * F64(@word.size) + tag_height }
+
+fn Tag.farthest(self) -> F64 { min(farthest_tag, farthest_end - @width() / 2.0) }
 
 pub fn tags_for(cast: [(Actor, Pose)]) -> List<Tag> {
   spread(cast.filter_map(((actor, pose)) => tag_over(actor, pose)).sorted_by(tag => tag.x))
@@ -50,7 +54,8 @@ fn spread(tags: [Tag]) -> List<Tag> {
   // Halfway between the two, they're still apart. Each leaves room in the bubble for the others.
   List.filled_by(tags.size, i => {
     halfway = (pushed_left[i].x + pushed_right[i].x) / 2.0
-    x = halfway.clamp(span(tags[..i + 1]) - farthest_tag, farthest_tag - span(tags[i..]))
+    leftmost = span(tags[..i + 1]) - tags[0].farthest()
+    x = halfway.clamp(leftmost, tags[tags.size - 1].farthest() - span(tags[i..]))
     Tag { ..tags[i], x }
   })
 }

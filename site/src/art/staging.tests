@@ -1,11 +1,14 @@
 import ../rules/facts { Deed, Thing }
 
-// There's one of each height, with the longest pronoun that anything so tall can have.
+// There's one of each height, with the longest pronoun that anything so tall can have, and a few
+// with shorter ones.
 const actors: List<Actor> = [
   Actor { thing: :guards, pronoun: "them" },
   Actor { thing: :goat, pronoun: "it" },
-  Actor { thing: :geese, pronoun: "they" },
+  Actor { thing: :goat, pronoun: "which" },
+  Actor { thing: :geese, pronoun: "which" },
   Actor { thing: :figs, pronoun: "them" },
+  Actor { thing: :figs, pronoun: "which" },
 ]
 
 expect Thing.all.all(thing => actors.any(actor => height(actor.thing) == height(thing)))

@@ -1,7 +1,7 @@
 // The second half of the grammar, which finds the clauses in a sentence. It deals only in the
 // positions of words, so it has no say in what a pronoun means.
 //
-//     sentence  = doers predicate (joint [doers] predicate)*
+//     sentence  = doers predicate (joint [doers] predicate  |  [joint] relative predicate)*
 //     predicate = verbs targets [link thirds]  |  verbs thirds targets
 import ./facts { Deed, Link }
 import ./lexicon { Place, Verb }
@@ -21,7 +21,7 @@ pub spec fn Clause.mentions(self, at: Int) -> Bool {
 // The part hasn't been passed over. A link only says where the third party is.
 pub spec fn is_used(part: Part, clauses: [Clause]) -> Bool {
   match part.sort {
-    :noun(_) => any clause in clauses { clause.mentions(part.at) }
+    :noun(_) | :relative => any clause in clauses { clause.mentions(part.at) }
     :verb(verb) => any clause in clauses { clause.deed == verb.deed }
     :link(_) => true
     :broken(_) => false
@@ -29,7 +29,7 @@ pub spec fn is_used(part: Part, clauses: [Clause]) -> Bool {
 }
 
 pub spec fn has_noun_at(parts: [Part], at: Int) -> Bool {
-  any part in parts { part.at == at and part.sort is :noun(_) }
+  any part in parts { part.at == at and part.sort is :noun(_) | :relative }
 }
 
 pub spec fn is_made_of_nouns(clause: Clause, parts: [Part]) -> Bool {
@@ -93,25 +93,43 @@ fn Reader.read_sentence(edit self) {
 
     // Each part that's been read is in a clause, or is a doer that's waiting for its verb.
     invariant every i in 0..@next {
-      is_used(@parts[i], @clauses) or (@parts[i].sort is :noun(_) and doers.has(@parts[i].at))
+      is_used(@parts[i], @clauses)
+        or (@parts[i].sort is :noun(_) | :relative and doers.has(@parts[i].at))
     }
 
     @read_predicate(doers)
     if @snag is some(snag) { fail snag }
     if @next == @parts.size { return }
     if @parts[@next].sort is :link(_) { fail @muddle(:link_unwanted) }
-    if @parts[@next].joint == :tight { fail @muddle(:join_missing) }
 
     // Where no new doer is named, the last one carries on.
-    if not @is_verb(@next) { doers = @read_doers() }
+    if @is_relative(@next) {
+      doers = [@read_relative()]
+    } else if @parts[@next].joint == :tight {
+      fail @muddle(:join_missing)
+    } else if not @is_verb(@next) {
+      doers = @read_doers()
+    }
   }
 }
 
 fn Reader.read_doers(edit self) -> List<Int> {
   if not @is_noun(@next) { fail @muddle(:doer_missing) }
   doers = @read_nouns(@end_of_run(@next), :subject)
-  if not @is_verb(@next) or @follows_and() { fail @muddle(:verb_missing) }
+  @check_for_verb()
   doers
+}
+
+// "Who" or "which" has to be the only doer.
+fn Reader.read_relative(edit self) -> Int {
+  if @is_noun(@next + 1) { fail @muddle(:out_of_place) }
+  @next += 1
+  @check_for_verb()
+  @parts[@next - 1].at
+}
+
+fn Reader.check_for_verb(self) {
+  if not @is_verb(@next) or @follows_and() { fail @muddle(:verb_missing) }
 }
 
 fn Reader.read_predicate(edit self, doers: [Int]) {
@@ -332,14 +350,16 @@ fn Reader.end_of_run(self, start: Int) -> Int {
 }
 
 fn Reader.is_noun(self, at: Int) -> Bool { @parts.get(at)?.sort is some(:noun(_)) }
+fn Reader.is_relative(self, at: Int) -> Bool { @parts.get(at)?.sort is some(:relative) }
 fn Reader.is_verb(self, at: Int) -> Bool { @parts.get(at)?.sort is some(:verb(_)) }
 fn Reader.is_joined_on(self, at: Int) -> Bool { @parts[at].joint is not :tight | :but }
 fn Reader.follows_and(self) -> Bool { @parts.get(@next)?.joint is some(:conjunction(_) | :but) }
 
 // Blames the next part, or the last if the sentence has run out. A part that's broken in itself
-// gives the better explanation, and so does a bare name that no list has taken in.
+// gives the better explanation, and so does a relative, or a bare name that no list has taken in.
 fn Reader.muddle(self, trouble: Trouble) -> Muddle {
   if @snag is some(snag) { return snag }
   part = @parts.get(@next) else return Muddle { at: @parts[@parts.size - 1].at, trouble }
+  if part.sort == :relative { return Muddle { at: part.at, trouble: :out_of_place } }
   Muddle { at: part.at, trouble: @trouble_in_list(@next, @next) else trouble }
 }

@@ -93,7 +93,10 @@ pub type Hearing {
   claim every thought in @thoughts { is_faithful(thought, @words, @listed) }
   // A pronoun that stands for nothing always muddles the jury.
   claim every at in 0..@words.size {
-    if is_stray(@words, @listed, at) { @muddles.has(Muddle { at, trouble: :nobody_fits }) }
+    if is_stray(@words, @listed, at) {
+      @muddles.has(Muddle { at, trouble: :nobody_fits })
+        or @muddles.has(Muddle { at, trouble: :out_of_place })
+    }
   }
   // Whatever the grammar, nothing slips past a jury that isn't muddled.
   claim if @muddles.is_empty() {
@@ -165,7 +168,7 @@ pub fn hear(speech: Str) -> Hearing {
 }
 
 // Returns the sentences' clauses, and adds a muddle at each word where the jury gets lost, unless
-// there's one there already.
+// there's one there already. But for a "who" that's out of place, it's no matter that nothing fits.
 fn follow(sentences: [List<Part>], overlong: [Int], edit muddles: List<Muddle>) -> List<Clause> {
   claim every sentence in sentences {
     every clause in parse(sentence, overlong).0 { result.has(clause) }
@@ -181,7 +184,10 @@ fn follow(sentences: [List<Part>], overlong: [Int], edit muddles: List<Muddle>) 
     }
   }
 
-  claim every muddle in old muddles { muddles.has(muddle) }
+  claim every muddle in old muddles {
+    muddles.has(muddle) or muddles.has(Muddle { ..muddle, trouble: :out_of_place })
+  }
+
   claim every muddle in muddles {
     (old muddles).has(muddle) or any sentence in sentences { parse(sentence, overlong).1 == muddle }
   }
@@ -192,7 +198,9 @@ fn follow(sentences: [List<Part>], overlong: [Int], edit muddles: List<Muddle>) 
   for sentence in sentences {
     (found, muddle) = parse(sentence, overlong)
     clauses.extend(found)
-    if muddle is some(lost) and not muddles.any(other => other.at == lost.at) { muddles.push(lost) }
+    lost = muddle else continue
+    if lost.trouble == :out_of_place { muddles.retain(other => other.at != lost.at) }
+    if not muddles.any(other => other.at == lost.at) { muddles.push(lost) }
   }
 
   clauses

@@ -32,12 +32,13 @@ expect hear("I saw Kleon. I observed him.").beliefs() == [fact(:speaker, :see, :
 const babble: List<Text> = [
   "Kleon", "Doris", "I", "me", "my goat", "a dog", "the geese", "he", "him", "her", "it", "them",
   "hit", "fled", "sold", "got", "hid", "to", "from", "in", "and", ",", ".", "alas", "the", "zonk",
+  "we", "us", "who", "which", "mule",
 ]
 
 // Most babble is muddled, so this starts each speech off well and tries a great many.
 test "a speech that the jury follows has no noun left out of its thoughts" {
   var rng = random.new(1), followed = 0
-  for _ in 0..5000 {
+  for _ in 0..10000 {
     tail = rng.sample(babble, 1 + rng.below(6)).join(" ")
     hearing = hear("Kleon saw my goat {tail}")
     if not hearing.muddles.is_empty() { continue }
@@ -213,4 +214,53 @@ test "a list of six things loses the jury just as one of six items does" {
 
   expect thinks(in_its_place) == thinks(by_items)
     and advice_for(in_its_place) == advice_for(by_items)
+}
+
+test "“who” and “which” mean the latest that fits, and carry on to later verbs" {
+  expect thinks("Kleon hid my goat in a jar, which bit him.")[1..] == ["The jar bit Kleon."]
+  expect thinks("Kleon hid my goat in a jar, who bit him.")[1..] == ["My goat bit Kleon."]
+  expect thinks("Kleon hit Doris and Myrto who saw him, bit him.")[2..]
+    == ["Doris saw Kleon.", "Myrto saw Kleon.", "Doris bit Kleon.", "Myrto bit Kleon."]
+  expect thinks("Kleon hit Doris and a jar, who saw him.")[2..] == ["Doris saw Kleon."]
+  expect advice_for("Kleon hit Doris, which saw him.")
+    == ["Nothing that fits “which” has been named yet."]
+}
+
+test "“who” can follow any complete clause, however it's joined, and leaves that clause as it was" {
+  clause = each(complete_clauses)
+  for joint in ["", ",", " and", ", and", " but", " then", " alas", ", alas,"] {
+    speech = "{clause}{joint} who woke me."
+    told = thinks(clause)
+    expect advice_for(speech) == [] and thinks(speech)[..told.size] == told
+    expect thinks(speech).last()?.ends_with(" woke me.") == some(true)
+  }
+}
+
+test "anywhere else it's out of place, whether or not anything fits it" {
+  word = each("who", "which", "Who")
+  opening = each("", "I saw my goat. ")
+  for speech in [
+    "Kleon, {word} took my goat, hit me.",
+    "Kleon hit me. {word} saw him?",
+    "{word} hit me?",
+    "I hit {word}.",
+    "Kleon hit {word}.",
+    "Kleon and {word} hit me.",
+    "Kleon hit me, {word} and Doris saw him.",
+    "Kleon hit me, Doris {word} saw him.",
+    "Kleon hit me, {word} Doris saw.",
+    "Kleon sold my goat, {word} bit him, to Doris.",
+    "Kleon sold my goat to {word}.",
+    "Kleon gave Doris {word} saw him a jar.",
+  ] {
+    expect advice_for(opening + speech) == ["Use “{word}” only straight after a complete clause."]
+  }
+
+  expect thinks("Kleon hit me. {word} saw him?") == ["Kleon hit me."]
+}
+
+test "a “who” that's in its place waits for its verb like any doer" {
+  expect advice_for("Kleon hit Doris, who")
+    == ["At “who”, the jury is waiting to hear what was done."]
+  expect advice_for("Kleon hit Doris, who zonked") == ["The jury doesn't know the word “zonked”."]
 }

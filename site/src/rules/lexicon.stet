@@ -16,6 +16,8 @@ pub table Pronoun | gender: Gender? | place: Place? {
   them            | :plural         | :object
   we              | none            | :subject
   us              | none            | :object
+  who             | none            | :subject
+  which           | none            | :subject
 }
 
 pub type Article = the | a | my

@@ -33,8 +33,8 @@ fn in_english() -> List<(Text, Meaning)> {
     ("at", :link(:at)), ("from", :link(:from)), ("in", :link(:inside)), ("to", :link(:to)),
     ("he", :pronoun(:he)), ("her", :pronoun(:her)), ("him", :pronoun(:him)), ("it", :pronoun(:it)),
     ("she", :pronoun(:she)), ("them", :pronoun(:them)), ("they", :pronoun(:they)),
-    ("us", :pronoun(:us)), ("we", :pronoun(:we)),
-    ("and", :conjunction), ("but", :conjunction), ("then", :comma),
+    ("us", :pronoun(:us)), ("we", :pronoun(:we)), ("which", :pronoun(:which)),
+    ("who", :pronoun(:who)), ("and", :conjunction), ("but", :conjunction), ("then", :comma),
   ]
   for (name, thing) in english.names { known.push((name.lower_ascii(), :name(thing))) }
   for (verb, deed) in english.verbs { known.push((verb, :verb(Verb { deed }))) }

@@ -5,6 +5,7 @@ pub type Trouble =
   | unknown_word
   | nobody_fits
   | wrong_form
+  | out_of_place
   | article_missing
   | article_unwanted
   | article_dangling
@@ -28,6 +29,7 @@ pub table advice(trouble: Trouble, word: Str) -> Text {
   :unknown_word       | _ => "The jury doesn't know the word “{word}”."
   :nobody_fits        | _ => "Nothing that fits “{word}” has been named yet."
   :wrong_form         | _ => "“{word}” is the wrong form here. It's “I hit him”, but “he hit me”."
+  :out_of_place       | _ => "Use “{word}” only straight after a complete clause."
   :article_missing    | _ => "“{word}” needs a word such as “the” in front of it."
   :article_unwanted   | _ => "“{word}” needs no word such as “the” in front of it."
   :article_dangling   | _ => "“{word}” needs a noun after it."

@@ -62,17 +62,42 @@ fn orate(seed: Int) -> Orator {
   orator
 }
 
+const joints: List<Text> = [",", "then", "and", "but", ", and", "— and", ", and then"]
+
 fn Orator.say_sentence(edit self) {
   var doers = @say_nouns(is_subject: true)
   @say_predicate(doers)
   while @rng.chance(0.5) {
-    joint = @pick([",", "then", "and", "but", ", and", "— and", ", and then"])
-    @say(joint)
-    if @rng.chance(0.5) { doers = @say_new_doers(joint) else doers }
+    if @rng.chance(0.3) and @say_relative() is some(doer) {
+      doers = [doer]
+    } else {
+      joint = @pick(joints)
+      @say(joint)
+      if @rng.chance(0.5) { doers = @say_new_doers(joint) else doers }
+    }
+
     @say_predicate(doers)
   }
 
   @say(@pick([".", "!", "?", ";", ":", "…", "\n"]))
+}
+
+const people: List<Thing> = [:kleon, :timon, :doris, :myrto, :guards]
+const animals: List<Thing> = [:goat, :dog, :mule, :geese]
+
+fn can_be(relative: Str, thing: Thing) -> Bool {
+  if thing == :speaker { return false }
+  if relative == "who" { people.has(thing) or animals.has(thing) } else { not people.has(thing) }
+}
+
+// He says nothing if nothing fits.
+fn Orator.say_relative(edit self) -> Noun? {
+  relative = @pick(["who", "which"])
+  things = copy try @named.last_where(it => it.all(thing => can_be(relative, thing)))
+  if @rng.chance(0.7) { @say(@pick(joints)) }
+  @say(relative)
+  @pronouns_meant.push(things)
+  things
 }
 
 // He says only what can be taken one way. After a bare "and", a list of doers would sound like more

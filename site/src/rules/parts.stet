@@ -9,8 +9,9 @@ import ./words { Word }
 // together. "But" is like "and", except that it never joins nouns.
 pub type Joint = tight | aside | comma | conjunction(follows_comma: Bool) | but
 
-// A noun is a name or a pronoun, and holds the place that its form ties it to, if any.
-pub type Sort = noun(Place?) | verb(Verb) | link(Link) | broken(Trouble)
+// A noun is a name or a pronoun, and holds the place that its form ties it to, if any. But "who"
+// and "which" are relatives, which are never in a list.
+pub type Sort = noun(Place?) | relative | verb(Verb) | link(Link) | broken(Trouble)
 
 // A name that needs an article and has none. Only the grammar can tell whether it's in a list, and
 // so whether it can borrow one.
@@ -31,7 +32,7 @@ pub spec fn has_substance(word: Word) -> Bool {
 // The part is the sort of thing that its word is, unless it's broken.
 pub spec fn matches_its_word(part: Part, words: [Word]) -> Bool {
   0 <= part.at < words.size and match part.sort {
-    :noun(_) => words[part.at].meaning is :name(_) | :pronoun(_)
+    :noun(_) | :relative => words[part.at].meaning is :name(_) | :pronoun(_)
     :verb(verb) => words[part.at].meaning == :verb(verb)
     :link(link) => words[part.at].meaning == :link(link)
     :broken(_) => true
@@ -92,6 +93,7 @@ fn parts_of(words: [Word], start: Int) -> List<Part> {
       :conjunction => :broken(:and_dangling)
       :article(_) => :broken(:article_dangling)
       :name(thing) => name_sort(words[..at], words[at].text, thing, article)
+      :pronoun(:who | :which) => :relative
       :pronoun(pronoun) => :noun(pronoun.place)
       :verb(verb) => :verb(verb)
       :link(link) => :link(link)

@@ -26,14 +26,20 @@ pub spec fn stands_for(words: [Word], listed: Listed, at: Int, thing: Thing) -> 
   }
 }
 
-spec fn names_a_fit(word: Word, pronoun: Pronoun) -> Bool {
-  word.meaning is :name(thing) and match pronoun {
+spec fn suits(thing: Thing, pronoun: Pronoun) -> Bool {
+  match pronoun {
     :he | :him => thing.gender == :male
     :she | :her => thing.gender == :female
     :it => thing.gender == :neuter
     :they | :them => thing.gender == :plural
     :we | :us => false
+    :who => (thing.kind == :person or thing.kind == :animal) and thing != :speaker
+    :which => thing.kind != :person
   }
+}
+
+spec fn names_a_fit(word: Word, pronoun: Pronoun) -> Bool {
+  word.meaning is :name(thing) and suits(thing, pronoun)
 }
 
 // A list ends at this position, and names a group that fits the pronoun.
@@ -41,6 +47,7 @@ spec fn ends_a_fit(listed: Listed, at: Int, pronoun: Pronoun) -> Bool {
   listed.get(at) is some(members) and 2 <= members.size <= 5 and match pronoun {
     :they | :them => not members.has(:speaker)
     :we | :us => members.has(:speaker)
+    :who | :which => every member in members { suits(member, pronoun) }
     else => false
   }
 }
@@ -67,10 +74,17 @@ pub fn referents(words: [Word], listed: Listed, at: Int) -> List<Thing> {
   }
 }
 
-fn fits(pronoun: Pronoun, thing: Thing) -> Bool { pronoun.gender == some(thing.gender) }
+fn fits(pronoun: Pronoun, thing: Thing) -> Bool {
+  match pronoun {
+    :who => thing != :speaker and thing.kind is :person | :animal
+    :which => thing.kind is not :person
+    else => pronoun.gender == some(thing.gender)
+  }
+}
 
 fn fits_group(pronoun: Pronoun, members: Set<Thing>) -> Bool {
   if members.size < 2 or members.size > longest_list { return false }
+  if pronoun is :who | :which { return members.all(member => fits(pronoun, member)) }
   if members.has(:speaker) { pronoun is :we | :us } else { pronoun is :they | :them }
 }
 

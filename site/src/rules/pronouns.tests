@@ -37,6 +37,8 @@ test "what each pronoun fits" {
   expect labels_fitting("it") == "goat dog mule cheese jar cloak lyre cart"
   expect labels_fitting(each("they", "them")) == "guards geese figs coins"
   expect labels_fitting(each("we", "us")) == ""
+  expect labels_fitting("who") == "Kleon Timon Doris Myrto guards goat dog mule geese"
+  expect labels_fitting("which") == "goat dog mule geese figs cheese jar cloak lyre cart coins"
 }
 
 test "a group is “we” if the speaker is in it, and otherwise “they”" {
@@ -69,4 +71,12 @@ test "only a list that the jury has followed names a group" {
   expect last_word_of("Kleon and Doris zonked me. They") == [:kleon, :doris]
   expect last_word_of("I zonked Kleon and Doris. They") == []
   expect last_word_of("Kleon, Doris hit me. They") == []
+}
+
+test "a group fits “who” or “which” only if every member does" {
+  expect last_word_of("I hit the guards and a dog, who") == [:guards, :dog]
+  expect last_word_of("I hit the guards and a dog, which") == [:dog]
+  expect last_word_of("I hit a dog and jar, which") == [:dog, :jar]
+  expect last_word_of("I hit a dog and jar, who") == [:dog]
+  expect last_word_of("Kleon hit Doris and me, who") == [:doris]
 }
