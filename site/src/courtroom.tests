@@ -85,6 +85,19 @@ test "each label stands right over its pronoun, even one in the wrong form or wi
   }
 }
 
+fn expect_legible_labels(tab: BrowserTab) {
+  labels = tab.bounding_boxes(css(".marked small"))
+  words = tab.bounding_boxes(css(".marked span:has(small)"))
+  (page, tablet) = (tab.bounding_box(css("html")), tab.bounding_box(css(".tablet")))
+  for label in labels {
+    expect labels.count(other => other.overlaps(label)) == 1
+    expect not words.any(word => word.overlaps(label))
+    expect label.y >= tablet.y and label.x >= 0.0 and label.x + label.width <= page.width
+  }
+
+  expect tab.bounding_box(css(".marked")) == tab.bounding_box("Your speech")
+}
+
 test "the labels of pronouns that are side by side don't cover each other, or the words" {
   tab = open_court()
   tab.resize(each(1280, 360), 800)
@@ -93,16 +106,27 @@ test "the labels of pronouns that are side by side don't cover each other, or th
     "Myrto sold the guards the cheese. I gave her it. It bit them. I hid it in it. It, it, it and "
       + "she saw it. I sold it them. They hit it.",
   )
-  labels = tab.bounding_boxes(css(".marked small"))
-  words = tab.bounding_boxes(css(".marked span:has(small)"))
-  expect labels.size == 15
-  for label in labels {
-    expect labels.count(other => other.overlaps(label)) == 1
-    expect not words.any(word => word.overlaps(label))
-    expect label.y >= tab.bounding_box(css(".tablet")).y
-  }
+  expect tab.count(css(".marked small")) == 15
+  expect_legible_labels(tab)
+}
 
-  expect tab.bounding_box(css(".marked")) == tab.bounding_box("Your speech")
+const five_of_them = "Kleon, Timon, Doris, Myrto and the guards hit me."
+const five_of_us = "The guards, cheese, Timon, Myrto and I saw a cheese."
+
+test "a group's label can be read in full wherever it falls, on a phone too" {
+  set_time_limit(120s)
+  tab = open_court()
+  tab.resize(each(1280, 390, 320), 800)
+  tab.type("Your speech", "{five_of_them} They saw them.")
+  expect tab.texts(css(".marked small"))
+    == List.filled(2, Text("Kleon, Timon, Doris, Myrto, guards"))
+  expect_legible_labels(tab)
+  tab.type(
+    "Your speech",
+    "I and Kleon hit us. {five_of_them} {five_of_us} I hit\nus. It hit us,it,us and it. "
+      + "I gave us them, saw us, it and us. ".repeat(2),
+  )
+  expect_legible_labels(tab)
 }
 
 test "an unknown word is marked and explained" {

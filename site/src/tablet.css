@@ -19,12 +19,19 @@
   margin: 0;
   padding: 0.8rem 1.1rem 0.4rem;
   border: 0;
-  font: 1.25rem / 2.3rem var(--font-sans);
+  font: 1.25rem var(--font-sans);
   word-spacing: 0.12em;
   font-kerning: none;
   font-variant-ligatures: none;
   white-space: pre-wrap;
   overflow-wrap: break-word;
+}
+
+/* The lines move apart for each further row of labels. Only half of that room is above the first
+   line, so beyond two rows it moves down too. */
+.marked, textarea {
+  padding-top: max(0.8rem, 0.45rem * var(--rows) - 0.1rem);
+  line-height: calc(1.4rem + 0.9rem * var(--rows));
 }
 
 /* This gives a last line that's still empty its height. */
@@ -60,19 +67,21 @@ span:has(> small) { position: relative; }
 
 small {
   position: absolute;
-  bottom: 100%;
+  bottom: calc(100% + 0.8rem * var(--lift));
   left: 50%;
   translate: -50% 0;
   color: var(--deep-water);
   font: 700 0.78rem / 1 var(--font-sans);
-  white-space: nowrap;
+  text-align: center;
+  white-space: pre;
 }
 
-/* The lines move apart to make room for a second row of labels. */
-.raised { bottom: calc(100% + 0.8rem); }
-.crowded :is(.marked, textarea) { line-height: 3.2rem; }
+.group { border-radius: 4px; background: #dcecdf; }
 
 @media (max-width: 40rem) {
-  .marked, textarea { padding-inline: 0.8rem; font-size: 1.05rem; line-height: 2rem; }
-  .crowded :is(.marked, textarea) { line-height: 2.9rem; }
+  .marked, textarea {
+    padding-inline: 0.8rem;
+    font-size: 1.05rem;
+    line-height: calc(1.1rem + 0.9rem * var(--rows));
+  }
 }

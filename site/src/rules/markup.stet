@@ -135,21 +135,30 @@ fn add(edit pieces: List<Piece>, piece: Piece, from: Int, dry_from: Int) {
 // A label is wider than its pronoun, so two need to begin this many characters apart.
 const room_for_a_label = 7
 
-// The pieces whose labels go a row higher, to clear the one before, as in "gave her it".
-pub fn raised_labels(pieces: [Piece]) -> Set<Int> {
-  var raised = Set<Int>(), room = room_for_a_label
+// A label has a row for each thing that it names, and so is no wider for a group. `lift` is how
+// many rows it's raised by, and `from` is the character that its pronoun begins at.
+pub data Label { from: Int, lift: Int, rows: Int }
+
+pub fn Label.top(self) -> Int { @lift + @rows }
+
+// Each piece's label goes as low as it can and still clear those before, as in "gave her it".
+pub fn place_labels(pieces: [Piece]) -> Map<Int, Label> {
+  var labels = Map<Int, Label>(), from = 0
   for index, piece in pieces {
     if not piece.means.is_empty() {
-      if room < room_for_a_label {
-        raised.add(index)
-        room = room_for_a_label
-      } else {
-        room = 0
-      }
+      var label = Label { from, lift: 0, rows: piece.means.size }
+      while labels.any((_, earlier) => covers(label, earlier)) { label.lift += 1 }
+      labels[index] = label
     }
 
-    room += piece.text.char_count()
+    from += piece.text.char_count()
   }
 
-  raised
+  labels
+}
+
+fn covers(label: Label, earlier: Label) -> Bool {
+  label.from - earlier.from < room_for_a_label
+    and label.lift < earlier.top()
+    and earlier.lift < label.top()
 }

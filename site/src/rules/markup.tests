@@ -24,11 +24,19 @@ test "the pieces make up the speech, and the wet ones use up the water" (speech:
 
 fn raised_in(speech: Str) -> List<Text> {
   pieces = mark_up(hear("Doris saw a jar. {speech}"), 99)
-  raised_labels(pieces).keys().map(index => pieces[index].text)
+  place_labels(pieces).filter((_, label) => label.lift > 0).keys().map(index => pieces[index].text)
 }
 
 test "a label is raised only if the one before is close by, and isn't raised itself" {
   expect raised_in("It hit it, bit her.") == []
   expect raised_in("I gave her it. She saw me.") == ["it"]
   expect raised_in("I gave her it. It, she and I saw me.") == ["it", "she"]
+}
+
+test "a label clears every row of the groups that are close by" {
+  pieces =
+    mark_up(hear("Kleon and Doris saw Myrto, a dog and me. I gave them us it. We hit it."), 99)
+  expect place_labels(pieces)
+      .map((index, label) => "{pieces[index].text} {label.lift}-{label.top()}")
+    == ["them 0-2", "us 2-5", "it 0-1", "We 1-4", "it 0-1"]
 }
