@@ -27,13 +27,13 @@ nav a:hover { background: #2b1d13; }
 nav a[aria-current] { box-shadow: inset 0 0 0 1.5px var(--clay); color: var(--ivory); }
 .won { display: flex; font-size: 0.7rem; }
 
-@media (max-width: 68rem) {
+@media (max-width: 74rem) {
   h1 { font-size: 1.1rem; letter-spacing: 0.08em; }
   .label { position: absolute; width: 1px; height: 1px; overflow: hidden; clip-path: inset(50%); }
   .extras button { padding-inline: 0.5rem; }
 }
 
-@media (max-width: 56rem) {
+@media (max-width: 64rem) {
   nav { order: 1; width: 100%; }
   nav a { padding-inline: 0; }
 }
@@ -42,4 +42,6 @@ nav a[aria-current] { box-shadow: inset 0 0 0 1.5px var(--clay); color: var(--iv
   .page { padding-inline: 0.75rem; }
   .masthead { column-gap: 0.25rem; }
   h1 { font-size: 0.85rem; letter-spacing: 0.02em; }
+  nav { gap: 0; }
+  .won { font-size: min(0.7rem, 2.2vw); }
 }

@@ -61,7 +61,7 @@ test "walking out in the middle of a speech wins nothing" {
 }
 
 test "an address that names no case opens the first" {
-  tab = open_court("/?case=9")
+  tab = open_court("/?case=12")
   expect heading(tab) == "The Stolen Goat"
   for address in ["/?case=goat", "/?case=0", "/?lot=0", "/?lot=99999999999999999999"] {
     tab.visit(address)
@@ -96,11 +96,29 @@ test "a shared address deals in the browser just what the rules do" {
   }
 }
 
-test "the last case of the story leads on to the lots" {
-  tab = open_court("/?case=8")
+test "the homecoming leads on through the last three cases, and then to the lots" {
+  set_time_limit(120s)
+  (number, next) =
+    each((8, "The Two Prowlers"), (9, "The Flying Cheese"), (10, "The Hue and Cry"), (11, "Lot "))
+  tab = open_court("/?case={number}")
   plead(tab, ask_lysias(tab))
   tab.click("Next case")
-  expect heading(tab).starts_with("Lot ")
+  expect heading(tab).starts_with(next)
+}
+
+test "every case can be reached on a phone" {
+  set_time_limit(120s)
+  tab = open_court()
+  width = each(390, 320)
+  tab.resize(width, 800)
+  links = tab.bounding_boxes(css("nav a"))
+  expect links.size == 11 and not tab.overflows_horizontally(css("html"))
+  for link in links {
+    expect link.x >= 0.0 and link.width >= 24.0 and link.x + link.width <= F64(width)
+  }
+
+  tab.click(case_link(11))
+  expect heading(tab) == "The Hue and Cry"
 }
 
 test "the game can be played when the browser's storage is full" {

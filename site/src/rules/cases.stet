@@ -16,9 +16,17 @@ pub type Filing {
   spare: u8,
 }
 
-// `spare` is how many drops the pot will hold beyond what Lysias needs.
-pub fn Filing.new(title: Str, lesson: Str, facts: [Fact], long_speech: Str, spare: u8) -> Filing {
-  Filing { title, lesson, facts, long_speech, proposed: write_briefly(facts), spare }
+// `spare` is how many drops the pot will hold beyond what Lysias needs. His search knows only his
+// old English, so where he knows more, `version` is what he writes.
+pub fn Filing.new(
+  title: Str,
+  lesson: Str,
+  facts: [Fact],
+  long_speech: Str,
+  spare: u8,
+  version: Text? = none,
+) -> Filing {
+  Filing { title, lesson, facts, long_speech, proposed: version else write_briefly(facts), spare }
 }
 
 pub fn Filing.admit(self) -> Case {

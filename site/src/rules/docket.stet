@@ -1,4 +1,4 @@
-// The story of the goat, in eight cases. Each teaches one way to save water.
+// The story of the goat, in eleven cases. Each teaches one way to save water.
 import ./cases { Case, Filing }
 import ./facts { fact }
 
@@ -134,5 +134,68 @@ const filings: List<Filing> = [
       + "constables. Finally the constables handed over my beloved goat to me. I bestowed a kiss "
       + "upon it.",
     spare: 5,
+  ),
+  Filing(
+    "The Two Prowlers",
+    "The goat is home, but not safe. A list such as “Kleon and Timon” names a group, and after "
+      + "that “they” or “them” will do for all of it. Even Lysias has learned this.",
+    [
+      fact(:doris, :see, :kleon),
+      fact(:doris, :see, :timon),
+      fact(:kleon, :wake, :goat),
+      fact(:timon, :wake, :goat),
+      fact(:goat, :bite, :kleon),
+      fact(:goat, :bite, :timon),
+      fact(:dog, :chase, :kleon),
+      fact(:dog, :chase, :timon),
+    ],
+    "At dead of night, Doris caught sight of Kleon the tanner. Doris observed old Timon. Kleon "
+      + "disturbed the sleep of my goat. Timon awakened my poor goat. My goat, quite rightly, sank "
+      + "teeth into Kleon. My goat nipped Timon. The Molossian hound gave chase to Kleon. The "
+      + "hound pursued Timon.",
+    spare: 5,
+    version: "Doris saw Kleon and Timon. They fled a dog, woke my goat. It bit them.",
+  ),
+  Filing(
+    "The Flying Cheese",
+    "A group that has you in it, such as “Doris and I”, is “we” before the verb and “us” after it.",
+    [
+      fact(:doris, :kiss, :goat),
+      fact(:speaker, :kiss, :goat),
+      fact(:kleon, :steal, :goat),
+      fact(:kleon, :ride, :goat),
+      fact(:kleon, :throw, :cheese, third: :doris),
+      fact(:kleon, :throw, :cheese, third: :speaker),
+      fact(:doris, :eat, :cheese),
+      fact(:speaker, :eat, :cheese),
+    ],
+    "Doris the cheesemonger bestowed a kiss upon my goat. I smooched my beloved goat. Believe it "
+      + "or not, Kleon made off with my goat. Kleon climbed astride my goat. Kleon catapulted the "
+      + "wheel of cheese at Doris. Kleon hurled the cheese at your humble petitioner. Doris "
+      + "devoured the cheese. Naturally, I made a meal of the cheese.",
+    spare: 5,
+    version: "Doris and I kissed my goat. Kleon took it, rode it, threw a cheese at us. We ate it.",
+  ),
+  Filing(
+    "The Hue and Cry",
+    "Straight after a complete clause, “who” picks up the last person or animal, or a group of "
+      + "them: “I woke the guards, who saw me.” It's a drop cheaper than “they”.",
+    [
+      fact(:kleon, :wake, :geese),
+      fact(:geese, :wake, :doris),
+      fact(:geese, :wake, :myrto),
+      fact(:doris, :wake, :guards),
+      fact(:myrto, :wake, :guards),
+      fact(:guards, :hit, :kleon),
+      fact(:guards, :give, :goat, third: :speaker),
+      fact(:goat, :eat, :figs),
+    ],
+    "Kleon the tanner disturbed the sleep of the honking waterfowl. The waterfowl awakened Doris. "
+      + "The waterfowl awakened Myrto the priestess. Doris promptly awakened the Scythian archers. "
+      + "Myrto awakened the constables. The constables dealt a blow to Kleon. Finally the "
+      + "constables handed over my goat to me. Needless to say, my goat devoured my dried fruits.",
+    spare: 2,
+    version: "Kleon woke the geese, who woke Doris and Myrto, who woke the guards, who hit him, "
+      + "gave me my goat. It ate my figs.",
   ),
 ]

@@ -1,4 +1,6 @@
 import ./jury { hear }
+import ./scene { jury_size }
+import ./speechwriter { write_briefly }
 import ./water { drops }
 
 test "each long speech tells the whole truth, and needs at least twice the water" {
@@ -33,6 +35,10 @@ const answers: List<Text> = [
     + "cart.",
   "Kleon took my cape, hid my goat in my cape, threw the coins at the guards, fled them. They saw "
     + "my goat, gave me it. I kissed it. It ate my cape.",
+  "Kleon and Timon woke my goat. It bit them. Doris saw them. They fled a dog.",
+  "Kleon took my goat, rode it. Doris and I kissed it. He threw a cheese at us. We ate it.",
+  "Kleon woke the geese, who woke Doris and Myrto. They woke the guards, who hit him, gave me my "
+    + "goat. It ate my figs.",
 ]
 
 test "each case can be won by a person" {
@@ -58,5 +64,21 @@ test "the titles and the pots are those that players' bests were saved with" {
     "The Sacred Geese 71/76",
     "The Ruined Banquet 83/87",
     "The Goat Comes Home 101/106",
+    "The Two Prowlers 52/57",
+    "The Flying Cheese 61/66",
+    "The Hue and Cry 85/87",
   ]
+}
+
+test "in the first eight cases, Lysias keeps to his old English" {
+  trial = story_cases()[each(0..8)].trial
+  expect trial.checked == write_briefly(trial.facts)
+}
+
+test "in the last three he uses the lesson's word, and his old English wouldn't fit" {
+  (index, word) = each((8, "they"), (9, "we"), (10, "who"))
+  case = story_cases()[index]
+  expect case.lesson.contains("“{word}”") and case.trial.facts.size <= jury_size
+  expect hear(case.trial.checked).words.any(it => it.text == word)
+  expect drops(write_briefly(case.trial.facts)) > case.trial.pot
 }

@@ -1,6 +1,6 @@
 // Lysias, the speechwriter, who looks for a brief way to tell a case. He tries every order of the
-// facts, with pronouns, joined clauses and turned verbs. He never uses lists, so he can be beaten.
-// Nothing relies on his being right, since `Trial.checking` puts his speech to the jury.
+// facts, with pronouns, joined clauses and turned verbs. This never uses lists, so it can be
+// beaten. Nothing relies on his being right, since `Trial.checking` puts his speech to the jury.
 import ./facts { Fact, Gender, Thing, capitalized }
 import ./lexicon { Place, Pronoun, Verb, names_for }
 import ./water { drops }
