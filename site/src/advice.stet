@@ -37,7 +37,10 @@ pub view Advice(trial: Trial) {
         <Entries heading="Who and what" entries={nouns_in(trial.facts)}/>
         <Entries heading="Deeds" entries={verbs_in(trial.facts)}/>
         <h3>"Little words"</h3>
-        <p>"he, him · she, her · it · they, them · I, me · the, a, my · and · to, from, in, at"</p>
+        <p>
+          "he, him · she, her · it · they, them · I, me · we, us · who, which · the, a, my · and · "
+          "to, from, in, at"
+        </p>
       </Scroll>
     }
   </section>

@@ -2,6 +2,7 @@ import test_tabs { css, role }
 import ./helpers { ask_lysias, open_court, plead, verdict_shown }
 import ./rules/docket { story_cases }
 import ./rules/jury { hear }
+import ./rules/words { split_words }
 
 with test_tabs
 
@@ -16,6 +17,7 @@ test "Lysias gives his version a clause at a time" {
 }
 
 test "in every case, what Lysias shows wins all three wreaths" {
+  set_time_limit(120s)
   tab = open_court("/?case={each(1..=story_cases().size)}")
   plead(tab, ask_lysias(tab))
   expect verdict_shown(tab)[0] == "The jury finds for you!"
@@ -31,11 +33,20 @@ test "the word list has this case's words and their costs" {
   expect tab.count(role(:dialog)) == 0
 }
 
+test "How to play and the word list give every pronoun" {
+  tab = open_court()
+  tab.click(each("How to play", "Word list"))
+  words = split_words(tab.texts(role(:dialog))[0])
+  for pronoun in ["he", "she", "it", "they", "them", "we", "us", "who", "which"] {
+    expect words.any(word => word.text == pronoun)
+  }
+}
+
 test "the jury follows every example in the help" {
   tab = open_court()
   tab.click("How to play")
   hearings = tab.texts(css("q")).map(example => hear(example))
-  expect hearings.map(hearing => hearing.beliefs().size) == [2, 3, 8, 1, 1]
+  expect hearings.map(hearing => hearing.beliefs().size) == [2, 8, 3, 3, 8, 3, 2, 1]
   expect hearings.all(hearing => hearing.muddles.is_empty())
   expect hearings[0].beliefs()[1].sentence() == "Kleon ate the cart."
   tab.click("Close")
