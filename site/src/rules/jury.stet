@@ -260,12 +260,7 @@ pub fn Hearing.beliefs(self) -> List<Fact> {
     any thought in @thoughts { thought.fact() == belief }
   }
 
-  var beliefs = List<Fact>()
-  for thought in @thoughts {
-    if not beliefs.has(thought.fact()) { beliefs.push(thought.fact()) }
-  }
-
-  beliefs
+  Set.of(@thoughts.map(thought => thought.fact())).keys()
 }
 
 // The word at this position, just as it was typed.

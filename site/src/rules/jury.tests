@@ -264,3 +264,14 @@ test "a “who” that's in its place waits for its verb like any doer" {
     == ["At “who”, the jury is waiting to hear what was done."]
   expect advice_for("Kleon hit Doris, who zonked") == ["The jury doesn't know the word “zonked”."]
 }
+
+// Lists of groups multiply one another, and this is about as far as the tablet lets that go.
+test "a full tablet of groups is heard to its end" {
+  set_time_limit(120s)
+  us = "us,us,us,us and us"
+  speech =
+    "Kleon,Timon,Doris,Myrto and I hit me. We,we,we,we and we " + "gave {us} {us},".repeat(21)
+  hearing = hear(speech)
+  expect speech.size <= 1000 and hearing.muddles == []
+  expect hearing.thoughts.size == 5 + 21 * 25 * 25 * 25 and hearing.beliefs().size == 5 + 5 * 5 * 5
+}
