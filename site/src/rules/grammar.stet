@@ -150,6 +150,7 @@ fn Reader.read_predicate(edit self, doers: [Int]) {
 // noun follows them with nothing between, or with only an aside. But an aside can instead be a
 // comma in a list that "to" follows, if two more nouns come before that.
 fn Reader.end_of_first_thirds(self) -> Int? {
+  if not @is_noun(@next) or @follows_and() { return none }
   end = @end_of_run(@next)
   if @is_noun(end) and @parts[end].joint == :tight and @is_whole(@next, end) { return end }
   is_before_to = @parts.get(end)?.sort == some(:link(:to))

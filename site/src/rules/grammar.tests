@@ -223,6 +223,14 @@ test "a list of third parties can come first" {
   expect trouble("I threw him and her{gap} it") == some(("it", :link_missing(:at)))
 }
 
+test "what comes first has to be a noun, with no “and” before it" {
+  expect trouble("I sold stole it") == some(("stole", :target_missing))
+  expect trouble("I sold to it") == some(("to", :target_missing))
+  expect trouble("I sold and him it") == some(("him", :target_missing))
+  expect trouble("I sold zonk it") == some(("zonk", :unknown_word))
+  expect trouble("I sold who it") == some(("who", :out_of_place))
+}
+
 test "an aside can be a comma in the list that comes first, or in the one before “to”" {
   expect clauses("I gave him, alas, her and me it")
     == ["i give it him", "i give it her", "i give it me"]
