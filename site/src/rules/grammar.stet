@@ -8,6 +8,8 @@ import ./lexicon { Place, Verb }
 import ./muddles { Muddle, Trouble }
 import ./parts { Part }
 
+part proofs/grammar
+
 // Lists multiply one another, so this also keeps a short speech from making millions of clauses.
 pub const longest_list = 5
 
@@ -133,7 +135,23 @@ fn Reader.check_for_verb(self) {
 }
 
 fn Reader.read_predicate(edit self, doers: [Int]) {
+  proved require not doers.is_empty() and every doer in doers { has_noun_at(@parts, doer) }
+  claim @parts == old @parts
+  claim if succeeds {
+    0 <= old @next <= @next <= @parts.size
+      and (every i in old @next..@next { is_used(@parts[i], @clauses) })
+      and every doer in doers {
+        any clause in @clauses { clause.mentions(doer) }
+      }
+  }
+
+  claim every clause in old @clauses { @clauses.has(clause) }
+  claim every clause in @clauses {
+    (old @clauses).has(clause) or is_made_of_nouns(clause, @parts)
+  }
+
   verbs = @read_verbs()
+  spec after_verbs = @next
   link = verbs[verbs.size - 1].link()
   var thirds = List<Int>()
 
@@ -143,13 +161,26 @@ fn Reader.read_predicate(edit self, doers: [Int]) {
 
   targets = @read_objects()
   if thirds.is_empty() and link is some(needed) { thirds = @read_thirds(needed) }
-  @clauses.extend(combinations(doers, verbs, targets, thirds))
+  found = combinations(doers, verbs, targets, thirds)
+  prove thirds.is_empty() == (verbs[verbs.size - 1].deed.link is none)
+  prove every i in after_verbs..@next {
+    @parts[i].sort is :link(_)
+      or (@parts[i].sort is :noun(_) and (targets.has(@parts[i].at) or thirds.has(@parts[i].at)))
+  }
+
+  proof nothing_is_left_out(@parts, doers, verbs, targets, thirds, found)
+  prove every i in old @next..@next { is_used(@parts[i], found) }
+  @clauses.extend(found)
 }
 
 // In "sold Doris and me the goat", the third parties come first and need no "to". They end where a
 // noun follows them with nothing between, or with only an aside. But an aside can instead be a
 // comma in a list that "to" follows, if two more nouns come before that.
 fn Reader.end_of_first_thirds(self) -> Int? {
+  claim if result is some(end) {
+    @next < end and every i in @next..end { @is_noun(i) }
+  }
+
   if not @is_noun(@next) or @follows_and() { return none }
   end = @end_of_run(@next)
   if @is_noun(end) and @parts[end].joint == :tight and @is_whole(@next, end) { return end }
@@ -225,6 +256,11 @@ fn Reader.read_verbs(edit self) -> List<Verb> {
       and every i in old @next..@next { @parts[i].sort == :verb(result[i - old @next]) }
   }
 
+  // Only the last can need a link.
+  claim if succeeds {
+    every i in 0..result.size - 1 { result[i].deed.link is none }
+  }
+
   var verbs = List<Verb>()
   start = @next
   while @parts.get(@next)?.sort is some(:verb(verb)) {
@@ -241,6 +277,9 @@ fn Reader.read_verbs(edit self) -> List<Verb> {
 // right after the nouns, some of them are its doers. A comma can say which, and otherwise the list
 // only stops short of the last noun, so in "Kleon hit me and Doris saw him", Doris isn't hit.
 fn Reader.read_objects(edit self) -> List<Int> {
+  claim @parts == old @parts and @clauses == old @clauses
+  claim if succeeds { are_nouns(@parts, old @next, @next, result) }
+
   if not @is_noun(@next) or @follows_and() { fail @muddle(:target_missing) }
   var end = @end_of_run(@next)
   if end > @next + 1 and @is_verb(end) and @parts[end].joint is :tight | :aside {
@@ -259,6 +298,9 @@ fn Reader.read_objects(edit self) -> List<Int> {
 // broken part can also end it before its "and", and then the bare items that are left over aren't
 // to blame.
 fn Reader.first_snag(self, start: Int, end: Int) -> (Int, Muddle)? {
+  proved require start < end
+  claim if result is some((at, _)) { start < at <= end }
+
   whole = @end_of_whole(start, end)
   is_cut_short = @is_broken_item(end) and @parts[whole..end].any(part => part.bare is not none)
   for at in start + 1..if is_cut_short { end + 1 } else { whole } {
@@ -297,12 +339,22 @@ fn Reader.is_whole(self, start: Int, end: Int) -> Bool {
 }
 
 fn Reader.end_of_whole(self, start: Int, limit: Int) -> Int {
+  proved require start < limit
+  claim start < result <= limit
+
   var end = limit
   while not @is_whole(start, end) { end -= 1 }
   end
 }
 
 fn Reader.read_thirds(edit self, link: Link) -> List<Int> {
+  claim @parts == old @parts and @clauses == old @clauses
+  claim if succeeds {
+    are_nouns(@parts, old @next + 1, @next, result)
+      and 0 <= old @next
+      and @parts[old @next].sort is :link(_)
+  }
+
   if @parts.get(@next)?.sort != some(:link(link)) or @follows_and() {
     fail @muddle(:link_missing(link))
   }
@@ -312,6 +364,10 @@ fn Reader.read_thirds(edit self, link: Link) -> List<Int> {
 }
 
 fn Reader.read_nouns(edit self, end: Int, place: Place) -> List<Int> {
+  proved require @next < end and every i in @next..end { @is_noun(i) }
+  claim @parts == old @parts and @clauses == old @clauses
+  claim if succeeds { are_nouns(@parts, old @next, @next, result) }
+
   nouns = @parts[@next..end]
   for index, noun in nouns {
     if @trouble_in_list(@next, @next + index) is some(trouble) {

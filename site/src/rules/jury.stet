@@ -107,7 +107,7 @@ pub fn hear(speech: Str) -> Hearing {
   spec sentences = split_sentences(result.words)
   spec overlong = too_long(result.listed)
   claim result.speech == speech and result.words == split_words(speech)
-  claim is_listed_truly(result.words, lists_in(sentences), result.listed)
+  claim is_listed_truly(result.words, lists_in(sentences), result.listed, result.words.size)
 
   // The jury drops no clause that it can picture, true or false, and makes none up.
   claim every sentence in sentences {
@@ -153,13 +153,7 @@ pub fn hear(speech: Str) -> Hearing {
   var muddles = stray_pronouns(words, listed)
   clauses = follow(all_sentences, too_long(listed), edit muddles)
   muddles.sort_by(muddle => muddle.at)
-  thoughts = clauses.flat_map(clause => picture(clause, words, listed))
-  prove every clause in clauses {
-    if can_be_pictured(clause, words, listed) {
-      any thought in thoughts { comes_from(thought, clause) }
-    }
-  }
-
+  thoughts = picture_all(clauses, words, listed)
   proof if muddles.is_empty() {
     nothing_slips_past(words, listed, all_sentences, clauses, thoughts)
   }
@@ -223,26 +217,76 @@ fn stray_pronouns(words: [Word], listed: Listed) -> List<Muddle> {
   muddles
 }
 
-// There's a thought for each member of a group, and none if a pronoun stands for nothing.
-fn picture(clause: Clause, words: [Word], listed: Listed) -> List<Thought> {
-  claim every thought: Thought {
-    result.has(thought) == (comes_from(thought, clause) and is_faithful(thought, words, listed))
+fn picture_all(clauses: [Clause], words: [Word], listed: Listed) -> List<Thought> {
+  claim every thought in result {
+    is_faithful(thought, words, listed) and any clause in clauses { comes_from(thought, clause) }
   }
 
-  claim result.is_empty() == not can_be_pictured(clause, words, listed)
+  claim every clause in clauses {
+    every thought: Thought {
+      if comes_from(thought, clause) and is_faithful(thought, words, listed) { result.has(thought) }
+    }
+  }
 
-  targets = roles_at(words, listed, clause.target)
-  thirds: List<Role?> = match clause.third {
-    some(at) => roles_at(words, listed, at).map(role => some(role))
-    none => [none]
+  claim every clause in clauses {
+    if can_be_pictured(clause, words, listed) {
+      any thought in result { comes_from(thought, clause) }
+    }
   }
 
   var thoughts = List<Thought>()
-  for doer in roles_at(words, listed, clause.doer) {
+  for clause in clauses { thoughts.extend(picture(clause, words, listed)) }
+  thoughts
+}
+
+// There's a thought for each member of a group, and none if a pronoun stands for nothing.
+fn picture(clause: Clause, words: [Word], listed: Listed) -> List<Thought> {
+  claim every thought in result {
+    comes_from(thought, clause) and is_faithful(thought, words, listed)
+  }
+
+  claim every thought: Thought {
+    if comes_from(thought, clause) and is_faithful(thought, words, listed) { result.has(thought) }
+  }
+
+  claim if can_be_pictured(clause, words, listed) {
+    any thought in result { comes_from(thought, clause) }
+  }
+
+  doers = roles_at(words, listed, clause.doer)
+  targets = roles_at(words, listed, clause.target)
+  thirds = thirds_at(words, listed, clause.third)
+  thoughts = every_way(doers, clause.deed, targets, thirds)
+  prove if can_be_pictured(clause, words, listed) {
+    doers.size > 0 and targets.size > 0 and thirds.size > 0 and thoughts.has(Thought {
+      doer: doers[0],
+      deed: clause.deed,
+      target: targets[0],
+      third: thirds[0],
+    })
+  }
+
+  thoughts
+}
+
+fn every_way(doers: [Role], deed: Deed, targets: [Role], thirds: [Role?]) -> List<Thought> {
+  claim every doer in doers {
+    every target in targets {
+      every third in thirds { result.has(Thought { doer, deed, target, third }) }
+    }
+  }
+
+  claim every thought in result {
+    doers.has(thought.doer)
+      and thought.deed == deed
+      and targets.has(thought.target)
+      and thirds.has(thought.third)
+  }
+
+  var thoughts = List<Thought>()
+  for doer in doers {
     for target in targets {
-      for third in thirds {
-        thoughts.push(Thought { doer, deed: clause.deed, target, third })
-      }
+      for third in thirds { thoughts.push(Thought { doer, deed, target, third }) }
     }
   }
 
@@ -250,7 +294,27 @@ fn picture(clause: Clause, words: [Word], listed: Listed) -> List<Thought> {
 }
 
 fn roles_at(words: [Word], listed: Listed, at: Int) -> List<Role> {
+  claim every role in result { role.at == at and stands_for(words, listed, at, role.thing) }
+  claim every thing: Thing {
+    if stands_for(words, listed, at, thing) { result.has(Role { thing, at }) }
+  }
+
   referents(words, listed, at).map(thing => Role { thing, at })
+}
+
+fn thirds_at(words: [Word], listed: Listed, third: Int?) -> List<Role?> {
+  claim match third {
+    none => result == [none]
+    some(at) => (every found in result {
+      found is some(role) and role.at == at and stands_for(words, listed, at, role.thing)
+    })
+      and every thing: Thing {
+        if stands_for(words, listed, at, thing) { result.has(some(Role { thing, at })) }
+      }
+  }
+
+  at = third else return [none]
+  roles_at(words, listed, at).map(role => some(role))
 }
 
 // Everything that the jury now believes, each fact once.

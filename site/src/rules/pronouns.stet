@@ -4,12 +4,16 @@ import ./grammar { longest_list }
 import ./lexicon { Pronoun }
 import ./words { Word }
 
+part proofs/pronouns
+
 // The things that each list of nouns stands for, by the position of its last item.
 pub type Listed = Map<Int, Set<Thing>>
 
 // The rule. A name stands for its own thing, and a pronoun for the most recently named thing or
 // group that fits it, however silly that is. A group is named just after its last item.
 pub spec fn stands_for(words: [Word], listed: Listed, at: Int, thing: Thing) -> Bool {
+  opaque
+
   0 <= at < words.size and match words[at].meaning {
     :name(named) => named == thing
     :pronoun(pronoun) => any earlier in 0..at {
@@ -44,11 +48,31 @@ spec fn names_a_fit(word: Word, pronoun: Pronoun) -> Bool {
 
 // A list ends at this position, and names a group that fits the pronoun.
 spec fn ends_a_fit(listed: Listed, at: Int, pronoun: Pronoun) -> Bool {
-  listed.get(at) is some(members) and 2 <= members.size <= 5 and match pronoun {
+  listed.get(at) is some(members) and group_suits(members, pronoun)
+}
+
+spec fn group_suits(members: Set<Thing>, pronoun: Pronoun) -> Bool {
+  2 <= members.size <= 5 and match pronoun {
     :they | :them => not members.has(:speaker)
     :we | :us => members.has(:speaker)
     :who | :which => every member in members { suits(member, pronoun) }
     else => false
+  }
+}
+
+// The harm to avoid is a pronoun that drags someone in. Only "we" and "us" ever take in the
+// speaker, and they always do. "He", "she" and "it" never take in two.
+pub proof fn nobody_is_dragged_in(
+  words: [Word],
+  listed: Listed,
+  at: Int,
+  pronoun: Pronoun,
+  thing: Thing,
+) {
+  require stands_for(words, listed, at, thing) and words[at].meaning == :pronoun(pronoun)
+  claim stands_for(words, listed, at, :speaker) == (pronoun is :we | :us)
+  claim if pronoun is :he | :him | :she | :her | :it {
+    every other: Thing { other == thing or not stands_for(words, listed, at, other) }
   }
 }
 
@@ -61,11 +85,20 @@ pub fn referents(words: [Word], listed: Listed, at: Int) -> List<Thing> {
     :name(thing) => [thing]
     :pronoun(pronoun) => {
       for earlier in reverse 0..at {
+        invariant every between in earlier + 1..at {
+          not ends_a_fit(listed, between, pronoun) and not names_a_fit(words[between], pronoun)
+        }
+
         if listed.get(earlier) is some(members) and fits_group(pronoun, members) {
+          prove ends_a_fit(listed, earlier, pronoun)
+          prove every thing: Thing { members.has(thing) == stands_for(words, listed, at, thing) }
           return members.keys()
         }
 
-        if words[earlier].meaning is :name(thing) and fits(pronoun, thing) { return [thing] }
+        if words[earlier].meaning is :name(thing) and fits(pronoun, thing) {
+          prove names_a_fit(words[earlier], pronoun) and not ends_a_fit(listed, earlier, pronoun)
+          return [thing]
+        }
       }
 
       []
@@ -75,6 +108,8 @@ pub fn referents(words: [Word], listed: Listed, at: Int) -> List<Thing> {
 }
 
 fn fits(pronoun: Pronoun, thing: Thing) -> Bool {
+  claim result == suits(thing, pronoun)
+
   match pronoun {
     :who => thing != :speaker and thing.kind is :person | :animal
     :which => thing.kind is not :person
@@ -83,6 +118,8 @@ fn fits(pronoun: Pronoun, thing: Thing) -> Bool {
 }
 
 fn fits_group(pronoun: Pronoun, members: Set<Thing>) -> Bool {
+  claim result == group_suits(members, pronoun)
+
   if members.size < 2 or members.size > longest_list { return false }
   if pronoun is :who | :which { return members.all(member => fits(pronoun, member)) }
   if members.has(:speaker) { pronoun is :we | :us } else { pronoun is :they | :them }
@@ -108,11 +145,14 @@ spec fn is_lost_by(words: [Word], listed: Listed, at: Int) -> Bool {
   }
 }
 
-// Every list that the jury gets to stands for all that its items do, and for nothing else. `lists`
-// has the position of each one's first item, by that of its last.
-pub spec fn is_listed_truly(words: [Word], lists: Map<Int, Int>, listed: Listed) -> Bool {
-  (every last in 0..words.size {
-    listed.has(last) == (lists.has(last) and not is_lost_by(words, listed, last))
+// Every list that the jury gets to before `end` stands for all that its items do, and for nothing
+// else. `lists` has the position of each one's first item, by that of its last.
+pub spec fn is_listed_truly(words: [Word], lists: Map<Int, Int>, listed: Listed, end: Int) -> Bool {
+  opaque
+
+  (every last: Int {
+    listed.has(last)
+      == (0 <= last < end and lists.has(last) and not is_lost_by(words, listed, last))
   })
     and every last, things in listed {
       lists.get(last) is some(first) and every thing: Thing {
@@ -123,21 +163,44 @@ pub spec fn is_listed_truly(words: [Word], lists: Map<Int, Int>, listed: Listed)
 
 // This goes from left to right, since a pronoun in one list can stand for the group of another.
 pub fn list_things(words: [Word], lists: Map<Int, Int>) -> Listed {
-  claim is_listed_truly(words, lists, result)
+  claim is_listed_truly(words, lists, result, words.size)
 
   var listed: Listed = Map(), is_lost = false
   for last, word in words {
+    invariant is_listed_truly(words, lists, listed, last)
+    invariant is_lost == is_lost_by(words, listed, last)
+
     if not is_lost and lists.get(last) is some(first) {
-      var things = Set<Thing>()
-      for item in first..=last { things.extend(referents(words, listed, item)) }
+      things = things_in(words, listed, first, last)
       is_lost = things.size > longest_list
+      spec before = listed
+      spec added = things
       listed[last] = things
-    } else if word.meaning == :stop {
-      is_lost = false
+      proof adding_a_list(words, lists, before, listed, first, last, added)
+    } else {
+      proof passing_a_word(words, lists, listed, last)
+      if word.meaning == :stop { is_lost = false }
     }
   }
 
   listed
+}
+
+fn things_in(words: [Word], listed: Listed, first: Int, last: Int) -> Set<Thing> {
+  claim every thing: Thing {
+    result.has(thing) == list_stands_for(words, listed, first, last, thing)
+  }
+
+  var things = Set<Thing>()
+  for item in first..last + 1 {
+    invariant every thing: Thing {
+      things.has(thing) == any done in first..item { stands_for(words, listed, done, thing) }
+    }
+
+    things.extend(referents(words, listed, item))
+  }
+
+  things
 }
 
 // The last item of each list that stands for too many things.

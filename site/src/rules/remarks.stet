@@ -44,6 +44,16 @@ pub fn faults(trial: Trial, hearing: Hearing, phase: Phase) -> List<Fault> {
   verdict = trial.judge(hearing)
   heard = bytes_heard(trial, hearing, phase)
   beliefs = beliefs_so_far(trial, hearing, phase)
+  prove every fact: Fact {
+    if beliefs.has(fact) and not trial.facts.has(fact) { verdict.mistaken.has(fact) }
+  }
+
+  prove every fact in verdict.mistaken { not trial.facts.has(fact) }
+  prove every fact in verdict.untold { trial.facts.has(fact) and not beliefs.has(fact) }
+  prove if heard == hearing.speech.size {
+    every fact in verdict.mistaken { beliefs.has(fact) }
+  }
+
   var found = List<Fault>()
   if hearing.muddles.first_where(it => hearing.words[it.at].to <= heard) is some(muddle) {
     found.push(:muddle(muddle))
