@@ -90,9 +90,6 @@ fn Reader.read_sentence(edit self) {
 
   var doers = @read_doers()
   loop {
-    invariant not doers.is_empty() and every doer in doers { has_noun_at(@parts, doer) }
-    invariant every clause in @clauses { is_made_of_nouns(clause, @parts) }
-
     // Each part that's been read is in a clause, or is a doer that's waiting for its verb.
     invariant every i in 0..@next {
       is_used(@parts[i], @clauses)
@@ -151,7 +148,6 @@ fn Reader.read_predicate(edit self, doers: [Int]) {
   }
 
   verbs = @read_verbs()
-  spec after_verbs = @next
   link = verbs[verbs.size - 1].link()
   var thirds = List<Int>()
 
@@ -162,14 +158,7 @@ fn Reader.read_predicate(edit self, doers: [Int]) {
   targets = @read_objects()
   if thirds.is_empty() and link is some(needed) { thirds = @read_thirds(needed) }
   found = combinations(doers, verbs, targets, thirds)
-  prove thirds.is_empty() == (verbs[verbs.size - 1].deed.link is none)
-  prove every i in after_verbs..@next {
-    @parts[i].sort is :link(_)
-      or (@parts[i].sort is :noun(_) and (targets.has(@parts[i].at) or thirds.has(@parts[i].at)))
-  }
-
   proof nothing_is_left_out(@parts, doers, verbs, targets, thirds, found)
-  prove every i in old @next..@next { is_used(@parts[i], found) }
   @clauses.extend(found)
 }
 

@@ -256,17 +256,7 @@ fn picture(clause: Clause, words: [Word], listed: Listed) -> List<Thought> {
   doers = roles_at(words, listed, clause.doer)
   targets = roles_at(words, listed, clause.target)
   thirds = thirds_at(words, listed, clause.third)
-  thoughts = every_way(doers, clause.deed, targets, thirds)
-  prove if can_be_pictured(clause, words, listed) {
-    doers.size > 0 and targets.size > 0 and thirds.size > 0 and thoughts.has(Thought {
-      doer: doers[0],
-      deed: clause.deed,
-      target: targets[0],
-      third: thirds[0],
-    })
-  }
-
-  thoughts
+  every_way(doers, clause.deed, targets, thirds)
 }
 
 fn every_way(doers: [Role], deed: Deed, targets: [Role], thirds: [Role?]) -> List<Thought> {

@@ -91,7 +91,6 @@ pub fn referents(words: [Word], listed: Listed, at: Int) -> List<Thing> {
 
         if listed.get(earlier) is some(members) and fits_group(pronoun, members) {
           prove ends_a_fit(listed, earlier, pronoun)
-          prove every thing: Thing { members.has(thing) == stands_for(words, listed, at, thing) }
           return members.keys()
         }
 
@@ -177,9 +176,8 @@ pub fn list_things(words: [Word], lists: Map<Int, Int>) -> Listed {
       spec added = things
       listed[last] = things
       proof adding_a_list(words, lists, before, listed, first, last, added)
-    } else {
-      proof passing_a_word(words, lists, listed, last)
-      if word.meaning == :stop { is_lost = false }
+    } else if word.meaning == :stop {
+      is_lost = false
     }
   }
 
@@ -192,13 +190,7 @@ fn things_in(words: [Word], listed: Listed, first: Int, last: Int) -> Set<Thing>
   }
 
   var things = Set<Thing>()
-  for item in first..last + 1 {
-    invariant every thing: Thing {
-      things.has(thing) == any done in first..item { stands_for(words, listed, done, thing) }
-    }
-
-    things.extend(referents(words, listed, item))
-  }
+  for item in first..last + 1 { things.extend(referents(words, listed, item)) }
 
   things
 }

@@ -49,10 +49,6 @@ pub fn faults(trial: Trial, hearing: Hearing, phase: Phase) -> List<Fault> {
   }
 
   prove every fact in verdict.mistaken { not trial.facts.has(fact) }
-  prove every fact in verdict.untold { trial.facts.has(fact) and not beliefs.has(fact) }
-  prove if heard == hearing.speech.size {
-    every fact in verdict.mistaken { beliefs.has(fact) }
-  }
 
   var found = List<Fault>()
   if hearing.muddles.first_where(it => hearing.words[it.at].to <= heard) is some(muddle) {

@@ -42,6 +42,7 @@ proof fn nothing_is_left_out(
     any clause in found { clause.mentions(at) }
   }
 
+  // For each item, this is the clause that has it.
   spec last = verbs[verbs.size - 1]
   spec third = thirds.first()
   prove every at in doers { found.has(clause(at, last, targets[0], third)) }

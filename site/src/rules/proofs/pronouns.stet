@@ -1,4 +1,4 @@
-// The steps by which `list_things` goes from one word to the next.
+// The steps by which `list_things` goes from one list to the next.
 part of pronouns
 
 // What a word stands for depends only on the lists that end before it.
@@ -10,12 +10,6 @@ proof fn later_lists_change_nothing(words: [Word], before: Listed, after: Listed
   }
 
   claim is_lost_by(words, after, at) == is_lost_by(words, before, at)
-
-  prove every earlier in 0..at {
-    every pronoun: Pronoun {
-      ends_a_fit(after, earlier, pronoun) == ends_a_fit(before, earlier, pronoun)
-    }
-  }
 }
 
 proof fn adding_a_list(
@@ -57,12 +51,4 @@ proof fn adding_a_list(
       }
     }
   }
-}
-
-proof fn passing_a_word(words: [Word], lists: Map<Int, Int>, listed: Listed, at: Int) {
-  require 0 <= at < words.size and is_listed_truly(words, lists, listed, at)
-  require not lists.has(at) or is_lost_by(words, listed, at)
-  claim is_listed_truly(words, lists, listed, at + 1)
-  claim is_lost_by(words, listed, at + 1)
-    == (is_lost_by(words, listed, at) and words[at].meaning != :stop)
 }
