@@ -51,10 +51,12 @@ These hold for every input, in calls that return. They're about what the rules h
 - The water cuts a speech off just before the first letter that there's no drop for. In court the jury shows no thought or muddle that ends past that, and it hears out any speech that fits. The tablet's text runs dry at the cut for the water that it's given.
 
 **Pronouns**
-- A pronoun stands for the nearest earlier name of its gender, and for nothing only if there's no such name. One that stands for nothing always muddles the jury.
-- Everyone in every thought, and every figure in every bubble, is the one that this rule gives for the word that put them there. A figure has a tag exactly when that word is a pronoun, and the tag is that word.
+- A pronoun stands for the nearest earlier thing or group that fits it, with all the group's members and nobody else, and for nothing only if none fits. One that stands for nothing always muddles the jury. "We" and "us" always take in the speaker, no other pronoun ever does, and "he", "she" and "it" never take in two.
+- Each list that the grammar finds stands for just what its items stand for, unless it comes after a list of more than five things in the same sentence. It's a group if that's two to five things. Finding the lists is only tested.
+- For each clause that the grammar finds, the jury has a thought for every choice of one member from each of its nouns.
+- Everyone in every thought, and every figure in every bubble, is one of those that the rule gives for the word that put them there. A figure has a tag exactly when that word is a pronoun, and the tag is that word.
 - A bubble shows only a thought or a muddle whose last word has been said. Every such thought has a bubble, unless more than eight thoughts and muddles have come from its last word on. The order of the bubbles is only tested.
-- The tablet's pieces make up the speech. Every pronoun that stands for something has a label, which is the jury's choice, and nothing else has one.
+- The tablet's pieces make up the speech. Every pronoun that stands for something has a label, which has all of the jury's choice and no more, and nothing else has one.
 
 **Winning**
 - A speech is judged a win exactly when it fits the pot, the jury has no muddle, every required fact is among its thoughts, and it has no other thought. The jury's mood, the headline and whether there's a fault to point out all agree with that.
@@ -65,8 +67,8 @@ These hold for every input, in calls that return. They're about what the rules h
 
 **Progress**
 - Recording a win leaves that case's best at the lower of the old best and the speech's cost, and recording a loss changes nothing. Neither touches another case's best or kept speech, or any draft, or takes a wreath away. Recording a draft changes only that draft.
-- Recording a verdict keeps the speech, unchanged, exactly when it wins that case and costs less than the speech that's kept. If none is kept, it only has to win and cost no more than any old best.
-- A kept speech costs exactly its case's best. What's read from the browser's storage is checked for this, but not for whether its speeches win.
+- Recording a verdict keeps the speech, unchanged, exactly when it wins that case and costs less than the speech that's kept. If none is kept, or the one that is no longer wins, it only has to win and cost no more than any old best.
+- A kept speech costs exactly its case's best. What's read from the browser's storage is checked for this. A saved speech counts as kept exactly when it still wins its case, which is checked each time that it's asked for.
 - A cost earns one, two or three wreaths just as the rule above says.
 
 **Lots**
@@ -74,15 +76,15 @@ These hold for every input, in calls that return. They're about what the rules h
 
 ## What's only tested
 
-- Where one word ends and the next begins, each word's meaning and gender, which noun the grammar takes for the doer, the target or the third party, and which sentences it refuses. The claims above take these as given. Every word is checked against a list that's written by hand. An orator with his own account of the pronouns makes up speeches, which the jury has to understand just as he meant them. Where a new clause begins is compared with a slow model, for every way to join up to ten nouns. Bad grammar is tried by examples.
-- That Lysias's speech passes the check. A test tries all 8 cases and all 999 lots, and that each long speech is true and too long. Nothing shows that his is the briefest possible.
+- Where one word ends and the next begins, each word's meaning and gender, which nouns the grammar takes for the doers, the targets or the third parties, which of them make a list, borrowed articles, and which sentences it refuses, such as one with a "who" out of place or a list of too many things. The claims above take these as given. Every word is checked against a list that's written by hand. An orator with his own account of the pronouns and groups makes up speeches, which the jury has to understand just as he meant them. Where a new clause begins is compared with a slow model, for every way to join up to ten nouns, after a verb and after a link. Bad grammar is tried by examples.
+- That Lysias's speech passes the check. A test tries all 11 cases and all 999 lots, and that each long speech is true and too long. Nothing shows that his is the briefest possible. For cases 9 to 11, a test checks that he uses the lesson's word, and that his old English wouldn't fit.
 - That no lot has changed. All 999 are compared with digests of what was first published, and three are opened in the browser.
 - Briefer-word swaps, the wording of facts and advice, and that no speech makes the jury panic.
-- The page: that it gives the rules the right case and speech, its counts and lists, where its labels stand, the delivery, the browser's storage, that a save from before speeches were kept still opens, Bring it back, that a draft which is written over can be got back, that the tags in a bubble keep clear of each other, and the fit on a phone. Tests read the canvas's pixels for the water in both pots, the colors of the bubbles, a point of each of the 17 figures, and where the tags hang in three of the plays. They can see that the lettering of a tag or a caption changes, but can't read it. The other drawings were only looked at, and the sound has been run but not listened to.
+- The page: that it gives the rules the right case and speech, its counts and lists, where its labels stand and that they can be read in full, the delivery, the browser's storage, that a save from before speeches were kept still opens, Bring it back, that a draft which is written over can be got back, that the tags in a bubble keep clear of each other, and the fit on a phone. Tests read the canvas's pixels for the water in both pots, the colors of the bubbles, a point of each of the 17 figures, and where the tags hang in three of the plays. They can see that the lettering of a tag or a caption changes, but can't read it. The other drawings were only looked at, and the sound has been run but not listened to.
 
 ## The code
 
-- site/src/rules/ has no vars or views. A speech goes through `words`, `parts`, `grammar` and `pronouns` to the `jury`, and then to a `verdict`. `speechwriter` proposes a version, and `trial` checks it. Its proofs/ has the longer lemmas. A new word has to go in `english.tests` as well as the `lexicon`.
+- site/src/rules/ has no vars or views. A speech goes through `words`, `parts`, `grammar` and `pronouns` to the `jury`, and then to a `verdict`. The grammar reads it twice, first to find its lists, and then knowing which of them stand for too many things. `speechwriter` proposes a version, and `trial` checks it. Lysias's versions of cases 9 to 11 are written out in the `docket`, and are checked in the same way. Its proofs/ has the longer lemmas. A new word has to go in `english.tests` as well as the `lexicon`.
 - site/src/art/ paints the canvas from a `Scene`.
 - site/src/ has the views, starting from `app` and `courtroom`.
 
