@@ -2,7 +2,7 @@
 
 A word puzzle in an Athenian court. Your goat has been stolen, your speech about it is far too long, and the water clock charges a drop for every letter. Retype the speech with briefer words, joined clauses and pronouns, while eight jurors act out what they understand in thought bubbles. Say "Kleon hid a cheese in a cart and ate it", and they'll watch him eat the cart.
 
-Write on the tablet, and press **Deliver the speech** when it fits. Eleven cases teach the tricks, and **Draw lots** gives 999 more, each with an address that you can share. **Word list** has the words that a case needs, and **Ask Lysias** shows a winning version a clause at a time. Drafts, best scores and the speeches that earned them are kept in the browser.
+Write on the tablet, and press **Deliver the speech** when it fits. Eleven cases teach the tricks, and **Draw lots** gives 999 more, each with an address that you can share. **Word list** has the words that a case needs, and **Ask Lysias** shows a winning version a clause at a time. Turn on **Cracked pot** to try a case with less water. Drafts, best scores and the speeches that earned them are kept in the browser.
 
 It's written in Stet, whose pages are experimental. It has been tried only in Chromium. Running it needs Node 22.15 or later, and its page tests need Chromium.
 
@@ -11,13 +11,18 @@ It's written in Stet, whose pages are experimental. It has been tried only in Ch
     stet test           # runs the tests
     stet release        # writes the site to site/dist
 
+## An open question
+
+**Should a cracked pot ever hold less than Lysias needs?** It's meant to lose a tenth of its water, but SPEC.md says that the pot always holds enough for a version the game has checked. The two clash in cases 4, 6, 7, 8, 10 and 11, and in 202 of the 999 lots. There the spec's rule is kept, and the leak stops at his cost: case 11's pot of 87 holds 85, and not 79. To lose the whole tenth, each of them would need a briefer checked version, or else that rule would have to let cracked pots off.
+
 ## The rules
 
 1. **Each letter costs exactly one drop,** in any alphabet. Everything else is free.
 2. **A pronoun means the most recently named thing or group that fits, and the jurors show all of their choice.** A man fits "he", a woman "she", one animal or object "it", and something plural "they". A group fits "we" if the speaker is in it, and otherwise "they". "Who" fits any person or animal but the speaker, "which" fits anything but a person, and a group fits either if every member does. Each member is tagged in its bubble, and all are named over the word on the tablet.
-3. **A winning speech fits the pot and conveys every required fact.**
-4. **The pot always holds enough for a version that the game has checked.** Lysias proposes a brief version, the jury hears it, and the pot is that speech's cost and a few drops more.
+3. **A winning speech fits the pot and conveys every required fact.** That's the pot in front of the player, sound or cracked.
+4. **The pot always holds enough for a version that the game has checked.** Lysias proposes a brief version, the jury hears it, and a sound pot is that speech's cost and a few drops more. A cracked pot never holds less than that cost.
 5. **What's said of a group, the jury thinks of each member.** Nobody is left out, and nobody is added.
+6. **Cracking the pot never costs the player a draft, a best, a kept speech or a wreath.**
 
 Where the brief is silent, these hold:
 
@@ -37,6 +42,10 @@ Where the brief is silent, these hold:
 - If a speech has more thoughts and muddles than there are jurors, the bubbles show the last eight. A clause that the jury can't follow isn't pictured. The tablet still labels every pronoun that stands for something, with a group's members one above another, and higher up if labels would cover each other, and that's enough to show the jury's choice.
 - "But it wrongly thinks" lists the first eight false beliefs, and then counts the rest in one line, such as "and 19 more".
 - Fitting the pot earns one wreath, matching Lysias earns three, and getting halfway between earns two. In cases 1 to 8 and the lots he uses no lists, groups, "who" or "which", so he can sometimes be beaten. In cases 9 to 11 his version uses the lesson's word, and the pot is too small for his old English.
+- A cracked pot has lost a tenth of its water before the speech begins, with the loss rounded down, so 43 drops become 39. Where rule 4 makes it lose less, a line under the switch says so. The water, the counts, the tablet, the delivery and the verdict all go by what it holds, and it's drawn full when it has all of that.
+- It's the same case with either pot, with one draft, one best and one kept speech. A win earns the wreaths that its cost earns with the sound pot, and is recorded in the same way. "Drops to aim for" shows the usual limits, but none above what the pot holds.
+- The address says that the pot is cracked, as in `?case=1&pot=cracked`, and any other value of `pot` is ignored. The switch writes the case or lot there too, and adds no step for Back to undo. Next case, Draw lots and the case links open a sound pot. A change of pot keeps the draft, ends any delivery without a verdict, and clears a verdict that's showing.
+- No sleeping figure covers its caption.
 - Each best is kept with the speech that earned it, exactly as typed, in story cases and lots alike. A kept speech is one that won that very case, and costs exactly the best that's shown with it. Only a cheaper win ever replaces it. **Bring it back** puts it on the tablet, and is disabled while the tablet holds it.
 - No saved best, wreath or draft is lost to a new version. A best from before speeches were kept has no button, until a win at that cost or less supplies a speech. The same goes for a best whose kept speech no longer wins, now that the jury knows more English. If a tab that still runs that older version saves, it keeps every best and draft, but drops the kept speeches.
 - A case opens at its latest draft, from whichever tab, and another tab never changes a tablet that's open. Wiping, starting over, bringing a speech back, undoing and writing over another tab's draft each offer **Undo**. If two tabs save within a few milliseconds, one of the saves may be lost.
