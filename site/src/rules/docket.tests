@@ -70,6 +70,11 @@ test "the titles and the pots are those that players' bests were saved with" {
   ]
 }
 
+test "a cracked pot loses a tenth, except in the six cases where Lysias needs some of that" {
+  expect story_cases().map(case => case.trial.cracked().pot)
+    == [39, 45, 53, 57, 59, 71, 83, 101, 52, 61, 85]
+}
+
 test "in the first eight cases, Lysias keeps to his old English" {
   trial = story_cases()[each(0..8)].trial
   expect trial.checked == write_briefly(trial.facts)

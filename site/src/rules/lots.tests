@@ -8,6 +8,7 @@ test "every lot can be won, and its long speech tells the whole truth but is too
   set_time_limit(120s)
   case = case_for(each(1..=highest_lot))
   expect case.trial.judge(hear(case.trial.checked)).is_won()
+  expect case.trial.cracked().judge(hear(case.trial.checked)).is_won()
   verdict = case.trial.judge(hear(case.long_speech))
   expect verdict.untold == [] and verdict.mistaken == [] and not verdict.is_muddled
   expect verdict.drops_left < 0 and 5 <= case.trial.facts.size <= jury_size
