@@ -6,6 +6,9 @@ import ./trial { Trial }
 // `long_speech` is true to the facts, and far too long for the pot.
 pub data Case { title: Text, lesson: Text, long_speech: Text, trial: Trial }
 
+// It keeps its title, and so its draft, its best and its kept speech.
+pub fn Case.cracked(self) -> Case { Case { ..self, trial: @trial.cracked() } }
+
 // A case for which Lysias has proposed a speech, but which has no pot until that's been checked.
 pub type Filing {
   title: Text,

@@ -2,7 +2,7 @@
 import json { Json }
 import ./cases { Case }
 import ./jury { Hearing, hear }
-import ./verdict { wins }
+import ./verdict { judge, wins }
 import ./water { drops }
 
 // A best that was saved before speeches were kept has none in `speeches`. One that's there may have
@@ -19,17 +19,18 @@ pub Progress is Json
 
 pub fn Progress.new() -> Progress { Progress {} }
 
-// A speech that no longer wins counts as none, though its best stands.
+// A speech that no longer wins counts as none, though its best stands. It only has to win with the
+// sound pot, or a crack could hide it.
 pub fn Progress.kept_speech(self, case: Case) -> Text? {
   claim match @speeches.get(case.title) {
-    some(speech) if wins(hear(speech), case.trial.facts, case.trial.pot) => result == speech
+    some(speech) if wins(hear(speech), case.trial.facts, case.trial.sound_pot) => result == speech
     else => result is none
   }
 
   claim if result is some(speech) { @bests.get(case.title) == some(drops(speech)) }
 
   speech = try @speeches.get(case.title)
-  if case.trial.judge(hear(speech)).is_won() { speech } else { none }
+  if judge(hear(speech), case.trial.facts, case.trial.sound_pot).is_won() { speech } else { none }
 }
 
 // Only a win is kept, and only at what the speech really cost.
@@ -41,6 +42,9 @@ pub fn Progress.record_verdict(edit self, case: Case, hearing: Hearing) {
   } else {
     identical(self, old self)
   }
+
+  // Nothing is won with more letters than the pot in front of the player holds.
+  claim if cost > case.trial.pot { identical(self, old self) }
 
   // Only a cheaper win replaces a kept speech. If there's none, a win that's no dearer than the
   // best supplies one.
@@ -99,4 +103,31 @@ pub fn no_wreath_is_lost(before: Progress, tried: Case, hearing: Hearing, case: 
   var after = before
   after.record_verdict(tried, hearing)
   after.wreaths(case) >= before.wreaths(case)
+}
+
+// Nor does a verdict with either pot leave the player without a speech that's at least as brief.
+pub fn no_kept_speech_is_lost(before: Progress, case: Case, is_cracked: Bool, speech: Str) -> Bool {
+  claim result
+
+  kept = before.kept_speech(case) else return true
+  var after = before
+  after.record_verdict(if is_cracked { case.cracked() } else { case }, hear(speech))
+  after.kept_speech(case) is some(now) and drops(now) <= drops(kept)
+}
+
+// Cracking the pot hides nothing that the player has. Drafts and bests go by the title.
+pub proof fn a_crack_hides_nothing(progress: Progress, case: Case) {
+  claim case.cracked().title == case.title and case.cracked().long_speech == case.long_speech
+  claim progress.kept_speech(case.cracked()) == progress.kept_speech(case)
+  claim progress.wreaths(case.cracked()) == progress.wreaths(case)
+}
+
+// A speech that fits the cracked pot is recorded just as it would be with the sound one.
+pub fn a_crack_changes_no_record(before: Progress, case: Case, hearing: Hearing) -> Bool {
+  claim if drops(hearing.speech) <= case.cracked().trial.pot { result }
+
+  var sound = before, cracked = before
+  sound.record_verdict(case, hearing)
+  cracked.record_verdict(case.cracked(), hearing)
+  cracked == sound
 }

@@ -71,3 +71,25 @@ test "a kept speech that no longer wins is treated just as if its best had none"
     expect stale.kept_speech(case) == speechless.speeches.get(title)
   }
 }
+
+test "with a cracked pot, a speech is recorded as usual if it fits, and otherwise not at all" (
+  pleas: List<(Plea, Bool)>,
+) {
+  case = story_cases()[0]
+  var progress = Progress(), all_sound = Progress()
+  for (plea, is_cracked) in pleas {
+    progress.record_verdict(if is_cracked { case.cracked() } else { case }, hear(plea.speech))
+    if not is_cracked or plea != :dearest { all_sound.record_verdict(case, hear(plea.speech)) }
+    expect progress == all_sound
+    expect progress.kept_speech(case.cracked()) == all_sound.speeches.get(title)
+    expect progress.wreaths(case.cracked()) == all_sound.wreaths(case)
+  }
+}
+
+test "a speech that's too long for the cracked pot is still kept, and still has its wreath" {
+  case = story_cases()[0]
+  var progress = Progress()
+  progress.record_verdict(case, hear(Plea.dearest.speech))
+  expect progress.kept_speech(case.cracked()) == Plea.dearest.speech
+  expect progress.wreaths(case.cracked()) == 1
+}
