@@ -1,5 +1,5 @@
 // The page's frame, and the choice of case. The address says which is open, as in ?case=3 or
-// ?lot=451.
+// ?lot=451, and whether its pot is cracked, as in ?case=3&pot=cracked.
 import icons { Icon }
 import router
 import site
@@ -23,9 +23,15 @@ type Choice = story(index: Int) | lot(Lot)
 
 live chosen = choice_in_address() else Choice.story(@first_unwon)
 
-live open_case = match @chosen {
+live chosen_case = match @chosen {
   :story(index) => @cases[index]
   :lot(lot) => case_for(lot)
+}
+
+live open_case = if router.query("pot") == "cracked" {
+  @chosen_case.cracked()
+} else {
+  @chosen_case
 }
 
 fn choice_in_address() -> Choice? {
@@ -49,6 +55,16 @@ fn go_on() {
   }
 }
 
+// The address names the case even if it didn't before, or a friend would get his own first unwon.
+fn change_pot(is_cracked: Bool) {
+  router.replace(match @chosen {
+    :story(index) if is_cracked => "?case={index + 1}&pot=cracked"
+    :story(index) => "?case={index + 1}"
+    :lot(lot) if is_cracked => "?lot={lot}&pot=cracked"
+    :lot(lot) => "?lot={lot}"
+  })
+}
+
 view Page() {
   <div class="page dark">
     <header class="masthead">
@@ -63,7 +79,12 @@ view Page() {
         <Help/>
       </div>
     </header>
-    <Courtroom key={@open_case.title} case={@open_case} on.next={go_on()}/>
+    <Courtroom
+      key={@open_case.title}
+      case={@open_case}
+      on.next={go_on()}
+      on.crack={change_pot(value)}
+    />
     <toasts.ToastList/>
   </div>
 }

@@ -1,5 +1,5 @@
 import test_tabs { BrowserTab, css, wait }
-import ./helpers { ask_lysias, open_court, plead, tally, verdict_shown }
+import ./helpers { ask_lysias, limits, open_court, plead, tally, verdict_shown }
 
 with test_tabs
 
@@ -160,4 +160,49 @@ test "a case opens with its latest draft, whichever tab that was written in" {
   second.type("Your speech", "Doris saw me, hit Kleon.")
   first.click(case_link(2))
   expect first.value("Your speech") == "Doris saw me, hit Kleon."
+}
+
+test "a lot's address can crack its pot, and any other value of pot is ignored" {
+  tab = open_court("/?lot=11&pot=cracked")
+  expect tab.is_checked("Cracked pot") and tally(tab).ends_with(" of 70 drops")
+  expect limits(tab) == ["70", "70", "68"]
+  (facts, long_speech) = (tab.texts(css(".fact")), tab.value("Your speech"))
+  for address in ["/?lot=11", "/?lot=11&pot=banana", "/?lot=11&pot=Cracked", "/?lot=11&pot="] {
+    tab.visit(address)
+    expect not tab.is_checked("Cracked pot") and tally(tab).ends_with(" of 77 drops")
+    expect limits(tab) == ["77", "72", "68"]
+    expect tab.texts(css(".fact")) == facts and tab.value("Your speech") == long_speech
+  }
+}
+
+test "the switch writes the case into the address, even if it wasn't there" {
+  (opened, sound) = each(("/", "/?case=1"), ("/?case=2&lot=11&pot=banana", "/?lot=11"))
+  tab = open_court(opened)
+  tab.click("Cracked pot")
+  expect tab.address() == "{sound}&pot=cracked"
+  tab.click("Cracked pot")
+  expect tab.address() == sound
+}
+
+test "the next case has a sound pot, which the keyboard can crack, and a reload leaves so" {
+  tab = open_court("/?case=1&pot=cracked")
+  plead(tab, brief_speech)
+  tab.click("Next case")
+  expect heading(tab) == "The Crooked Sale" and tally(tab).ends_with(" of 49 drops")
+  expect not tab.is_checked("Cracked pot")
+  tab.focus("Word list")
+  tab.press("shift+tab")
+  tab.press("space")
+  expect tally(tab).ends_with(" of 45 drops") and tab.is_focused("Cracked pot")
+  tab.reload()
+  expect heading(tab) == "The Crooked Sale" and tally(tab).ends_with(" of 45 drops")
+  expect tab.is_checked("Cracked pot")
+}
+
+test "Draw lots and the case links open a sound pot, and Back returns to the cracked one" {
+  tab = open_court("/?case=1&pot=cracked")
+  tab.click(each(Text("Draw lots"), case_link(1), case_link(3)))
+  expect not tab.is_checked("Cracked pot") and not tab.address().contains("pot")
+  tab.back()
+  expect tab.is_checked("Cracked pot") and tally(tab) == "169 of 39 drops"
 }

@@ -41,7 +41,7 @@ pub view Brief(facts: [Fact], beliefs: Set<Fact>) {
   </section>
 }
 
-pub view Targets(case: Case) {
+pub view Targets(case: Case, on.crack: Bool) {
   fn bring_back(speech: Str) {
     saved.replace_draft(case, speech, "Your best speech is back.")
     Window.focus("speech")
@@ -64,6 +64,18 @@ pub view Targets(case: Case) {
           </button>
         }
       </div>
+    }
+    <label class="crack">
+      <input
+        type="checkbox"
+        role="switch"
+        checked={case.trial.is_cracked}
+        on.change={on.crack(checked)}
+      />
+      "Cracked pot"
+    </label>
+    if case.trial.has_leaked_less() {
+      <p class="leak">"This pot loses less than a tenth, so that Lysias's version still fits."</p>
     }
   </section>
 }

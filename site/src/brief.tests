@@ -1,5 +1,5 @@
 import test_tabs { BrowserTab, css, wait }
-import ./helpers { ask_lysias, open_court, plead, tally, verdict_shown }
+import ./helpers { ask_lysias, limits, open_court, plead, tally, verdict_shown }
 
 with test_tabs
 
@@ -122,4 +122,107 @@ test "two tabs that plead at once keep the cheaper speech, whichever ends first"
   wait(5s)
   expect best(cheaper) == ["Your best is 34."] and cheaper.is_disabled("Bring it back")
   expect best(dearer) == ["Your best is 34."] and brought_back(dearer) == at_34
+}
+
+const at_39 = "Kleon stole my goat. Doris saw Kleon. It bit Kleon."
+const at_40 = "Kleon took my goat. Doris saw Kleon. My goat bit him."
+
+fn prize(tab: BrowserTab) -> Text { tab.name_of(css(".outcome .wreaths")) }
+
+test "a cracked pot's last drop wins the wreath that it would with a sound one" {
+  tab = open_court("/?case=1&pot=cracked")
+  tab.type("Your speech", at_39)
+  expect tally(tab) == "39 of 39 drops" and limits(tab) == ["39", "38", "33"]
+  plead(tab, at_39)
+  expect prize(tab) == "1 of 3 wreaths"
+  tab.click("Cracked pot")
+  expect limits(tab) == ["43", "38", "33"] and best(tab) == ["Your best is 39."]
+  plead(tab, "Kleon took my goat. Doris saw Kleon. It bit Kleon.")
+  tab.click("Cracked pot")
+  plead(tab, tab.value("Your speech"))
+  expect best(tab) == ["Your best is 38."] and prize(tab) == "2 of 3 wreaths"
+}
+
+test "a letter more than the cracked pot holds loses, and then wins with the sound one" {
+  tab = open_court("/?case=1&pot=cracked")
+  tab.type("Your speech", at_40)
+  expect tally(tab) == "40 of 39 drops" and tab.texts(css(".dry")) == ["m", "."]
+  expect tab.texts(css(".remark")) == ["The speech is 1 letter too long."]
+  tab.click("Deliver the speech")
+  wait(1s + 90ms * 38 + 45ms)
+  expect tally(tab) == "39 of 39 drops"
+  expect tab.texts(css(".thoughts li")) == ["Kleon stole goat", "Doris saw Kleon"]
+  wait(90ms)
+  expect verdict_shown(tab) == ["The water ran out.", "The speech is 1 letter too long."]
+  expect tab.texts(css(".thoughts li")) == ["Kleon stole goat", "Doris saw Kleon"]
+  expect best(tab) == []
+  tab.click("Cracked pot")
+  expect verdict_shown(tab) == [] and tab.value("Your speech") == at_40
+  plead(tab, at_40)
+  expect prize(tab) == "1 of 3 wreaths" and best(tab) == ["Your best is 40."]
+}
+
+test "a best that the cracked pot can't hold stands, with its wreath and its speech" {
+  set_time_limit(120s)
+  tab = open_court("/?case=1")
+  plead(tab, at_40)
+  tab.click("Cracked pot")
+  expect verdict_shown(tab) == [] and tab.is_focused("Cracked pot")
+  expect best(tab) == ["Your best is 40."] and tab.count(css("nav svg.won")) == 1
+  tab.click("Wipe")
+  expect brought_back(tab) == at_40
+  expect tab.texts(css(".remark")) == ["The speech is 1 letter too long."]
+  briefer = "Kleon took my goat. Doris saw him. It bit him."
+  plead(tab, briefer)
+  expect prize(tab) == "2 of 3 wreaths"
+  for _ in 0..2 {
+    tab.type("Your speech", "")
+    expect best(tab) == ["Your best is 34."] and brought_back(tab) == briefer
+    tab.click("Cracked pot")
+  }
+}
+
+test "a change of pot calls off the delivery, and keeps the draft" {
+  set_time_limit(120s)
+  (address, control, pot) = each(
+    ("/?case=1", "Cracked pot", 39),
+    ("/?case=1&pot=cracked", "Cracked pot", 43),
+    ("/?case=1&pot=cracked", "Case 1: The Stolen Goat, 0 of 3 wreaths", 43),
+  )
+
+  tab = open_court(address)
+  tab.type("Your speech", at_34)
+  tab.click("Deliver the speech")
+  wait(each(500ms, 2500ms))
+  tab.click(control)
+  expect tab.is_visible("Deliver the speech") and tally(tab) == "34 of {pot} drops"
+  wait(4s)
+  expect verdict_shown(tab) == [] and best(tab) == [] and tab.value("Your speech") == at_34
+}
+
+test "where a tenth would leave too little, the pot says so, and Lysias's version still wins" {
+  tab = open_court("/?case=11")
+  expect tab.count(css(".leak")) == 0
+  tab.click("Cracked pot")
+  expect limits(tab) == ["85", "85", "85"] and tab.count(css(".leak")) == 1
+  plead(tab, ask_lysias(tab))
+  expect prize(tab) == "3 of 3 wreaths"
+
+  // Here he needs just what a whole tenth leaves.
+  tab.visit("/?case=5&pot=cracked")
+  expect limits(tab) == ["59", "59", "59"] and tab.count(css(".leak")) == 0
+}
+
+test "two tabs that plead at once each go by their own pot, and keep their own drafts" {
+  set_time_limit(120s)
+  (sound, cracked) = (open_court("/?case=1"), open_court("/?case=1"))
+  cracked.type("Your speech", at_40)
+  sound.type("Your speech", "Kleon stole my goat. My goat bit Kleon. Doris saw him.")
+  cracked.click("Cracked pot")
+  expect cracked.value("Your speech") == at_40 and not sound.is_checked("Cracked pot")
+  sound.click("Deliver the speech")
+  cracked.click("Deliver the speech")
+  wait(5s)
+  expect verdict_shown(cracked)[0] == "The water ran out." and prize(sound) == "1 of 3 wreaths"
+  expect best(cracked) == ["Your best is 41."] and best(sound) == ["Your best is 41."]
 }

@@ -17,7 +17,7 @@ import ./tools { Tools }
 const time_to_fill = 1s
 const time_for_a_letter = 90ms
 
-pub view Courtroom(case: Case, on.next) {
+pub view Courtroom(case: Case, on.next, on.crack: Bool) {
   var phase = Phase.drafting
   live speech = saved.draft(case)
   live hearing = hear(@speech)
@@ -27,9 +27,9 @@ pub view Courtroom(case: Case, on.next) {
 
   task take_up_the_draft { saved.catch_up(case) }
 
-  // A delivery or a verdict is for the words as they were.
+  // A delivery or a verdict is for the words and the pot as they were.
   task back_to_drafting {
-    restart on @speech
+    restart on @speech, case.trial.is_cracked
 
     @phase = :drafting
   }
@@ -92,7 +92,7 @@ pub view Courtroom(case: Case, on.next) {
     </div>
     <aside>
       <Brief facts={case.trial.facts} beliefs={beliefs_so_far(case.trial, @hearing, @phase)}/>
-      <Targets case={case}/>
+      <Targets case={case} on.crack={on.crack(value)}/>
       <Advice trial={case.trial}/>
     </aside>
   </main>

@@ -19,6 +19,7 @@ pub fn plead(tab: BrowserTab, speech: Str) {
 
 pub fn verdict_shown(tab: BrowserTab) -> List<Text> { tab.texts(css(".outcome :is(h2, p)")) }
 pub fn tally(tab: BrowserTab) -> Text { tab.texts(css(".tally")).join("") }
+pub fn limits(tab: BrowserTab) -> List<Text> { tab.texts(css(".limit")) }
 
 // Returns the whole of the checked version, as the page shows it.
 pub fn ask_lysias(tab: BrowserTab) -> Text {

@@ -43,6 +43,9 @@ pub fn Trial.cracked(self) -> Trial {
   Trial { ..self, pot: Size(max(@less_a_tenth(), @par())), is_cracked: true }
 }
 
+// Whether the leak had to stop short, to leave enough for the checked version.
+pub fn Trial.has_leaked_less(self) -> Bool { @is_cracked and @pot > @less_a_tenth() }
+
 fn Trial.less_a_tenth(self) -> Int { @sound_pot - @sound_pot / 10 }
 
 pub fn Trial.judge(self, hearing: Hearing) -> Verdict {
