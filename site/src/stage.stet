@@ -23,12 +23,14 @@ pub view Stage(scene: Scene) {
     }
   }
 
+  clock = if scene.is_cracked { "cracked water clock" } else { "water clock" }
+
   <canvas
     id="stage"
     width="1080"
     height="478"
     role="img"
-    aria-label="The court and its water clock: {reading(scene.drops_left)}"
+    aria-label="The court and its {clock}: {reading(scene.drops_left)}"
     on.mount={await animate(element)}
   ></canvas>
   <ol class="sr-only thoughts" aria-label="What the jurors picture">

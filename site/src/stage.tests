@@ -1,4 +1,5 @@
 import test_tabs { BrowserTab, TestColor, css, wait }
+import ./art/layout { Layout }
 import ./helpers { open_court }
 import ./rules/facts { Thing }
 
@@ -6,9 +7,10 @@ with test_tabs
 
 const water_blue = TestColor { r: 76, g: 201, b: 212, a: 255 }
 
-// The color at a point that's given in the wide picture's own units.
+// The color at a point that's given in the picture's own units.
 fn paint_at(tab: BrowserTab, x: F64, y: F64) -> TestColor {
-  scale = tab.bounding_box(css("canvas")).width / 1080.0
+  width = tab.bounding_box(css("canvas")).width
+  scale = width / Layout.for_screen(width).width
   tab.color_at(css("canvas"), x * scale, y * scale)
 }
 
@@ -29,6 +31,37 @@ test "the pot shows how much water the speech would leave" {
   tab.type("Your speech", "Kleon stole the goat.")
   expect fifths_of_water(tab) == 3
   expect tab.name_of(css("canvas")) == "The court and its water clock: 26 drops left"
+}
+
+const bare_clay = TestColor { r: 221, g: 138, b: 74, a: 255 }
+
+test "only a cracked pot has a crack, be it empty or full, on a phone too" {
+  set_time_limit(120s)
+  (width, x, y) = each((1280, 142.0, 122.5), (390, 99.0, 530.0))
+  tab = open_court("/?lot=11&pot=cracked")
+  tab.resize(width, 800)
+  wait(2s)
+  expect paint_at(tab, x, y) == bare_clay
+  tab.type("Your speech", "")
+  wait(2s)
+  expect paint_at(tab, x, y) == bare_clay
+  expect tab.name_of(css("canvas")) == "The court and its cracked water clock: 70 drops left"
+  switch = tab.bounding_box("Cracked pot")
+  expect switch.x >= 0.0 and switch.width >= 24.0 and switch.x + switch.width <= F64(width)
+  tab.click("Cracked pot")
+  wait(500ms)
+  expect paint_at(tab, x, y) == water_blue
+  expect tab.name_of(css("canvas")) == "The court and its water clock: 77 drops left"
+}
+
+test "a speech that leaves a little in the sound pot drains the cracked one" {
+  tab = open_court()
+  tab.type("Your speech", "Kleon stole my goat. Doris saw Kleon. It bit Kleon.")
+  wait(2s)
+  expect paint_at(tab, 108.0, 220.5) == water_blue
+  tab.click("Cracked pot")
+  wait(1s)
+  expect paint_at(tab, 108.0, 220.5) != water_blue
 }
 
 test "all eight jurors are on their benches" {

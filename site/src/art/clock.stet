@@ -3,7 +3,7 @@
 import ./brush { Brush, clay, deep_water, glaze, ivory, water, wine }
 
 // `level` is how full the upper pot looks, from 0 to 1, which trails a little behind `drops_left`.
-pub data Clock { drops_left: Int, level: F64, is_running: Bool }
+pub data Clock { drops_left: Int, level: F64, is_running: Bool, is_cracked: Bool }
 
 const pot_outside = "M-36,0 L36,0 L34,-7 C56,-34 68,-76 62,-116 L68,-120 L68,-128 L-68,-128 "
   + "L-68,-120 L-62,-116 C-68,-76 -56,-34 -34,-7Z"
@@ -22,6 +22,7 @@ pub fn draw_clock(brush: Brush, clock: Clock, stand_height: F64, seconds: F64) {
   brush.at(0.0, -stand_height, () => {
     brush.line(glaze, 7.0, "M36,-13 L56,-12")
     draw_pot(brush, clock.level, seconds)
+    if clock.is_cracked { draw_crack(brush) }
     draw_reading(brush, clock.drops_left)
   })
 }
@@ -48,6 +49,18 @@ fn draw_pot(brush: Brush, level: F64, seconds: F64) {
   brush.inside(pot_inside, () => {
     brush.fill(water, "{ripple} V0 H-60Z")
     brush.line("#c8f4f2", 2.5, ripple)
+  })
+}
+
+// The wall shows through it, and its dark edge sets it off from the water.
+fn draw_crack(brush: Brush) {
+  crack =
+    "M20,-131 L11,-111 L23,-95 L5,-76 L14,-59 L0,-36 L22,-59 L16,-75 L34,-94 L24,-111 L36,-131Z"
+  branch = "M8,-76 L-8,-81 L-19,-68"
+  brush.inside(pot_outside, () => {
+    brush.line(glaze, 6.0, "{crack} {branch}")
+    brush.line(clay, 2.5, branch)
+    brush.fill(clay, crack)
   })
 }
 

@@ -43,5 +43,10 @@ pub fn Motion.age(self, juror: Int) -> F64? {
 }
 
 pub fn Motion.clock(self, scene: Scene) -> Clock {
-  Clock { drops_left: scene.drops_left, level: @level, is_running: @seconds - @last_drained < 0.3 }
+  Clock {
+    drops_left: scene.drops_left,
+    level: @level,
+    is_running: @seconds - @last_drained < 0.3,
+    is_cracked: scene.is_cracked,
+  }
 }

@@ -16,7 +16,7 @@ pub type Bubble = picture(Picture) | puzzle(Text)
 pub type Mood = waiting | listening | won | lost
 
 // The first juror has the first bubble, and so on.
-pub data Scene { pot: Int, drops_left: Int, bubbles: List<Bubble>, mood: Mood }
+pub data Scene { pot: Int, is_cracked: Bool, drops_left: Int, bubbles: List<Bubble>, mood: Mood }
 
 // How much of its water the pot still has, from 0 to 1.
 pub fn Scene.fullness(self) -> F64 { F64(max(@drops_left, 0)) / F64(max(@pot, 1)) }

@@ -55,7 +55,7 @@ pub fn beliefs_so_far(trial: Trial, hearing: Hearing, phase: Phase) -> Set<Fact>
 
 pub fn scene_for(trial: Trial, hearing: Hearing, phase: Phase) -> Scene {
   claim result.bubbles == bubbles_for(hearing, trial.facts, bytes_heard(trial, hearing, phase))
-  claim result.pot == trial.pot
+  claim result.pot == trial.pot and result.is_cracked == trial.is_cracked
   claim result.drops_left
     == trial.pot - match phase {
       :drafting | :decided => drops(hearing.speech)
@@ -78,5 +78,11 @@ pub fn scene_for(trial: Trial, hearing: Hearing, phase: Phase) -> Scene {
   }
 
   bubbles = bubbles_for(hearing, trial.facts, bytes_heard(trial, hearing, phase))
-  Scene { pot: trial.pot, drops_left: trial.pot - phase.spent(hearing.speech), bubbles, mood }
+  Scene {
+    pot: trial.pot,
+    is_cracked: trial.is_cracked,
+    drops_left: trial.pot - phase.spent(hearing.speech),
+    bubbles,
+    mood,
+  }
 }
