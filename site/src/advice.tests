@@ -42,6 +42,12 @@ test "How to play and the word list give every pronoun" {
   }
 }
 
+test "How to play mentions the switch" {
+  tab = open_court()
+  tab.click("How to play")
+  expect tab.has_text(role(:dialog), "turn on Cracked pot")
+}
+
 test "the jury follows every example in the help" {
   tab = open_court()
   tab.click("How to play")

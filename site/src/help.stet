@@ -25,6 +25,11 @@ pub view Help() {
         "Each letter costs one drop. Spaces and punctuation are free. The pot always holds enough "
         "for a version by Lysias, the speechwriter, which the game has tried on the jury."
       </p>
+      <p>
+        "For a harder try, turn on Cracked pot, under “Drops to aim for”. The pot loses a tenth of "
+        "its water before you begin, but never any that Lysias needs. It's still the same case, "
+        "with the same draft, best and wreaths."
+      </p>
       <h3>"Pronouns"</h3>
       <p>
         "Jurors take a pronoun to mean the most recently named thing that fits: a man for “he”, a "
