@@ -257,3 +257,38 @@ test "the tag of what's hidden isn't covered by the tag of its hiding place" {
   both = width_of_tags(tab, "Doris saw my goat. Kleon hid it in her.")
   expect one >= 5 and both >= one + 3
 }
+
+// The colors under a sleeper, between the ground and the caption. A figure can't get to the caption
+// without crossing them.
+fn under_the_sleeper(tab: BrowserTab, layout: Layout, juror: Int) -> Set<TestColor> {
+  (x, y) = layout.seat(juror)
+  Set.of(List.filled_by(14, step => paint_at(tab, x + 104.0 + 6.0 * F64(step), y + 118.0)))
+}
+
+test "the geese and the guards keep off their captions all through their plays" {
+  set_time_limit(120s)
+  (width, layout) = each((1280, Layout.wide), (390, Layout.narrow))
+  tab = open_court("/?case=11")
+  tab.resize(width, 800, pixel_ratio: 2.0)
+  wait(500ms)
+  for _ in 0..12 {
+    wait(250ms)
+    for juror in [0, 3] {
+      expect under_the_sleeper(tab, layout, juror).keys()
+        == [TestColor { r: 248, g: 238, b: 216, a: 255 }]
+    }
+  }
+}
+
+test "nothing that's asleep covers its caption" {
+  set_time_limit(120s)
+  tab = open_court()
+  for sleepers in Thing.all.chunks(8) {
+    tab.type("Your speech", sleepers.map(thing => "I woke {thing.phrase()}.").join(" "))
+    wait(750ms)
+    for juror in 0..sleepers.size {
+      expect under_the_sleeper(tab, :wide, juror).keys()
+        == [TestColor { r: 251, g: 213, b: 198, a: 255 }]
+    }
+  }
+}

@@ -28,8 +28,8 @@ pub data Mime {
   effect: Effect = :nothing,
 }
 
-// `target_height` is as it's drawn in the bubble.
-pub fn act_out(deed: Deed, t: F64, target_height: F64) -> Mime {
+// `target_height` and `target_back` are as it's drawn in the bubble.
+pub fn act_out(deed: Deed, t: F64, target_height: F64, target_back: F64) -> Mime {
   match deed {
     :steal => steal(t)
     :eat => eat(t)
@@ -40,7 +40,7 @@ pub fn act_out(deed: Deed, t: F64, target_height: F64) -> Mime {
     :smash => smash(t, target_height)
     :kiss => kiss(t)
     :ride => ride(t, target_height)
-    :wake => wake(t)
+    :wake => wake(t, target_back)
     :sell => Mime { ..hand_over(t), effect: :coin(48.0 - 96.0 * ramp(t, 0.15, 0.7), -78.0) }
     :give => hand_over(t)
     :hide => hide(t)
@@ -184,19 +184,27 @@ fn ride(t: F64, target_height: F64) -> Mime {
   }
 }
 
-fn wake(t: F64) -> Mime {
+// The sleeper is turned about its feet, so it's lifted by as much as its back would sink below the
+// ground, where the caption is.
+fn wake(t: F64, target_back: F64) -> Mime {
   up = ramp(t, 0.34, 0.5)
+  lean = 86.0 * (1.0 - up)
+  lift = target_back * (lean * pi / 180.0).sin()
   shouting = if t > 0.28 { startled(1.0) } else { Stance {} }
   Mime {
     doer: Pose { x: -56.0, tilt: 12.0 * bump(t, 0.25, 0.7), stance: shouting },
     target: Pose {
       x: 8.0 + 32.0 * up,
-      y: -12.0 * (1.0 - up) - 10.0 * bump(t, 0.36, 0.64),
-      tilt: -86.0 * (1.0 - up),
+      y: -lift - 10.0 * bump(t, 0.36, 0.64),
+      tilt: -lean,
       faces_left: true,
       stance: Stance { ..startled(up), is_eye_shut: t < 0.34 },
     },
-    effect: if t < 0.3 { :word("z z Z", 56.0, -48.0) } else { :word("OI!", -8.0, -62.0) },
+    effect: if t < 0.3 {
+      :word("z z Z", 56.0, -24.0 - 2.0 * lift)
+    } else {
+      :word("OI!", -8.0, -62.0)
+    },
   }
 }
 

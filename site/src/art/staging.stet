@@ -1,7 +1,7 @@
 // Where the figures in a bubble stand, and where their tags hang.
 import ../rules/scene { Actor, Picture }
 import ./effects { Effect }
-import ./figures { height }
+import ./figures { back, height }
 import ./mime { Pose, act_out }
 
 pub const figure_scale = 0.76
@@ -14,7 +14,8 @@ const farthest_end = 87.5
 
 // The figures come in the order that they're drawn in.
 pub fn stage(picture: Picture, t: F64) -> (List<(Actor, Pose)>, Effect) {
-  play = act_out(picture.deed, t, height(picture.target.thing) * figure_scale)
+  target = picture.target.thing
+  play = act_out(picture.deed, t, height(target) * figure_scale, back(target) * figure_scale)
   var cast: List<(Actor, Pose)> = [(picture.target, play.target), (picture.doer, play.doer)]
   if picture.third is some(third) { cast.push((third, play.third)) }
   (cast, play.effect)
