@@ -15,6 +15,7 @@ pub type Trial {
   // The pot always holds enough for a version that the game has checked.
   claim drops(@checked) <= @pot
   claim wins(hear(@checked), @facts, @pot)
+  claim hear(@checked).speech == @checked
   // Only a crack loses water, and never more than a tenth.
   claim if @is_cracked { 0 <= 10 * (@sound_pot - @pot) <= @sound_pot } else { @pot == @sound_pot }
 
