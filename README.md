@@ -41,7 +41,7 @@ Where the brief is silent, these hold:
 - The tablet holds 1,000 characters.
 - If a speech has more thoughts and muddles than there are jurors, the bubbles show the last eight. A clause that the jury can't follow isn't pictured. The tablet still labels every pronoun that stands for something, with a group's members one above another, and higher up if labels would cover each other, and that's enough to show the jury's choice.
 - "But it wrongly thinks" lists the first eight false beliefs, and then counts the rest in one line, such as "and 19 more".
-- Fitting the pot earns one wreath, matching Lysias earns three, and getting halfway between earns two. In cases 1 to 8 and the lots he uses no lists, groups, "who" or "which", so he can sometimes be beaten. In cases 9 to 11 his version uses the lesson's word, and the pot is too small for his old English.
+- Fitting the sound pot earns one wreath, matching Lysias earns three, and getting halfway between earns two. In cases 1 to 8 and the lots he uses no lists, groups, "who" or "which", so he can sometimes be beaten. In cases 9 to 11 his version uses the lesson's word, and the pot is too small for his old English.
 - A cracked pot has lost a tenth of its water before the speech begins, with the loss rounded down, so 43 drops become 39. Where rule 4 makes it lose less, a line under the switch says so. The water, the counts, the tablet, the delivery and the verdict all go by what it holds, and it's drawn full when it has all of that.
 - It's the same case with either pot, with one draft, one best and one kept speech. A win earns the wreaths that its cost earns with the sound pot, and is recorded in the same way. "Drops to aim for" shows the usual limits, but none above what the pot holds.
 - The address says that the pot is cracked, as in `?case=1&pot=cracked`, and any other value of `pot` is ignored. The switch writes the case or lot there too, and adds no step for Back to undo. Next case, Draw lots and the case links open a sound pot. A change of pot keeps the draft, ends any delivery without a verdict, and clears a verdict that's showing.
@@ -58,6 +58,7 @@ These hold for every input, in calls that return. They're about what the rules h
 **The water**
 - A speech's cost is the number of its characters that Unicode calls letters.
 - The water cuts a speech off just before the first letter that there's no drop for. In court the jury shows no thought or muddle that ends past that, and it hears out any speech that fits. The tablet's text runs dry at the cut for the water that it's given.
+- A cracked pot has lost a tenth of its water, rounded down, unless that would leave less than the checked version costs. Then it holds exactly that cost. Its facts and checked version are the same, and that version still wins.
 
 **Pronouns**
 - A pronoun stands for the nearest earlier thing or group that fits it, with all the group's members and nobody else, and for nothing only if none fits. One that stands for nothing always muddles the jury. "We" and "us" always take in the speaker, no other pronoun ever does, and "he", "she" and "it" never take in two.
@@ -68,7 +69,7 @@ These hold for every input, in calls that return. They're about what the rules h
 - The tablet's pieces make up the speech. Every pronoun that stands for something has a label, which has all of the jury's choice and no more, and nothing else has one.
 
 **Winning**
-- A speech is judged a win exactly when it fits the pot, the jury has no muddle, every required fact is among its thoughts, and it has no other thought. The jury's mood, the headline and whether there's a fault to point out all agree with that.
+- A speech is judged a win exactly when it fits the pot that it's tried with, sound or cracked, the jury has no muddle, every required fact is among its thoughts, and it has no other thought. The jury's mood, the headline and whether there's a fault to point out all agree with that.
 - Each fault that's pointed out is real: a muddle or a false belief from words that have been said, a required fact that the jury doesn't have, or just how many letters too long the speech is. If the jury has any false belief, one is among the faults.
 - The jury pictures every clause that the grammar finds, true or false, unless a pronoun in it stands for nothing. It makes none up. It's muddled wherever the grammar gets lost, and otherwise only by such a pronoun.
 - No letter from A to Z is left out of a speech's words. A winning speech has no unknown word, each of its names and pronouns stands for someone in a required fact, and each of its verbs is the deed of one.
@@ -77,8 +78,10 @@ These hold for every input, in calls that return. They're about what the rules h
 **Progress**
 - Recording a win leaves that case's best at the lower of the old best and the speech's cost, and recording a loss changes nothing. Neither touches another case's best or kept speech, or any draft, or takes a wreath away. Recording a draft changes only that draft.
 - Recording a verdict keeps the speech, unchanged, exactly when it wins that case and costs less than the speech that's kept. If none is kept, or the one that is no longer wins, it only has to win and cost no more than any old best.
-- A kept speech costs exactly its case's best. What's read from the browser's storage is checked for this. A saved speech counts as kept exactly when it still wins its case, which is checked each time that it's asked for.
-- A cost earns one, two or three wreaths just as the rule above says.
+- A kept speech costs exactly its case's best. What's read from the browser's storage is checked for this. A saved speech counts as kept exactly when it still wins its case with the sound pot, which is checked each time that it's asked for.
+- A cost earns one, two or three wreaths just as the rule above says, whichever pot it's tried with. Each limit to aim for is the most that both fits that pot and earns that many.
+- A speech with more letters than its pot holds is never recorded. One that fits a cracked pot is recorded just as it would be with the sound one.
+- A cracked case has the same kept speech and wreaths as the sound one, and the same title, which its draft and best go by. After a verdict with either pot, a case that had a kept speech still has one that costs no more. That turning the switch leaves the draft on the tablet is only tested.
 
 **Lots**
 - A lot is drawn from a list that has every lot but the open one, and nothing else.
@@ -89,11 +92,11 @@ These hold for every input, in calls that return. They're about what the rules h
 - That Lysias's speech passes the check. A test tries all 11 cases and all 999 lots, and that each long speech is true and too long. Nothing shows that his is the briefest possible. For cases 9 to 11, a test checks that he uses the lesson's word, and that his old English wouldn't fit.
 - That no lot has changed. All 999 are compared with digests of what was first published, and three are opened in the browser.
 - Briefer-word swaps, the wording of facts and advice, and that no speech makes the jury panic.
-- The page: that it gives the rules the right case and speech, its counts and lists, where its labels stand and that they can be read in full, the delivery, the browser's storage, that a save from before speeches were kept still opens, Bring it back, that a draft which is written over can be got back, that the tags in a bubble keep clear of each other, and the fit on a phone. Tests read the canvas's pixels for the water in both pots, the colors of the bubbles, a point of each of the 17 figures, and where the tags hang in three of the plays. They can see that the lettering of a tag or a caption changes, but can't read it. The other drawings were only looked at, and the sound has been run but not listened to.
+- The page: that it gives the rules the right case, pot and speech, the switch and the address, that a change of pot ends a delivery or a verdict, its counts and lists, where its labels stand and that they can be read in full, the delivery, the browser's storage, that a save from before speeches were kept still opens, Bring it back, that a draft which is written over can be got back, that the tags in a bubble keep clear of each other, and the fit on a phone. Tests read the canvas's pixels for the water in the upper and lower pots, the crack, the colors of the bubbles, a point of each of the 17 figures, the gap between each sleeping figure and its caption, and where the tags hang in three of the plays. They can see that the lettering of a tag or a caption changes, but can't read it. The other drawings were only looked at, and the sound has been run but not listened to.
 
 ## The code
 
-- site/src/rules/ has no vars or views. A speech goes through `words`, `parts`, `grammar` and `pronouns` to the `jury`, and then to a `verdict`. The grammar reads it twice, first to find its lists, and then knowing which of them stand for too many things. `speechwriter` proposes a version, and `trial` checks it. Lysias's versions of cases 9 to 11 are written out in the `docket`, and are checked in the same way. Its proofs/ has the longer lemmas. A new word has to go in `english.tests` as well as the `lexicon`.
+- site/src/rules/ has no vars or views. A speech goes through `words`, `parts`, `grammar` and `pronouns` to the `jury`, and then to a `verdict`. The grammar reads it twice, first to find its lists, and then knowing which of them stand for too many things. `speechwriter` proposes a version, and `trial` checks it. A cracked pot is the same `Case` with less water in its `Trial`, which `app` makes from the address. Lysias's versions of cases 9 to 11 are written out in the `docket`, and are checked in the same way. Its proofs/ has the longer lemmas. A new word has to go in `english.tests` as well as the `lexicon`.
 - site/src/art/ paints the canvas from a `Scene`.
 - site/src/ has the views, starting from `app` and `courtroom`.
 
