@@ -51,7 +51,7 @@ pub table height(thing: Thing) -> F64 {
 // About how far a figure reaches behind its origin, which is what it lies on when it's asleep.
 pub table back(thing: Thing) -> F64 {
   :speaker or :kleon or :timon or :doris or :myrto => 16.0
-  :jar or :lyre => 24.0
-  :goat or :figs or :cheese or :cloak or :coins => 28.0
-  :guards or :dog or :mule or :geese or :cart => 34.0
+  :jar or :lyre                                    => 24.0
+  :goat or :figs or :cheese or :cloak or :coins    => 28.0
+  :guards or :dog or :mule or :geese or :cart      => 34.0
 }
