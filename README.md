@@ -53,35 +53,41 @@ Where the brief is silent, these hold:
 
 ## What's proved
 
-These hold for every input, in calls that return. They're about what the rules hand to the page, and not about what it then draws.
+These hold for every speech, case and record of progress. Three gaps apply to all of them, and are only tested:
+
+- **The jury's English.** The proofs start from the words, lists and clauses that the jury finds. They don't show that it reads a sentence as you meant it, so a true speech can be misread and lose.
+- **The page.** They cover what the rules work out, and not what the page asks of the rules, draws, or saves in the browser.
+- **Crashes.** They don't rule out a crash or a hang.
 
 **The water**
-- A speech's cost is the number of its characters that Unicode calls letters.
-- The water cuts a speech off just before the first letter that there's no drop for. In court the jury shows no thought or muddle that ends past that, and it hears out any speech that fits. The tablet's text runs dry at the cut for the water that it's given.
-- A cracked pot has lost a tenth of its water, rounded down, unless that would leave less than the checked version costs. Then it holds exactly that cost. Its facts and checked version are the same, and that version still wins.
+- A speech costs one drop for each character that Unicode calls a letter.
+- The water cuts a speech off just before the first letter that there's no drop for, and the tablet's text runs dry there. In court the jury shows no thought or muddle that ends past the cut, and it hears out any speech that fits.
+- A cracked pot loses a tenth of its water, with the loss rounded down. If that would leave less than the checked version costs, it holds exactly that cost. The facts and the checked version stay the same, and that version still wins.
 
 **Pronouns**
-- A pronoun stands for the nearest earlier thing or group that fits it, with all the group's members and nobody else, and for nothing only if none fits. One that stands for nothing always muddles the jury. "We" and "us" always take in the speaker, no other pronoun ever does, and "he", "she" and "it" never take in two.
-- Each list that the grammar finds stands for just what its items stand for, unless it comes after a list of more than five things in the same sentence. It's a group if that's two to five things. Finding the lists is only tested.
-- For each clause that the grammar finds, the jury has a thought for every choice of one member from each of its nouns.
-- Everyone in every thought, and every figure in every bubble, is one of those that the rule gives for the word that put them there. A figure has a tag exactly when that word is a pronoun, and the tag is that word.
-- A bubble shows only a thought or a muddle whose last word has been said. Every such thought has a bubble, unless more than eight thoughts and muddles have come from its last word on. The order of the bubbles is only tested.
-- The tablet's pieces make up the speech. Every pronoun that stands for something has a label, which has all of the jury's choice and no more, and nothing else has one.
+- A pronoun stands for the nearest earlier thing or group that fits it, with all the group's members and nobody else. If none fits, the jury is muddled.
+- "We" and "us" always include the speaker, and no other pronoun does. "He", "she" and "it" never stand for two things.
+- A list stands for just what its items stand for, and is a group if that's two to five things. But a list of more than five things loses the jury, and no later list in that sentence is a group.
+- What's said of a pronoun that stands for a group, the jury thinks of each member. For lists that are written out, as in "Kleon and Timon hit Doris and me", less is proved: a jury that isn't muddled has every item in some thought. That each man hits each of the two is only tested.
+- Everyone in a thought or a bubble is there because a name or a pronoun stands for them. A figure has a tag exactly when that word is a pronoun, and the tag is that word.
+- A bubble shows only a thought or a muddle whose last word has been said. Every such thought has a bubble, unless newer ideas, or others that end on the same word, need all eight jurors. The order of the bubbles is only tested.
+- The tablet shows the whole speech. Each pronoun that stands for something is labeled with exactly the jury's choice, and nothing else has a label.
 
 **Winning**
-- A speech is judged a win exactly when it fits the pot that it's tried with, sound or cracked, the jury has no muddle, every required fact is among its thoughts, and it has no other thought. The jury's mood, the headline and whether there's a fault to point out all agree with that.
-- Each fault that's pointed out is real: a muddle or a false belief from words that have been said, a required fact that the jury doesn't have, or just how many letters too long the speech is. If the jury has any false belief, one is among the faults.
-- The jury pictures every clause that the grammar finds, true or false, unless a pronoun in it stands for nothing. It makes none up. It's muddled wherever the grammar gets lost, and otherwise only by such a pronoun.
-- No letter from A to Z is left out of a speech's words. A winning speech has no unknown word, each of its names and pronouns stands for someone in a required fact, and each of its verbs is the deed of one.
-- No case can have a pot without a speech that wins with that pot. This is checked each time that a case is made, and the proof is that nothing gets round the check.
+- A speech wins exactly when it fits the pot that it's tried with, sound or cracked, and the jury has no muddle, thinks every required fact, and thinks nothing else. The jury's mood and the headline agree with that, and a fault is pointed out exactly when the speech doesn't win.
+- Each fault that's pointed out is one that the jury has: a muddle or a false belief from words that have been said, a required fact that it lacks, or just how many letters too long the speech is. If it has false beliefs, one of them is among the faults.
+- The jury pictures every clause that it finds, true or false, unless a pronoun in it stands for nothing. It makes none up. It's muddled where it can't follow the grammar or a pronoun stands for nothing, and nowhere else.
+- The jury skips no letter from A to Z. A winning speech has no unknown word, each of its names and pronouns stands for someone in a required fact, and each of its verbs is the deed of one.
+- Every pot comes with a speech that wins with it. This is checked each time that a case is made, and the proof is that nothing gets round the check. That every case passes the check, and so opens, is only tested.
 
 **Progress**
-- Recording a win leaves that case's best at the lower of the old best and the speech's cost, and recording a loss changes nothing. Neither touches another case's best or kept speech, or any draft, or takes a wreath away. Recording a draft changes only that draft.
-- Recording a verdict keeps the speech, unchanged, exactly when it wins that case and costs less than the speech that's kept. If none is kept, or the one that is no longer wins, it only has to win and cost no more than any old best.
-- A kept speech costs exactly its case's best. What's read from the browser's storage is checked for this. A saved speech counts as kept exactly when it still wins its case with the sound pot, which is checked each time that it's asked for.
-- A cost earns one, two or three wreaths just as the rule above says, whichever pot it's tried with. Each limit to aim for is the most that both fits that pot and earns that many.
-- A speech with more letters than its pot holds is never recorded. One that fits a cracked pot is recorded just as it would be with the sound one.
-- A cracked case has the same kept speech and wreaths as the sound one, and the same title, which its draft and best go by. After a verdict with either pot, a case that had a kept speech still has one that costs no more. That turning the switch leaves the draft on the tablet is only tested.
+- A win leaves that case's best at the lower of the old best and the speech's cost, and a loss changes nothing. Neither touches any draft, or another case's best or kept speech, and neither takes a wreath away. Writing a draft changes only that draft. All this is for one save at a time: if two tabs save at once, one can undo the other's win.
+- A winning speech is kept, just as typed, if it's cheaper than the one that's kept already. If there's none, it's kept if it costs no more than any old best. Nothing else is ever kept.
+- A kept speech costs exactly its case's best. A save is checked for this when it's read, and if it fails, the page starts with no progress at all.
+- A saved speech counts as kept exactly when it still wins its case with the sound pot. That's checked each time that it's asked for.
+- A cost earns one, two or three wreaths just as the rule above says, with either pot. Each limit to aim for is the most that both fits that pot and earns that many. That a case shows the wreaths which its best earns is only tested.
+- A speech with more letters than its pot holds never becomes a best or a kept speech. One that fits a cracked pot is recorded just as it would be with the sound one.
+- A case has the same draft, best, kept speech and wreaths with either pot. After any verdict, a case that had a kept speech still has one that costs no more. That turning the switch leaves the draft on the tablet is only tested.
 
 **Lots**
 - A lot is drawn from a list that has every lot but the open one, and nothing else.
