@@ -1,5 +1,5 @@
-// Opens the built site in Chromium, for what a page test can't do: find a word on the screen, change
-// the font, turn on high contrast, or lay the page out at a real screen's density.
+// Opens the built site in Chromium, for what a page test can't do: find a word on the screen,
+// change the font, turn on high contrast, or lay the page out at a real screen's density.
 import { spawn } from "node:child_process";
 import { once } from "node:events";
 import { mkdtemp, readFile, rm } from "node:fs/promises";
