@@ -8,7 +8,7 @@ It's written in Stet, whose pages are experimental. It has been tried only in Ch
 
     stet run --watch    # serves it at http://127.0.0.1:8080
     stet prove          # proves the claims
-    stet test           # runs the tests
+    stet test           # runs the tests, and with --scripts those in test/ too
     stet release        # writes the site to site/dist
 
 ## An open question
@@ -23,6 +23,7 @@ It's written in Stet, whose pages are experimental. It has been tried only in Ch
 4. **The pot always holds enough for a version that the game has checked.** Lysias proposes a brief version, the jury hears it, and a sound pot is that speech's cost and a few drops more. A cracked pot never holds less than that cost.
 5. **What's said of a group, the jury thinks of each member.** Nobody is left out, and nobody is added.
 6. **Cracking the pot never costs the player a draft, a best, a kept speech or a wreath.**
+7. **A click on the tablet puts the caret in the word that shows under it,** whatever the speech, width, density or font.
 
 Where the brief is silent, these hold:
 
@@ -99,11 +100,13 @@ These hold for every speech, case and record of progress. Three gaps apply to al
 - That no lot has changed. All 999 are compared with digests of what was first published, and three are opened in the browser.
 - Briefer-word swaps, the wording of facts and advice, and that no speech makes the jury panic.
 - The page: that it gives the rules the right case, pot and speech, the switch and the address, that a change of pot ends a delivery or a verdict, its counts and lists, where its labels stand and that they can be read in full, the delivery, the browser's storage, that a save from before speeches were kept still opens, Bring it back, that a draft which is written over can be got back, that the tags in a bubble keep clear of each other, and the fit on a phone. Tests read the canvas's pixels for the water in the upper and lower pots, the crack, the colors of the bubbles, a point of each of the 17 figures, the gap between each sleeping figure and its caption, and where the tags hang in three of the plays. They can see that the lettering of a tag or a caption changes, but can't read it. The other drawings were only looked at, and the sound has been run but not listened to.
+- That a click lands in the word under it. A script changes the speech, the width and the font at random, at four densities, and after each change asks Chromium where a click on each word would put the caret. It leaves out invisible control characters, such as a stray joiner, a line separator or a change of direction. Once one is pasted in, Chromium can draw the rest of its line a little to one side.
 
 ## The code
 
 - site/src/rules/ has no vars or views. A speech goes through `words`, `parts`, `grammar` and `pronouns` to the `jury`, and then to a `verdict`. The grammar reads it twice, first to find its lists, and then knowing which of them stand for too many things. `speechwriter` proposes a version, and `trial` checks it. A cracked pot is the same `Case` with less water in its `Trial`, which `app` makes from the address. Lysias's versions of cases 9 to 11 are written out in the `docket`, and are checked in the same way. Its proofs/ has the longer lemmas. A new word has to go in `english.tests` as well as the `lexicon`.
 - site/src/art/ paints the canvas from a `Scene`.
-- site/src/ has the views, starting from `app` and `courtroom`.
+- site/src/ has the views, starting from `app` and `courtroom`. The `tablet` is an invisible field over a marked-up copy, and `ruler` keeps the two in line.
+- test/ has scripts that drive the built site in Chromium, for what a page test can't do.
 
 The page uses Stet's look, icons, dialog and toasts. It leaves widgets/tabs, since each case is a link with its own address; widgets/tooltips, since what a pronoun means has to show all the time; and extra/data_table, since the word list is lines of synonyms with no columns.

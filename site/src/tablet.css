@@ -1,4 +1,4 @@
-/* The field and its marked-up copy share one cell, and have to wrap their lines identically. */
+/* The field, its hidden twin and its marked-up copy share one cell, and set their text alike. */
 .tablet {
   display: grid;
   border-radius: 10px;
@@ -9,7 +9,7 @@
 
 .tablet:focus-within { outline: 3px solid var(--water); outline-offset: 2px; }
 
-.marked, textarea {
+.twin, .marked, textarea {
   grid-area: 1 / 1;
   box-sizing: border-box;
   width: 100%;
@@ -29,13 +29,29 @@
 
 /* The lines move apart for each further row of labels. Only half of that room is above the first
    line, so beyond two rows it moves down too. */
-.marked, textarea {
+.twin, .marked, textarea {
   padding-top: max(0.8rem, 0.45rem * var(--rows) - 0.1rem);
   line-height: calc(1.4rem + 0.9rem * var(--rows));
 }
 
+.twin { position: relative; overflow: hidden; visibility: hidden; }
+.unwrapped { position: absolute; white-space: nowrap; }
+
 /* This gives a last line that's still empty its height. */
-.marked::after { content: "\200b"; }
+#ruler::after { content: "\200b"; }
+
+/* The copy neither wraps nor tabs by itself. Spaces at the end of a line can run far past the edge,
+   so it's clipped, with room left for a label. */
+.marked {
+  contain: size;
+  overflow: clip;
+  overflow-clip-margin: 0.75rem;
+  white-space: pre;
+  tab-size: 0;
+}
+
+/* Nothing fits after this space. A <br> would end the paragraph, and reorder right-to-left text. */
+.wrap::before { content: " "; white-space: normal; word-spacing: 100vw; }
 
 textarea {
   position: relative;
@@ -79,9 +95,15 @@ small {
 .group { border-radius: 4px; background: #dcecdf; }
 
 @media (max-width: 40rem) {
-  .marked, textarea {
+  .twin, .marked, textarea {
     padding-inline: 0.8rem;
     font-size: 1.05rem;
     line-height: calc(1.1rem + 0.9rem * var(--rows));
   }
+}
+
+/* Nothing can be measured on paper. */
+@media print {
+  .marked { white-space: pre-wrap; }
+  .wrap { display: none; }
 }

@@ -1,17 +1,38 @@
 // The tablet that the player writes on. The field's own text is invisible, and a marked-up copy
 // shows through from behind it.
+import browser
+import ./ruler { Setting, cut_into_runs, read_settings }
 import ./rules/markup { Piece, place_labels }
 
 const longest_speech = 1000
 
 pub view Tablet(speech: Str, pieces: [Piece], is_delivering: Bool, on.write: Text) {
-  live labels = place_labels(pieces)
+  var settings = Map<Int, Setting>()
+  live runs = cut_into_runs(pieces, @settings)
+  live labels = place_labels(@runs.map(run => run.piece))
   live rows = @labels.map((_, label) => label.top()).max() else 1
 
+  // This measures before the element is first painted, and whenever its size changes.
+  fn watch(element: HTMLElement) {
+    ResizeObserver(_ => @settings = read_settings(document.element("div#ruler"))).observe(element)
+  }
+
   <div class="tablet" class.delivering={is_delivering} style.--rows={@rows}>
+    <div class="twin">
+      <div id="ruler" on.mount={watch(element)}>{speech}</div>
+      // The ruler can keep its size through a change of speech, font or density, but this can't.
+      <div class="unwrapped" key={speech} on.mount={watch(element)}>{speech}</div>
+    </div>
     <div class="marked" aria-hidden="true">
-      for index, piece in pieces key index {
-        <span class={piece.mark.name} class.dry={piece.is_dry}>
+      // Chromium can misjoin letters in a span whose text is edited, so new text gets a new span.
+      for index, run in @runs key (index, run.piece.text) {
+        piece = run.piece
+        if run.setting.is_wrapped { <span class="wrap"></span> }
+        <span
+          class={piece.mark.name}
+          class.dry={piece.is_dry}
+          style.padding-left="{run.setting.tab_width}px"
+        >
           if @labels.get(index) is some(label) {
             <small class.group={label.rows > 1} style.--lift={label.lift}>
               {piece.means.map(thing => thing.label).join(",\n")}
