@@ -46,6 +46,17 @@ test "each case can be won by a person" {
   expect story_cases()[index].trial.judge(hear(answers[index])).is_won()
 }
 
+// What the speech costs, if it wins the case with this number.
+fn wins_at(number: Int, speech: Str) -> Int? {
+  if story_cases()[number - 1].trial.judge(hear(speech)).is_won() { drops(speech) } else { none }
+}
+
+test "a true speech with “then” after a new doer wins" {
+  expect wins_at(1, "Kleon took my goat, and Doris then saw him. It bit him.") == some(41)
+  expect wins_at(1, "Doris saw Kleon, and he then took my goat. It bit him.") == some(40)
+  expect wins_at(1, "Doris saw Kleon and he then took my goat. It bit him.") == some(40)
+}
+
 test "lists beat Lysias at the banquet, as its lesson says" {
   expect drops(answers[6]) < story_cases()[6].trial.par()
 }

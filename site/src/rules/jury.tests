@@ -88,6 +88,22 @@ test "the jury goes by the comma, and not by sense" {
     == ["Kleon stole my goat.", "The jar saw Kleon.", "Doris saw Kleon."]
 }
 
+test "“then” doesn't part the doers after “, and” from their verb" {
+  speech = "Kleon took my goat, and Doris and I then saw him."
+  expect thinks(speech) == ["Kleon stole my goat.", "Doris saw Kleon.", "I saw Kleon."]
+  expect advice_for(speech) == []
+}
+
+test "where nothing else shows a new doer, “then” is a comma, and the old one carries on" {
+  (goat, jar, figs) = ("Kleon stole my goat.", "Kleon stole the jar.", "Kleon ate my figs.")
+  expect thinks("Kleon took my goat and the jar then ate the figs.") == [goat, jar, figs]
+  expect thinks("Kleon took my goat, and the jar, then ate the figs.") == [goat, jar, figs]
+  expect thinks("Kleon took my goat, the jar, and the lyre then ate the figs.")
+    == [goat, jar, "Kleon stole the lyre.", figs]
+  expect thinks("Kleon took my goat and Doris then saw him.")
+    == [goat, "Kleon stole Doris.", "Kleon saw Kleon."]
+}
+
 test "a part that the clause has no place for is to be left out" {
   speech = each("Kleon stole my goat from me.", "Kleon stole my goat, from me.")
   expect thinks(speech) == ["Kleon stole my goat."]
