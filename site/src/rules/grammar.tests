@@ -156,13 +156,19 @@ fn runs_of(noun_count: Int) -> List<List<Text>> {
 
 // How many of the nouns are targets, by the README's rule.
 fn targets_in(run: [Text]) -> Int {
+  whole = whole_counts(run)
+  targets_by_comma(run) else whole[whole.size - 1]
+}
+
+fn whole_counts(run: [Text]) -> List<Int> {
   counts = List.filled_by(run.size, index => index + 1)
-  whole = counts.filter(count => count == 1 or run[count - 2].ends_with("and"))
-  by_comma = whole.filter(count => {
+  counts.filter(count => count == 1 or run[count - 2].ends_with("and"))
+}
+
+fn targets_by_comma(run: [Text]) -> Int? {
+  whole_counts(run).last_where(count => {
     run[count - 1] == ", and" and (count == run.size or run[run.size - 1].ends_with("and"))
   })
-
-  by_comma.last() else whole[whole.size - 1]
 }
 
 test "however nouns run on from targets into doers, the clause begins where the rule says" {
@@ -181,6 +187,26 @@ test "however nouns run on from targets into doers, the clause begins where the 
       expect clauses(speech)
         == List.filled(targets, Text(told)) + List.filled(doers, Text("it see me"))
       expect trouble(speech) is none
+    }
+  }
+}
+
+fn reading(speech: Str) -> (List<Text>, (Text, Trouble)?) { (clauses(speech), trouble(speech)) }
+
+test "“then” before a verb is passed over just where the rule says, and is otherwise a comma" {
+  set_time_limit(120s)
+  opening = each("Kleon hit it", "I hid me in it", "I gave her it")
+  last = each("I", "he", "she", "we", "they", "it", "him", "me", "Doris", "the jar")
+  for run in runs_of(each(2..=5)) {
+    nouns = "{opening}{run.join(" it")} {last}"
+    is_passed_over = targets_by_comma(run) is not none or last is "I" | "he" | "she" | "we" | "they"
+    (tight, parted) = (reading("{nouns} saw me"), reading("{nouns}, saw me"))
+    for gap in [" then", " alas then", " then most promptly"] {
+      expect reading("{nouns}{gap} saw me") == if is_passed_over { tight } else { parted }
+    }
+
+    for gap in [", then", " then,", " — then", ", alas, then", " then, alas,"] {
+      expect reading("{nouns}{gap} saw me") == parted
     }
   }
 }

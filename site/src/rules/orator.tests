@@ -15,7 +15,8 @@ type Noun = List<Thing>
 // `named` has each thing and group that he has named, `meant` the facts that he has told, and
 // `pronouns_meant` what each of his pronouns was for.
 // A parted pair is two nouns with a comma before their "and", as in "my goat, and the jar".
-// `to_borrow` is the article of the item before, while he's in a list.
+// `to_borrow` is the article of the item before, while he's in a list. `avoids_commas` holds for
+// his next word, and keeps them away from a "then" that follows a doer.
 type Orator {
   rng: Rng,
   cast: List<Thing>,
@@ -24,7 +25,9 @@ type Orator {
   meant: List<Fact> = [],
   pronouns_meant: List<Noun> = [],
   ends_in_parted_pair: Bool = false,
+  ends_in_subject_form: Bool = false,
   to_borrow: Text? = none,
+  avoids_commas: Bool = false,
 }
 
 // The forms for before the verb and for after it.
@@ -66,20 +69,37 @@ const joints: List<Text> = [",", "then", "and", "but", ", and", "— and", ", an
 
 fn Orator.say_sentence(edit self) {
   var doers = @say_nouns(is_subject: true)
+  @maybe_say_then()
   @say_predicate(doers)
   while @rng.chance(0.5) {
     if @rng.chance(0.3) and @say_relative() is some(doer) {
       doers = [doer]
-    } else {
+      @maybe_say_then()
+    } else if @rng.chance(0.5) {
       joint = @pick(joints)
       @say(joint)
-      if @rng.chance(0.5) { doers = @say_new_doers(joint) else doers }
+      if @say_new_doers(joint) is some(new_doers) {
+        doers = new_doers
+        is_plainly_new = joint is "but" | ", and" | "— and" | ", and then"
+        if is_plainly_new or @ends_in_subject_form { @maybe_say_then() }
+      }
+    } else {
+      // After a parted pair, a bare "then" would make a doer of its second noun.
+      joint = @pick(joints)
+      @say(if joint == "then" and @ends_in_parted_pair { ", then" } else { joint })
     }
 
     @say_predicate(doers)
   }
 
   @say(@pick([".", "!", "?", ";", ":", "…", "\n"]))
+}
+
+fn Orator.maybe_say_then(edit self) {
+  if not @rng.chance(0.3) { return }
+  @avoids_commas = true
+  @say("then")
+  @avoids_commas = true
 }
 
 const people: List<Thing> = [:kleon, :timon, :doris, :myrto, :guards]
@@ -245,6 +265,8 @@ fn Orator.say_list_joint(edit self, index: Int, count: Int) {
 
 fn Orator.say(edit self, words: Str) {
   if @rng.chance(0.1) { @say_flourish() }
+  @avoids_commas = false
+  @ends_in_subject_form = words is "I" | "he" | "she" | "we" | "they"
   @speech.add(if @rng.chance(0.1) { words.upper_ascii() } else { words })
   @speech.add(@pick([" ", " ", " ", "  ", "\t", "\u{a0}", "-", " “", "” ", " (", ") ", `"`]))
 }
@@ -252,7 +274,9 @@ fn Orator.say(edit self, words: Str) {
 // Like the long speeches, he often sets a flourish off with commas.
 fn Orator.say_flourish(edit self) {
   flourish = @pick(english.empty_words)
-  @speech.add(if @rng.chance(0.5) { ", {flourish}, " } else { "{flourish} " })
+  @speech.add(
+    if not @avoids_commas and @rng.chance(0.5) { ", {flourish}, " } else { "{flourish} " }
+  )
 }
 
 fn Orator.pick<T: Copy>(edit self, choices: [T]) -> T { choices[@rng.below(choices.size)] }
