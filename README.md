@@ -35,8 +35,9 @@ Where the brief is silent, these hold:
 - "Who" or "which" can only be the sole doer of a clause that follows a complete clause in the same sentence, with or without a comma, "and" or "but" between them. It carries on to later verbs as any doer does. Anywhere else it's a muddle, even in good English such as "Kleon, who took my goat, hit me". The advice is then to use it only straight after a complete clause, whether or not anything fits it.
 - The jury knows a small English, in the past tense. Nouns need "the", "my" or "a", and "a" is only for one new thing that isn't yours. A comma can join clauses, but a list needs its "and", and has at most five items. "But" joins clauses or verbs, and never nouns. A flourish between commas doesn't part a doer from the verb, so in "Kleon hit me and Doris, alas, saw him" it's Doris who sees.
 - A list can be the doers or the targets, follow "to", "from", "in" or "at", or come first, as in "gave Doris and me a jar". An item that needs "the", "my" or "a" and has none borrows, for free, the one that the item just before it in the same list has or borrowed. That has to suit it as if it had been typed, so "my goat and jar" is a muddle.
-- Where nouns run on from one clause's targets into the next clause's doers, the comma decides. The new clause begins at the last ", and" that leaves one noun or a whole list on each side, and a whole list has "and" before its last item. So in "Kleon took my goat, and Doris and I saw him", he takes only the goat. A dash or "then" before the "and" counts as a comma, as it does elsewhere, and flourishes between the two make no difference. If there's no such comma, the last noun is a doer, and the targets are the longest whole list before it, or else just the first noun. The same goes for the nouns after "to", "from", "in" or "at".
-- That rule has a limit, since the words can't always settle it and the jury doesn't go by sense. In "Kleon took my goat and Doris and Myrto saw him" he steals Doris, and in "Kleon took my goat, and the jar and Doris saw him" the jar sees him. A full stop always settles it.
+- Where nouns run on from one clause's targets into the next clause's doers, the comma decides. The new clause begins at the last ", and" that leaves one noun or a whole list on each side, and a whole list has "and" before its last item. So in "Kleon took my goat, and Doris and I saw him", he takes only the goat. A dash or "then" before the "and" counts as a comma, and flourishes between the two make no difference. If there's no such comma, the last noun is a doer, and the targets are the longest whole list before it, or else just the first noun. The same goes for the nouns after "to", "from", "in" or "at".
+- "Then" counts as a comma, with one exception. Where it stands between a noun and a verb, with or without flourishes but with no comma, the jury passes over it if that noun is "I", "he", "she", "we" or "they", or if without it the rule above would begin a new clause at a ", and" among those nouns. So in "Kleon took my goat, and Doris then saw him" it's Doris who sees, and in "Kleon took my goat and the jar then ate the figs" it's Kleon who eats.
+- Those rules have a limit, since the words can't always settle it and the jury doesn't go by sense. In "Kleon took my goat and Doris and Myrto saw him" he steals Doris, as he does in "Kleon took my goat and Doris then saw him", and in "Kleon took my goat, and the jar and Doris saw him" the jar sees him. A full stop always settles it.
 - "To", "from", "in" or "at" straight after a complete clause in the same sentence is a muddle, with or without a comma or an "and" between them. The jury keeps the clause, and the advice is to leave that part out.
 - The jury shows nothing past the water's cut, but its grammar may read past it, so a mistake just past the cut can cost it a thought from before. Such a speech loses anyway.
 - The tablet holds 1,000 characters.
@@ -95,7 +96,7 @@ These hold for every speech, case and record of progress. Three gaps apply to al
 
 ## What's only tested
 
-- Where one word ends and the next begins, each word's meaning and gender, which nouns the grammar takes for the doers, the targets or the third parties, which of them make a list, borrowed articles, and which sentences it refuses, such as one with a "who" out of place or a list of too many things. The claims above take these as given. Every word is checked against a list that's written by hand. An orator with his own account of the pronouns and groups makes up speeches, which the jury has to understand just as he meant them. Where a new clause begins is compared with a slow model, for every way to join up to ten nouns, after a verb and after a link. Bad grammar is tried by examples.
+- Where one word ends and the next begins, each word's meaning and gender, which nouns the grammar takes for the doers, the targets or the third parties, which of them make a list, borrowed articles, and which sentences it refuses, such as one with a "who" out of place or a list of too many things. The claims above take these as given. Every word is checked against a list that's written by hand. An orator with his own account of the pronouns and groups makes up speeches, which the jury has to understand just as he meant them. Where a new clause begins is compared with a slow model, for every way to join up to ten nouns, after a verb and after a link, and for up to five with "then" before the next verb. Bad grammar is tried by examples.
 - That Lysias's speech passes the check. A test tries all 11 cases and all 999 lots, and that each long speech is true and too long. Nothing shows that his is the briefest possible. For cases 9 to 11, a test checks that he uses the lesson's word, and that his old English wouldn't fit.
 - That no lot has changed. All 999 are compared with digests of what was first published, and three are opened in the browser.
 - Briefer-word swaps, the wording of facts and advice, and that no speech makes the jury panic.

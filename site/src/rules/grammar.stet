@@ -271,7 +271,7 @@ fn Reader.read_objects(edit self) -> List<Int> {
 
   if not @is_noun(@next) or @follows_and() { fail @muddle(:target_missing) }
   var end = @end_of_run(@next)
-  if end > @next + 1 and @is_verb(end) and @parts[end].joint is :tight | :aside {
+  if end > @next + 1 and @ends_in_doer(@next, end) {
     end = @clause_at_comma(@next, end) else (end - 1)
   }
 
@@ -281,6 +281,16 @@ fn Reader.read_objects(edit self) -> List<Int> {
   }
 
   @read_nouns(@end_of_whole(@next, end), :object)
+}
+
+// A verb follows these nouns, and isn't parted from them. "Then" parts it, unless a ", and" or a
+// form such as "he" shows that there's a new doer.
+fn Reader.ends_in_doer(self, start: Int, end: Int) -> Bool {
+  @is_verb(end) and match @parts[end].joint {
+    :tight | :aside => true
+    :then => @clause_at_comma(start, end) is not none or @parts[end - 1].sort == :noun(:subject)
+    else => false
+  }
 }
 
 // The first item that can't borrow an article ends the list, as it would if that had been typed. A

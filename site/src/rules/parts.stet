@@ -6,8 +6,9 @@ import ./muddles { Trouble }
 import ./words { Word }
 
 // An aside is a flourish between commas. It can do for a comma, but parts nothing that belongs
-// together. "But" is like "and", except that it never joins nouns.
-pub type Joint = tight | aside | comma | conjunction(follows_comma: Bool) | but
+// together. "Then" with no comma beside it is like a comma, except that it can follow a doer.
+// "But" is like "and", except that it never joins nouns.
+pub type Joint = tight | aside | comma | then | conjunction(follows_comma: Bool) | but
 
 // A noun is a name or a pronoun, and holds the place that its form ties it to, if any. But "who"
 // and "which" are relatives, which are never in a list.
@@ -118,6 +119,7 @@ fn joint_in(gap: [Word]) -> Joint {
   }
 
   first_comma = lead.find_where(word => word.meaning == :comma) else return :tight
+  if lead.all(word => word.meaning != :comma or word.text == "then") { return :then }
   if is_aside(lead[first_comma..]) { :aside } else { :comma }
 }
 

@@ -43,7 +43,8 @@ fn briefer_word(hearing: Hearing, at: Int) -> Text? {
 
   // Only the grammar can tell whether the speaker is "I" or "me" here, and not while it's lost.
   if not hearing.muddles.is_empty() { return none }
-  if hear(replaced(hearing.speech, word, "I")).muddles.is_empty() { "I" } else { "me" }
+  with_i = hear(replaced(hearing.speech, word, "I"))
+  if with_i.muddles.is_empty() and with_i.thoughts == hearing.thoughts { "I" } else { "me" }
 }
 
 // None of the briefest nouns begins with a vowel, so an "an" right before one becomes "a".

@@ -28,6 +28,13 @@ test "the speaker isn't made “I” where the jury can't tell that from “me�
   expect swaps_for(hear("Kleon nicked your humble petitioner.")) == []
 }
 
+test "nor where “I” would turn him from a target into the next doer" {
+  expect after_first_swap("Kleon hit Doris and your humble petitioner then took a jar.")
+    == "Kleon hit Doris and me then took a jar."
+  expect after_first_swap("Kleon hit Doris, and your humble petitioner then took a jar.")
+    == "Kleon hit Doris, and I then took a jar."
+}
+
 fn with_every_swap(speech: Str) -> Text {
   var swapped: Text = speech
   while swaps_for(hear(swapped)).first() is some(swap) {
