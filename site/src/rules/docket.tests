@@ -57,6 +57,19 @@ test "a true speech with “then” after a new doer wins" {
   expect wins_at(1, "Doris saw Kleon and he then took my goat. It bit him.") == some(40)
 }
 
+test "a true speech wins with its dashes typed as hyphens" {
+  for dash in [" — ", " - ", " -- ", "--", "- "] {
+    expect wins_at(1, "Kleon took my goat{dash}it bit him{dash}Doris saw him.") == some(34)
+  }
+
+  expect wins_at(1, "Kleon took my goat and Doris -- alas -- saw him. It bit him.") == some(41)
+  expect wins_at(1, "Kleon took my nanny-goat. It bit him. Doris saw him.") == some(39)
+  banquet =
+    "Kleon gave Timon my goat - and he and Myrto kissed it. It ate my figs, broke a jar, lyre and "
+      + "cart."
+  expect wins_at(7, banquet) == some(72)
+}
+
 test "lists beat Lysias at the banquet, as its lesson says" {
   expect drops(answers[6]) < story_cases()[6].trial.par()
 }
