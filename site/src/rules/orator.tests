@@ -65,7 +65,7 @@ fn orate(seed: Int) -> Orator {
   orator
 }
 
-const joints: List<Text> = [",", "then", "and", "but", ", and", "— and", ", and then"]
+const joints: List<Text> = [",", "—", "then", "and", "but", ", and", "— and", ", and then"]
 
 fn Orator.say_sentence(edit self) {
   var doers = @say_nouns(is_subject: true)
@@ -127,8 +127,8 @@ fn Orator.say_new_doers(edit self, joint: Str) -> List<Noun>? {
     "but" => @say_nouns(is_subject: true)
     "and" if @ends_in_parted_pair => none
     "and" => [@say_noun(is_subject: true)]
-    "," | "then" if @ends_in_parted_pair => [@say_noun(is_subject: true)]
-    "," | "then" => @say_nouns(is_subject: true)
+    "," | "—" | "then" if @ends_in_parted_pair => [@say_noun(is_subject: true)]
+    "," | "—" | "then" => @say_nouns(is_subject: true)
     else => @say_nouns(is_subject: true, can_part_a_pair: false)
   }
 }
@@ -267,8 +267,16 @@ fn Orator.say(edit self, words: Str) {
   if @rng.chance(0.1) { @say_flourish() }
   @avoids_commas = false
   @ends_in_subject_form = words is "I" | "he" | "she" | "we" | "they"
-  @speech.add(if @rng.chance(0.1) { words.upper_ascii() } else { words })
-  @speech.add(@pick([" ", " ", " ", "  ", "\t", "\u{a0}", "-", " “", "” ", " (", ") ", `"`]))
+  if @can_hyphenate(words) and @rng.chance(0.2) { @speech = @speech[..@speech.size - 1] + "-" }
+  typed = words.replace("—", @pick(["—", "–", "-", "--", "---"]))
+  @speech.add(if @rng.chance(0.1) { typed.upper_ascii() } else { typed })
+  @speech.add(@pick([" ", " ", " ", "  ", "\t", "\u{a0}", " “", "” ", " (", ") ", `"`]))
+}
+
+// A hyphen does for a space only straight between two letters.
+fn Orator.can_hyphenate(self, next: Str) -> Bool {
+  said = @speech.strip_suffix(" ") else return false
+  [said.bytes.last(), next.bytes.first()].all(byte => byte is some('a'..='z' | 'A'..='Z'))
 }
 
 // Like the long speeches, he often sets a flourish off with commas.

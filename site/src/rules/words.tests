@@ -32,7 +32,38 @@ test "the words come in order, and hold every letter of the speech" (speech: Tex
 
 test "which marks end a sentence, which join clauses, and which are only gaps" {
   for mark in ".!?;:…\n".chars { expect meanings("{mark}") == [:stop] }
-  for mark in ",—–".chars { expect meanings("{mark}") == [:comma] }
-  for mark in " \t\r\u{a0}-\"“”()".chars { expect meanings("{mark}") == [] }
+  for mark in ",—–-".chars { expect meanings("{mark}") == [:comma] }
+  for mark in " \t\r\u{a0}\"“”()".chars { expect meanings("{mark}") == [] }
   for mark in "0123456789#$%&'*+/<=>@[]^_|~".chars { expect meanings("{mark}") == [:unknown] }
+}
+
+// What can stand beside a dash, and whether it's all letters.
+const neighbors: List<(Text, Bool)> = [
+  ("I", true), ("nanny", true), ("goat", true), ("THEN", true), ("é", true), ("山", true),
+  (" ", false), ("\n", false), (",", false), (".", false), ("“", false), (")", false),
+  ("8", false), ("🐐", false), ("–", false),
+]
+
+test "any run of hyphens is one dash, but a single one between two letters is a space" (
+  first: u8,
+  rest: List<(u8, u8)>,
+) {
+  start = neighbors[Int(first) % neighbors.size]
+  var typed: Text = start.0, printed: Text = start.0, follows_letter = start.1
+  for (hyphens, next) in rest {
+    count = Int(hyphens) % 4
+    (after, is_letter) = neighbors[Int(next) % neighbors.size]
+    mark = match count {
+      0 => ""
+      1 if follows_letter and is_letter => " "
+      else => "—"
+    }
+
+    typed.add("-".repeat(count) + after)
+    printed.add(mark + after)
+    follows_letter = is_letter
+  }
+
+  expect meanings(typed) == meanings(printed)
+  expect meanings("-{typed}-") == meanings("—{printed}—")
 }
