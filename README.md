@@ -24,6 +24,7 @@ It's written in Stet, whose pages are experimental. It has been tried only in Ch
 5. **What's said of a group, the jury thinks of each member.** Nobody is left out, and nobody is added.
 6. **Cracking the pot never costs the player a draft, a best, a kept speech or a wreath.**
 7. **A click on the tablet puts the caret in the word that shows under it,** whatever the speech, width, density or font.
+8. **A speech means the same whichever way its dashes are typed.** A dash counts as a comma. It can be "—", "–", a hyphen or a run of hyphens, but a single hyphen straight between two letters, as in "nanny-goat", is like a space.
 
 Where the brief is silent, these hold:
 
@@ -96,7 +97,7 @@ These hold for every speech, case and record of progress. Three gaps apply to al
 
 ## What's only tested
 
-- Where one word ends and the next begins, each word's meaning and gender, which nouns the grammar takes for the doers, the targets or the third parties, which of them make a list, borrowed articles, and which sentences it refuses, such as one with a "who" out of place or a list of too many things. The claims above take these as given. Every word is checked against a list that's written by hand. An orator with his own account of the pronouns and groups makes up speeches, which the jury has to understand just as he meant them. Where a new clause begins is compared with a slow model, for every way to join up to ten nouns, after a verb and after a link, and for up to five with "then" before the next verb. Bad grammar is tried by examples.
+- Where one word ends and the next begins, which hyphens are dashes, each word's meaning and gender, which nouns the grammar takes for the doers, the targets or the third parties, which of them make a list, borrowed articles, and which sentences it refuses, such as one with a "who" out of place or a list of too many things. The claims above take these as given. Every word is checked against a list that's written by hand. An orator with his own account of the pronouns and groups makes up speeches, which the jury has to understand just as he meant them. Where a new clause begins is compared with a slow model, for every way to join up to ten nouns, after a verb and after a link, and for up to five with "then" before the next verb. Bad grammar is tried by examples.
 - That Lysias's speech passes the check. A test tries all 11 cases and all 999 lots, and that each long speech is true and too long. Nothing shows that his is the briefest possible. For cases 9 to 11, a test checks that he uses the lesson's word, and that his old English wouldn't fit.
 - That no lot has changed. All 999 are compared with digests of what was first published, and three are opened in the browser.
 - Briefer-word swaps, the wording of facts and advice, and that no speech makes the jury panic.

@@ -72,6 +72,20 @@ test "a kept speech that no longer wins is treated just as if its best had none"
   }
 }
 
+test "a speech that won while every hyphen was a space keeps its best, its wreaths and its draft" {
+  speech: Text = "Kleon took my nanny - goat. It bit him. Doris saw him."
+  saved = Progress {
+    drafts: Map.of([title], it => (Text(it), speech)),
+    bests: Map.of([title], it => (Text(it), 39)),
+    speeches: Map.of([title], it => (Text(it), speech)),
+  }
+
+  (case, progress) = (story_cases()[0], reloaded(saved))
+  expect progress.kept_speech(case) is none
+  expect progress.bests.get(title) == some(39) and progress.wreaths(case) == 1
+  expect progress.drafts.get(title) == speech
+}
+
 test "with a cracked pot, a speech is recorded as usual if it fits, and otherwise not at all" (
   pleas: List<(Plea, Bool)>,
 ) {

@@ -1,4 +1,5 @@
 // Cuts a speech into the words and phrases of the lexicon.
+import unicode
 import ./lexicon { Meaning, longest_phrase, meaning_of }
 
 // A word, a known phrase or a punctuation mark. It was typed at the bytes from..to, and `text` is
@@ -66,14 +67,15 @@ fn longest_match(tokens: [Word]) -> (Word, Int) {
 fn split_tokens(speech: Str) -> List<Word> {
   claim lie_in_order(result, speech.size) and skip_no_letter(result, speech, speech.size)
 
-  var tokens = List<Word>(), start = 0, end = 0
+  var tokens = List<Word>(), start = 0, end = 0, previous = ' '
   for character in speech.chars {
     invariant 0 <= start <= end <= speech.size and _rest == speech.bytes[end..]
     invariant lie_in_order(tokens, start) and skip_no_letter(tokens, speech, start)
 
     at = end
     end += character.utf8_size()
-    mark = punctuation(character)
+    mark = punctuation(previous, character, speech[end..])
+    previous = character
     if mark is none and not is_gap(character) { continue }
     if start < at { tokens.push(token(speech, start, at, :unknown)) }
     start = end
@@ -88,12 +90,18 @@ fn token(speech: Str, from: Int, to: Int, meaning: Meaning) -> Word {
   Word { from, to, text: speech[from..to].lower_ascii(), meaning }
 }
 
-fn punctuation(character: Char) -> Meaning? {
+// The first hyphen of a run is a dash, and the others are only gaps.
+fn punctuation(previous: Char, character: Char, rest: Str) -> Meaning? {
   match character {
     '.' | '!' | '?' | ';' | ':' | '…' | '\n' => :stop
     ',' | '—' | '–' => :comma
+    '-' if previous != '-' and not is_between_letters(previous, rest) => :comma
     else => none
   }
+}
+
+fn is_between_letters(previous: Char, rest: Str) -> Bool {
+  unicode.is_letter(previous) and rest.chars.first() is some(next) and unicode.is_letter(next)
 }
 
 fn is_gap(character: Char) -> Bool {
