@@ -120,6 +120,20 @@ class Tab {
     await this.nextFrame();
   }
 
+  async turnOnHighContrast(scheme) {
+    await this.call("Emulation.setEmulatedMedia", {
+      features: [
+        { name: "forced-colors", value: "active" },
+        { name: "prefers-color-scheme", value: scheme },
+      ],
+    });
+  }
+
+  // Returns that part of the page, as a PNG in base 64.
+  async picture(clip) {
+    return (await this.call("Page.captureScreenshot", { clip: { ...clip, scale: 1 } })).data;
+  }
+
   // Replaces what's on the tablet.
   async write(speech) {
     await this.run(() => {
