@@ -71,6 +71,9 @@ async function expectMarksToShow(tab, where) {
   return counts;
 }
 
+// Each kind of mark comes on many lines, wet and dry, and so do raised labels and those of groups.
+const markedAllOver = "Alas, Kleon and Doris hit the dog. Zonk. They gave her it. It bit he. ";
+
 for (const scheme of ["light", "dark"]) {
   await withTab(1, async tab => {
     await tab.turnOnHighContrast(scheme);
@@ -78,5 +81,18 @@ for (const scheme of ["light", "dark"]) {
     await tab.resize(390);
     await tab.write("Alas, Kleon took my goat. Doris saw him. Xyz. My goat bit him.");
     assert.deepEqual(await expectMarksToShow(tab, `In the ${scheme} scheme`), [2, 1, 1, 2, 1]);
+
+    for (const width of [320, 700, 1280]) {
+      await tab.resize(width);
+      for (const number of [2, 5, 6]) {
+        await tab.visit(`/?case=${number}`);
+        await expectMarksToShow(tab, `In case ${number} at ${width} wide, in the ${scheme} scheme`);
+      }
+
+      await tab.visit("/?case=8");
+      await tab.write(markedAllOver.repeat(5));
+      const counts = await expectMarksToShow(tab, `At ${width} wide, in the ${scheme} scheme`);
+      assert.deepEqual(counts.slice(0, 3), [25, 5, 10]);
+    }
   });
 }
