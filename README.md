@@ -42,6 +42,7 @@ Where the brief is silent, these hold:
 - "To", "from", "in" or "at" straight after a complete clause in the same sentence is a muddle, with or without a comma or an "and" between them. The jury keeps the clause, and the advice is to leave that part out.
 - The jury shows nothing past the water's cut, but its grammar may read past it, so a mistake just past the cut can cost it a thought from before. Such a speech loses anyway.
 - The tablet holds 1,000 characters.
+- In high contrast (forced colors), light or dark, the tablet takes the player's colors, and shows its labels, flourishes, muddles, dry text and edge on every line. The dry text has a line along its top.
 - If a speech has more thoughts and muddles than there are jurors, the bubbles show the last eight. A clause that the jury can't follow isn't pictured. The tablet still labels every pronoun that stands for something, with a group's members one above another, and higher up if labels would cover each other, and that's enough to show the jury's choice.
 - "But it wrongly thinks" lists the first eight false beliefs, and then counts the rest in one line, such as "and 19 more".
 - Fitting the sound pot earns one wreath, matching Lysias earns three, and getting halfway between earns two. In cases 1 to 8 and the lots he uses no lists, groups, "who" or "which", so he can sometimes be beaten. In cases 9 to 11 his version uses the lesson's word, and the pot is too small for his old English.
@@ -103,6 +104,7 @@ These hold for every speech, case and record of progress. Three gaps apply to al
 - Briefer-word swaps, the wording of facts and advice, and that no speech makes the jury panic.
 - The page: that it gives the rules the right case, pot and speech, the switch and the address, that a change of pot ends a delivery or a verdict, its counts and lists, where its labels stand and that they can be read in full, the delivery, the browser's storage, that a save from before speeches were kept still opens, Bring it back, that a draft which is written over can be got back, that the tags in a bubble keep clear of each other, and the fit on a phone. Tests read the canvas's pixels for the water in the upper and lower pots, the crack, the colors of the bubbles, a point of each of the 17 figures, the gap between each sleeping figure and its caption, and where the tags hang in three of the plays. They can see that the lettering of a tag or a caption changes, but can't read it. The other drawings were only looked at, and the sound has been run but not listened to.
 - That a click lands in the word under it. A script changes the speech, the width and the font at random, at four densities, and after each change asks Chromium where a click on each word would put the caret. It leaves out invisible control characters, such as a stray joiner, a line separator or a change of direction. Once one is pasted in, Chromium can draw the rest of its line a little to one side.
+- That the tablet's marks show in high contrast. A script takes each kind away, and counts the pixels that change, in Chromium's own light and dark colors. It can see that a label is there, but can't read it.
 
 ## The code
 

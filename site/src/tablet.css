@@ -102,6 +102,34 @@ small {
   }
 }
 
+/* High contrast would show the field's text, and put a plate behind each line that hides the marks.
+   So the tablet opts out, and takes the player's colors itself. */
+@media (forced-colors: active) {
+  .tablet {
+    forced-color-adjust: none;
+    box-shadow: 0 0 0 1px CanvasText;
+    background: Canvas;
+    color: CanvasText;
+  }
+
+  .tablet:focus-within { outline-color: Highlight; }
+  textarea { caret-color: CanvasText; }
+  textarea::placeholder { color: GrayText; }
+  textarea::selection { background: Highlight; color: HighlightText; }
+
+  .flourish, .dry, .dry.flourish, small { color: CanvasText; }
+  .muddle { text-decoration-color: CanvasText; }
+  .pronoun, .group { border-radius: 0; background: none; }
+
+  /* A tint alone would be too faint, so the dry text has a line along its top too. */
+  .dry {
+    box-shadow: inset 0 2px GrayText;
+    background: color-mix(in srgb, GrayText 25%, transparent);
+  }
+
+  .delivering .dry { color: GrayText; }
+}
+
 /* Nothing can be measured on paper. */
 @media print {
   .marked { white-space: pre-wrap; }
