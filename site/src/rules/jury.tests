@@ -281,6 +281,37 @@ test "a “who” that's in its place waits for its verb like any doer" {
   expect advice_for("Kleon hit Doris, who zonked") == ["The jury doesn't know the word “zonked”."]
 }
 
+test "a “who” that's in its place, but has a noun next, is told to be the only doer" {
+  cheese = "Doris and I kissed my goat. Kleon took it, rode it, threw a cheese at us, which we ate."
+  expect advice_for(cheese) == ["“which” has to be the only doer, so put its verb next."]
+  expect advice_for("I saw Kleon, who and Doris hit me.")
+    == ["“who” has to be the only doer, so put its verb next."]
+  expect advice_for("Kleon, who took my goat, hit me.")
+    == ["Use “who” only straight after a complete clause."]
+}
+
+test "a link that's said twice is told to be said once, and not to be left out" {
+  twice = "Kleon threw a cheese at Doris and at me."
+  expect advice_for(twice) == ["Say “at” only once for each verb. One can serve a whole list."]
+  expect thinks(twice) == ["Kleon threw the cheese at Doris."]
+  expect advice_for("Kleon bought a jar from Doris and from Timon.")
+    == ["Say “from” only once for each verb. One can serve a whole list."]
+  expect advice_for("Kleon took my goat from me.")
+    == ["The jury can't use “from” here. Leave that part out."]
+  expect advice_for("Kleon threw a cheese at Doris in a cart.")
+    == ["The jury can't use “in” here. Leave that part out."]
+}
+
+fn no_a_for(noun: Str) -> Text {
+  "“{noun}” can't take “a” or “an” here. They're only for one new thing that isn't yours."
+}
+
+test "the advice on “a” quotes only the noun" {
+  expect advice_for("Kleon broke a jar. Doris saw an amphora.") == [no_a_for("amphora")]
+  expect advice_for("Kleon broke a jar and amphora.") == [no_a_for("amphora")]
+  expect advice_for("Kleon took a goat.") == [no_a_for("goat")]
+}
+
 // Lists of groups multiply one another, and this is about as far as the tablet lets that go.
 test "a full tablet of groups is heard to its end" {
   set_time_limit(120s)
