@@ -1,4 +1,5 @@
 import random
+import ./english
 import ./facts { fact }
 
 expect hear("Kleon stole my goat. It bit him.").beliefs()
@@ -132,22 +133,49 @@ const complete_clauses: List<Text> = [
   "Kleon threw the jar at me",
   "Kleon threw the jar at Doris and me",
   "Kleon sold Doris and me my goat",
+  "Kleon gave chase to me",
+  "Kleon ran from the dog",
 ]
 
-test "any link after any complete clause is named as the part to leave out" {
+fn say_once(link: Str) -> Text {
+  "Say “{link}” only once for each verb. One can serve a whole list."
+}
+
+fn leave_out(link: Str) -> Text { "The jury can't use “{link}” here. Leave that part out." }
+
+test "any link after any complete clause is to be left out, unless that clause has just used it" {
   clause = each(complete_clauses)
   link = each("to", "from", "in", "at", "FROM")
+  expected = if clause.contains(" {link.lower_ascii()} ") {
+    say_once(link)
+  } else {
+    leave_out(link)
+  }
+
   expect advice_for(clause) == []
   for joint in ["", ",", " and", ", and", " but", " then", " alas", ", alas,"] {
     for rest in ["", " Timon", " the cart, Myrto hit me"] {
       speech = "{clause}{joint} {link}{rest}."
-      expect advice_for(speech) == ["The jury can't use “{link}” here. Leave that part out."]
+      expect advice_for(speech) == [expected]
       expect thinks(speech) == thinks(clause)
     }
   }
 
   expect advice_for("{clause}. {link} me.")
     == ["At “{link}”, the jury is waiting to hear who did it."]
+
+  // Neither an earlier clause's link counts, nor the same word in a flourish.
+  expect advice_for("{clause}, hit Doris in broad daylight, needless to say, {link} me.")
+    == [leave_out(link)]
+}
+
+test "whatever the verb, a link is to be said once just where that would mend the speech" {
+  verb = each(english.verbs + english.turned_verbs).0
+  for link in ["to", "from", "in", "at"] {
+    opening = if verb.ends_with(" {link}") { "I {verb}" } else { "I {verb} the jar {link}" }
+    is_mended = advice_for("{opening} Doris and Myrto.") == []
+    expect (advice_for("{opening} Doris and {link} Myrto.") == [say_once(link)]) == is_mended
+  }
 }
 
 test "the nouns after a link run on into the next doers just as targets do" {
@@ -262,9 +290,7 @@ test "anywhere else it's out of place, whether or not anything fits it" {
     "I hit {word}.",
     "Kleon hit {word}.",
     "Kleon and {word} hit me.",
-    "Kleon hit me, {word} and Doris saw him.",
     "Kleon hit me, Doris {word} saw him.",
-    "Kleon hit me, {word} Doris saw.",
     "Kleon sold my goat, {word} bit him, to Doris.",
     "Kleon sold my goat to {word}.",
     "Kleon gave Doris {word} saw him a jar.",
@@ -290,6 +316,32 @@ test "a “who” that's in its place, but has a noun next, is told to be the on
     == ["Use “who” only straight after a complete clause."]
 }
 
+test "it has to be the only doer before any noun or pronoun, whether or not anything fits it" {
+  clause = each(complete_clauses)
+  word = each("who", "which", "Who")
+  for next in [
+    "Doris", "and Doris", ", alas, Doris", "I", "we", "him", "it", "and which", "my goat", "goat",
+    "the poor dog", "my dog", "a goat", "the Kleon",
+  ] {
+    speech = "{clause}, {word} {next} saw him."
+    expect advice_for(speech)[0] == "“{word}” has to be the only doer, so put its verb next."
+    expect thinks(speech) == thinks(clause)
+  }
+}
+
+test "a “who” is never told that it's out of place where a verb next would have done" {
+  var rng = random.new(2), told = 0
+  for _ in 0..3000 {
+    hearing = hear("Kleon saw my goat {rng.sample(babble, 1 + rng.below(6)).join(" ")}")
+    muddle = hearing.muddles.first() else continue
+    if not hearing.advice_on(muddle).ends_with("after a complete clause.") { continue }
+    told += 1
+    expect advice_for("{hearing.speech[..hearing.words[muddle.at].to]} hit me") != []
+  }
+
+  expect told > 20
+}
+
 test "a link that's said twice is told to be said once, and not to be left out" {
   twice = "Kleon threw a cheese at Doris and at me."
   expect advice_for(twice) == ["Say “at” only once for each verb. One can serve a whole list."]
@@ -310,6 +362,16 @@ test "the advice on “a” quotes only the noun" {
   expect advice_for("Kleon broke a jar. Doris saw an amphora.") == [no_a_for("amphora")]
   expect advice_for("Kleon broke a jar and amphora.") == [no_a_for("amphora")]
   expect advice_for("Kleon took a goat.") == [no_a_for("goat")]
+}
+
+test "that advice is the same for every noun and either article, typed or borrowed" {
+  (name, thing) = each(english.names.filter(it => it.1.needs_article()))
+  other = if thing == :dog { "mule" } else { "dog" }
+  for noun in [Text(name), name.upper_ascii()] {
+    for lead in ["a", "an", "An enormous", "a {other} and", "an enormous {other} and"] {
+      expect advice_for("I saw the {name}. I hit {lead} {noun}.") == [no_a_for(noun)]
+    }
+  }
 }
 
 // Lists of groups multiply one another, and this is about as far as the tablet lets that go.
