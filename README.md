@@ -33,13 +33,13 @@ Where the brief is silent, these hold:
 - Sense plays no part in what fits, so in "Kleon hit him" he hits himself. "I" and "me" are always the speaker. "We" goes where "I" would and "us" where "me" would, and only a group fits them.
 - A list of nouns that stands for two or more different things also names a group of them, just after its last item. Its members can still be "he", "she" or "it". A pronoun in a list brings in all that it stands for, and a list that stands for more than five different things is too long. Something that a list has twice is one member, but gets a thought each time.
 - Only a list that the jury has followed names a group. So one that's itself a muddle doesn't, and nor does one that comes after the jury has got lost in that sentence. The names in it still count.
-- "Who" or "which" can only be the sole doer of a clause that follows a complete clause in the same sentence, with or without a comma, "and" or "but" between them. It carries on to later verbs as any doer does. Anywhere else it's a muddle, even in good English such as "Kleon, who took my goat, hit me". The advice is then to use it only straight after a complete clause, whether or not anything fits it.
+- "Who" or "which" can only be the sole doer of a clause that follows a complete clause in the same sentence, with or without a comma, "and" or "but" between them. It carries on to later verbs as any doer does. Anywhere else it's a muddle, even in good English such as "Kleon, who took my goat, hit me". The advice is then to use it only straight after a complete clause. If that's where it is, but a noun or pronoun comes next, the advice is that it has to be the only doer. Either is given whether or not anything fits it.
 - The jury knows a small English, in the past tense. Nouns need "the", "my" or "a", and "a" is only for one new thing that isn't yours. A comma can join clauses, but a list needs its "and", and has at most five items. "But" joins clauses or verbs, and never nouns. A flourish between commas doesn't part a doer from the verb, so in "Kleon hit me and Doris, alas, saw him" it's Doris who sees.
 - A list can be the doers or the targets, follow "to", "from", "in" or "at", or come first, as in "gave Doris and me a jar". An item that needs "the", "my" or "a" and has none borrows, for free, the one that the item just before it in the same list has or borrowed. That has to suit it as if it had been typed, so "my goat and jar" is a muddle.
 - Where nouns run on from one clause's targets into the next clause's doers, the comma decides. The new clause begins at the last ", and" that leaves one noun or a whole list on each side, and a whole list has "and" before its last item. So in "Kleon took my goat, and Doris and I saw him", he takes only the goat. A dash or "then" before the "and" counts as a comma, and flourishes between the two make no difference. If there's no such comma, the last noun is a doer, and the targets are the longest whole list before it, or else just the first noun. The same goes for the nouns after "to", "from", "in" or "at".
 - "Then" counts as a comma, with one exception. Where it stands between a noun and a verb, with or without flourishes but with no comma, the jury passes over it if that noun is "I", "he", "she", "we" or "they", or if without it the rule above would begin a new clause at a ", and" among those nouns. So in "Kleon took my goat, and Doris then saw him" it's Doris who sees, and in "Kleon took my goat and the jar then ate the figs" it's Kleon who eats.
 - Those rules have a limit, since the words can't always settle it and the jury doesn't go by sense. In "Kleon took my goat and Doris and Myrto saw him" he steals Doris, as he does in "Kleon took my goat and Doris then saw him", and in "Kleon took my goat, and the jar and Doris saw him" the jar sees him. A full stop always settles it.
-- "To", "from", "in" or "at" straight after a complete clause in the same sentence is a muddle, with or without a comma or an "and" between them. The jury keeps the clause, and the advice is to leave that part out.
+- "To", "from", "in" or "at" straight after a complete clause in the same sentence is a muddle, with or without a comma or an "and" between them. The jury keeps the clause, and the advice is to leave that part out. But if the clause has just used that word, as in "threw a cheese at Doris and at me" or "ran from the dog and from the geese", the advice is to say it only once.
 - The jury shows nothing past the water's cut, but its grammar may read past it, so a mistake just past the cut can cost it a thought from before. Such a speech loses anyway.
 - The tablet holds 1,000 characters.
 - In high contrast (forced colors), light or dark, the tablet takes the player's colors, and shows its labels, flourishes, muddles, dry text and edge on every line. The dry text has a line along its top.

@@ -99,7 +99,9 @@ fn Reader.read_sentence(edit self) {
     @read_predicate(doers)
     if @snag is some(snag) { fail snag }
     if @next == @parts.size { return }
-    if @parts[@next].sort is :link(_) { fail @muddle(:link_unwanted) }
+    if @parts[@next].sort is :link(link) {
+      fail @muddle(if @has_just_used(link) { :link_repeated } else { :link_unwanted })
+    }
 
     // Where no new doer is named, the last one carries on.
     if @is_relative(@next) {
@@ -112,6 +114,11 @@ fn Reader.read_sentence(edit self) {
   }
 }
 
+// The clause that has just been read said this word with its last verb.
+fn Reader.has_just_used(self, link: Link) -> Bool {
+  @parts[..@next].last_where(part => part.sort is :verb(_) | :link(_))?.ends_in == some(link)
+}
+
 fn Reader.read_doers(edit self) -> List<Int> {
   if not @is_noun(@next) { fail @muddle(:doer_missing) }
   doers = @read_nouns(@end_of_run(@next), :subject)
@@ -121,7 +128,10 @@ fn Reader.read_doers(edit self) -> List<Int> {
 
 // "Who" or "which" has to be the only doer.
 fn Reader.read_relative(edit self) -> Int {
-  if @is_noun(@next + 1) { fail @muddle(:out_of_place) }
+  if @parts.get(@next + 1) is some(following) and following.sort.is_name_or_pronoun() {
+    fail Muddle { at: @parts[@next].at, trouble: :not_only_doer }
+  }
+
   @next += 1
   @check_for_verb()
   @parts[@next - 1].at

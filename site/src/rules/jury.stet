@@ -96,6 +96,7 @@ pub type Hearing {
     if is_stray(@words, @listed, at) {
       @muddles.has(Muddle { at, trouble: :nobody_fits })
         or @muddles.has(Muddle { at, trouble: :out_of_place })
+        or @muddles.has(Muddle { at, trouble: :not_only_doer })
     }
   }
   // Whatever the grammar, nothing slips past a jury that isn't muddled.
@@ -162,7 +163,7 @@ pub fn hear(speech: Str) -> Hearing {
 }
 
 // Returns the sentences' clauses, and adds a muddle at each word where the jury gets lost, unless
-// there's one there already. But for a "who" that's out of place, it's no matter that nothing fits.
+// there's one there already. But for a "who" that's misused, it's no matter that nothing fits.
 fn follow(sentences: [List<Part>], overlong: [Int], edit muddles: List<Muddle>) -> List<Clause> {
   claim every sentence in sentences {
     every clause in parse(sentence, overlong).0 { result.has(clause) }
@@ -179,7 +180,9 @@ fn follow(sentences: [List<Part>], overlong: [Int], edit muddles: List<Muddle>) 
   }
 
   claim every muddle in old muddles {
-    muddles.has(muddle) or muddles.has(Muddle { ..muddle, trouble: :out_of_place })
+    muddles.has(muddle)
+      or muddles.has(Muddle { ..muddle, trouble: :out_of_place })
+      or muddles.has(Muddle { ..muddle, trouble: :not_only_doer })
   }
 
   claim every muddle in muddles {
@@ -193,7 +196,10 @@ fn follow(sentences: [List<Part>], overlong: [Int], edit muddles: List<Muddle>) 
     (found, muddle) = parse(sentence, overlong)
     clauses.extend(found)
     lost = muddle else continue
-    if lost.trouble == :out_of_place { muddles.retain(other => other.at != lost.at) }
+    if lost.trouble is :out_of_place | :not_only_doer {
+      muddles.retain(other => other.at != lost.at)
+    }
+
     if not muddles.any(other => other.at == lost.at) { muddles.push(lost) }
   }
 

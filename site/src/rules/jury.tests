@@ -331,7 +331,7 @@ test "it has to be the only doer before any noun or pronoun, whether or not anyt
 
 test "a “who” is never told that it's out of place where a verb next would have done" {
   var rng = random.new(2), told = 0
-  for _ in 0..3000 {
+  for _ in 0..10000 {
     hearing = hear("Kleon saw my goat {rng.sample(babble, 1 + rng.below(6)).join(" ")}")
     muddle = hearing.muddles.first() else continue
     if not hearing.advice_on(muddle).ends_with("after a complete clause.") { continue }

@@ -6,6 +6,7 @@ pub type Trouble =
   | nobody_fits
   | wrong_form
   | out_of_place
+  | not_only_doer
   | article_missing
   | article_unwanted
   | article_dangling
@@ -16,6 +17,7 @@ pub type Trouble =
   | target_missing
   | link_missing(Link)
   | link_unwanted
+  | link_repeated
   | join_missing
   | and_missing
   | and_dangling
@@ -30,16 +32,19 @@ pub table advice(trouble: Trouble, word: Str) -> Text {
   :nobody_fits        | _ => "Nothing that fits “{word}” has been named yet."
   :wrong_form         | _ => "“{word}” is the wrong form here. It's “I hit him”, but “he hit me”."
   :out_of_place       | _ => "Use “{word}” only straight after a complete clause."
+  :not_only_doer      | _ => "“{word}” has to be the only doer, so put its verb next."
   :article_missing    | _ => "“{word}” needs a word such as “the” in front of it."
   :article_unwanted   | _ => "“{word}” needs no word such as “the” in front of it."
   :article_dangling   | _ => "“{word}” needs a noun after it."
   :not_mine           | _ => "You can't say “my {word}” of what isn't yours."
-  :not_just_any       | _ => "“A {word}”? Use “a” only for one new thing that isn't yours."
+  :not_just_any       | _ =>
+    "“{word}” can't take “a” or “an” here. They're only for one new thing that isn't yours."
   :doer_missing       | _ => "At “{word}”, the jury is waiting to hear who did it."
   :verb_missing       | _ => "At “{word}”, the jury is waiting to hear what was done."
   :target_missing     | _ => "At “{word}”, the jury is waiting to hear whom, or what."
   :link_missing(link) | _ => "At “{word}”, the jury is waiting for “{link.word()}” and a name."
   :link_unwanted      | _ => "The jury can't use “{word}” here. Leave that part out."
+  :link_repeated      | _ => "Say “{word}” only once for each verb. One can serve a whole list."
   :join_missing       | _ => "“{word}” needs a full stop, a comma or “and” before it."
   :and_missing        | _ => "A list needs an “and” before its last item, “{word}”."
   :and_dangling       | _ => "The jury is waiting for something after “{word}”."

@@ -14,6 +14,11 @@ pub type Joint = tight | aside | comma | then | conjunction(follows_comma: Bool)
 // and "which" are relatives, which are never in a list.
 pub type Sort = noun(Place?) | relative | verb(Verb) | link(Link) | broken(Trouble)
 
+// That includes a relative, and a name that's broken by its article.
+pub fn Sort.is_name_or_pronoun(self) -> Bool {
+  self is :noun(_) | :relative | :broken(:article_unwanted | :not_mine | :not_just_any)
+}
+
 // A name that needs an article and has none. Only the grammar can tell whether it's in a list, and
 // so whether it can borrow one.
 pub data Bare { thing: Thing, is_new: Bool }
@@ -23,7 +28,8 @@ pub fn Bare.trouble_with(self, borrowed: Article?) -> Trouble? {
 }
 
 // `at` is the position of the part's main word, and `article` is the one that was typed before it.
-pub data Part { at: Int, sort: Sort, joint: Joint, article: Article?, bare: Bare? }
+// `ends_in` is the link that it is, or that a verb such as "ran from" has for its last word.
+pub data Part { at: Int, sort: Sort, joint: Joint, article: Article?, bare: Bare?, ends_in: Link? }
 
 // The other words only join or introduce these, or say nothing.
 pub spec fn has_substance(word: Word) -> Bool {
@@ -102,7 +108,8 @@ fn parts_of(words: [Word], start: Int) -> List<Part> {
     }
 
     bare = if article is none { as_bare(words, at) } else { none }
-    parts.push(Part { at, sort, joint: joint_in(words[gap_start..at]), article, bare })
+    ends_in = final_link(words[at].text)
+    parts.push(Part { at, sort, joint: joint_in(words[gap_start..at]), article, bare, ends_in })
     gap_start = at + 1
     article = none
   }
@@ -131,6 +138,11 @@ fn is_aside(words: [Word]) -> Bool {
   }
 
   words.count(word => word.meaning == :comma) > 1
+}
+
+fn final_link(phrase: Str) -> Link? {
+  last_word = phrase.cut_last(' ').1 else phrase
+  Link.all.first_where(link => link.word() == last_word)
 }
 
 fn leads_on(words: [Word]) -> Bool { next_meant(words) is not none }
