@@ -136,6 +136,15 @@ test "an unknown word is marked and explained" {
   expect remark(tab) == "The jury doesn't know the word “Nicked”."
 }
 
+test "a hyphen is heard as a dash, and a link that's said twice is marked and explained" {
+  tab = open_court()
+  tab.type("Your speech", "Kleon took my nanny-goat - and Doris then saw him -- it bit him.")
+  expect told(tab).size == 3 and tab.count(css(".mistaken")) == 0
+  tab.type("Your speech", "Kleon threw a cheese at Doris and AT me.")
+  expect tab.texts(css(".marked .muddle")) == ["AT"]
+  expect remark(tab) == "Say “AT” only once for each verb. One can serve a whole list."
+}
+
 test "the letters that there's no water for are marked" {
   tab = open_court()
   tab.type("Your speech", "Kleon stole my goat. Doris saw Kleon. My goat bit Kleon.")
