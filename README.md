@@ -11,10 +11,6 @@ It's written in Stet, whose pages are experimental. It has been tried only in Ch
     stet test           # runs the tests, and with --scripts those in test/ too
     stet release        # writes the site to site/dist
 
-## An open question
-
-**Should a cracked pot ever hold less than Lysias needs?** It's meant to lose a tenth of its water, but SPEC.md says that the pot always holds enough for a version the game has checked. The two clash in cases 4, 6, 7, 8, 10 and 11, and in 202 of the 999 lots. There the spec's rule is kept, and the leak stops at his cost: case 11's pot of 87 holds 85, and not 79. To lose the whole tenth, each of them would need a briefer checked version, or else that rule would have to let cracked pots off.
-
 ## The rules
 
 1. **Each letter costs exactly one drop,** in any alphabet. Everything else is free.
@@ -102,7 +98,7 @@ These hold for every speech, case and record of progress. Three gaps apply to al
 - That Lysias's speech passes the check. A test tries all 11 cases and all 999 lots, and that each long speech is true and too long. Nothing shows that his is the briefest possible. For cases 9 to 11, a test checks that he uses the lesson's word, and that his old English wouldn't fit.
 - That no lot has changed. All 999 are compared with digests of what was first published, and three are opened in the browser.
 - Briefer-word swaps, the wording of facts and advice, and that no speech makes the jury panic.
-- The page: that it gives the rules the right case, pot and speech, the switch and the address, that a change of pot ends a delivery or a verdict, its counts and lists, where its labels stand and that they can be read in full, the delivery, the browser's storage, that a save from before speeches were kept still opens, Bring it back, that a draft which is written over can be got back, that the tags in a bubble keep clear of each other, and the fit on a phone. Tests read the canvas's pixels for the water in the upper and lower pots, the crack, the colors of the bubbles, a point of each of the 17 figures, the gap between each sleeping figure and its caption, and where the tags hang in three of the plays. They can see that the lettering of a tag or a caption changes, but can't read it. The other drawings were only looked at, and the sound has been run but not listened to.
+- The page: that it gives the rules the right case, pot and speech, the switch and the address, that a change of pot ends a delivery or a verdict, its counts and lists, where its labels stand and that they can be read in full, that cutting the speech into the tablet's lines loses no text or label, the delivery, the browser's storage, that a save from before speeches were kept still opens, Bring it back, that a draft which is written over can be got back, that the tags in a bubble keep clear of each other, and the fit on a phone. Tests read the canvas's pixels for the water in the upper and lower pots, the crack, the colors of the bubbles, a point of each of the 17 figures, the gap between each sleeping figure and its caption, and where the tags hang in three of the plays. They can see that the lettering of a tag or a caption changes, but can't read it. The other drawings were only looked at, and the sound has been run but not listened to.
 - That a click lands in the word under it. A script changes the speech, the width and the font at random, at four densities, and after each change asks Chromium where a click on each word would put the caret. It leaves out invisible control characters, such as a stray joiner, a line separator or a change of direction. Once one is pasted in, Chromium can draw the rest of its line a little to one side.
 - That the tablet's marks show in high contrast. A script takes each kind away, and counts the pixels that change, in Chromium's own light and dark colors. It can see that a label is there, but can't read it.
 
