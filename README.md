@@ -36,7 +36,7 @@ Where the brief is silent, these hold:
 - "Then" counts as a comma, with one exception. Where it stands between a noun and a verb, with or without flourishes but with no comma, the jury passes over it if that noun is "I", "he", "she", "we" or "they", or if without it the rule above would begin a new clause at a ", and" among those nouns. So in "Kleon took my goat, and Doris then saw him" it's Doris who sees, and in "Kleon took my goat and the jar then ate the figs" it's Kleon who eats.
 - Those rules have a limit, since the words can't always settle it and the jury doesn't go by sense. In "Kleon took my goat and Doris and Myrto saw him" he steals Doris, as he does in "Kleon took my goat and Doris then saw him", and in "Kleon took my goat, and the jar and Doris saw him" the jar sees him. A full stop always settles it.
 - "To", "from", "in" or "at" straight after a complete clause in the same sentence is a muddle, with or without a comma or an "and" between them. The jury keeps the clause, and the advice is to leave that part out. But if the clause has just used that word, as in "threw a cheese at Doris and at me" or "ran from the dog and from the geese", the advice is to say it only once.
-- The jury shows nothing past the water's cut, but its grammar may read past it, so a mistake just past the cut can cost it a thought from before. Such a speech loses anyway.
+- The jury shows nothing past the water's cut.
 - The tablet holds 1,000 characters.
 - In high contrast (forced colors), light or dark, the tablet takes the player's colors, and shows its labels, flourishes, muddles, dry text and edge on every line. The dry text has a line along its top.
 - If a speech has more thoughts and muddles than there are jurors, the bubbles show the last eight. A clause that the jury can't follow isn't pictured. The tablet still labels every pronoun that stands for something, with a group's members one above another, and higher up if labels would cover each other, and that's enough to show the jury's choice.
@@ -47,9 +47,18 @@ Where the brief is silent, these hold:
 - The address says that the pot is cracked, as in `?case=1&pot=cracked`, and any other value of `pot` is ignored. The switch writes the case or lot there too, and adds no step for Back to undo. Next case, Draw lots and the case links open a sound pot. A change of pot keeps the draft, ends any delivery without a verdict, and clears a verdict that's showing.
 - No sleeping figure covers its caption.
 - Each best is kept with the speech that earned it, exactly as typed, in story cases and lots alike. A kept speech is one that won that very case, and costs exactly the best that's shown with it. Only a cheaper win ever replaces it. **Bring it back** puts it on the tablet, and is disabled while the tablet holds it.
-- No saved best, wreath or draft is lost to a new version. A best from before speeches were kept has no button, until a win at that cost or less supplies a speech. The same goes for a best whose kept speech no longer wins, now that the jury knows more English. If a tab that still runs that older version saves, it keeps every best and draft, but drops the kept speeches.
-- A case opens at its latest draft, from whichever tab, and another tab never changes a tablet that's open. Wiping, starting over, bringing a speech back, undoing and writing over another tab's draft each offer **Undo**. If two tabs save within a few milliseconds, one of the saves may be lost.
+- No saved best, wreath or draft is lost to a new version. A best from before speeches were kept has no button, until a win at that cost or less supplies a speech. The same goes for a best whose kept speech no longer wins, now that the jury knows more English.
+- A case opens at its latest draft, from whichever tab, and another tab never changes a tablet that's open. Wiping, starting over, bringing a speech back, undoing and writing over another tab's draft each offer **Undo**.
 - A story case, or a lot's address, always deals the same facts, long speech and pot, in later versions too.
+
+## Known limits
+
+- A line break ends a sentence, even after a comma. So "Kleon took my goat," with "which bit him" on the next line is a muddle.
+- The jury's grammar may read past the water's cut, so a mistake just past the cut can take back a fact from before it. Such a speech is too long, and loses anyway.
+- A briefer word has no Undo, and once it's taken, Ctrl+Z no longer undoes the earlier typing.
+- If two tabs save within a few milliseconds, one of the saves may be lost. So a win can be lost to another tab with no warning, though its draft stays and can be delivered again.
+- One damaged entry in a save hides all progress, with no notice. The next save moves the old text to the key `progress.unread` in the browser's storage.
+- A tab that's been left open on the version from before speeches were kept stops saving once a newer version has saved, and says "Your changes couldn't be saved on this device." The kept speeches are safe, but that tab's new wins and drafts are lost. If the old version is put back on the site and loaded afresh, it does save, and keeps every best and draft but drops the kept speeches. Both were tried once in Chromium, with the old version built by today's Stet, and no test checks them.
 
 ## What's proved
 
