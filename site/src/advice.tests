@@ -1,5 +1,5 @@
 import test_tabs { css, role }
-import ./helpers { ask_lysias, open_court, plead, verdict_shown }
+import ./helpers { ask_lysias, case_link, open_court, plead, prize, verdict_shown }
 import ./rules/docket { story_cases }
 import ./rules/jury { hear }
 import ./rules/words { split_words }
@@ -12,7 +12,7 @@ test "Lysias gives his version a clause at a time" {
   expect tab.texts(css("blockquote")) == ["Doris saw me, …"]
   tab.click("Ask for more")
   expect tab.texts(css("blockquote")) == ["Doris saw me, hit Kleon. …"]
-  tab.click(css("nav a:nth-child(3)"))
+  tab.click(case_link(3))
   expect tab.count(css("blockquote")) == 0
 }
 
@@ -21,7 +21,7 @@ test "in every case, what Lysias shows wins all three wreaths" {
   tab = open_court("/?case={each(1..=story_cases().size)}")
   plead(tab, ask_lysias(tab))
   expect verdict_shown(tab)[0] == "The jury finds for you!"
-  expect tab.name_of(css(".outcome .wreaths")) == "3 of 3 wreaths"
+  expect prize(tab) == "3 of 3 wreaths"
 }
 
 test "the word list has this case's words and their costs" {

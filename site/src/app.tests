@@ -1,13 +1,13 @@
-import test_tabs { BrowserTab, css, wait }
-import ./helpers { ask_lysias, limits, open_court, plead, tally, verdict_shown }
+import test_tabs { css, wait }
+import ./helpers {
+  ask_lysias, best, case_link, heading, limits, open_court, plead, tally, told, verdict_shown,
+  wreaths_in_all,
+}
 
 with test_tabs
 
 const brief_speech = "Doris saw Kleon. He took my goat. It bit him."
 const plain_speech = "Kleon stole my goat. Doris saw Kleon. My goat bit Kleon."
-
-fn heading(tab: BrowserTab) -> Text { tab.texts(css("main header h2")).join("") }
-fn case_link(number: Int) -> Text { css("nav a:nth-child({number})") }
 
 test "a win leads on to the next case, which has its own facts, pot and targets" {
   tab = open_court()
@@ -15,21 +15,21 @@ test "a win leads on to the next case, which has its own facts, pot and targets"
   expect heading(tab) == "The Stolen Goat"
   tab.click("Next case")
   expect heading(tab) == "The Crooked Sale" and verdict_shown(tab) == []
-  expect tab.texts(css(".told .fact"))
+  expect told(tab)
     == ["Kleon sold my goat to Doris.", "My goat bit Doris.", "Doris saw me.", "Doris hit Kleon."]
-  expect tab.texts(css(".limit")) == ["49", "45", "41"]
+  expect limits(tab) == ["49", "45", "41"]
 }
 
 test "the best win is kept, and a loss isn't" {
   tab = open_court()
   plead(tab, "I hit Kleon.")
-  expect tab.count(css(".best")) == 0 and tab.count("Next case") == 0
+  expect best(tab) == [] and tab.count("Next case") == 0
   plead(tab, plain_speech)
   expect tab.name_of(case_link(1)) == "Case 1: The Stolen Goat, 1 of 3 wreaths"
-  expect tab.count(css("nav svg.won")) == 1
+  expect wreaths_in_all(tab) == 1
   plead(tab, brief_speech)
   plead(tab, plain_speech)
-  expect tab.texts(css(".best")) == ["Your best is 33."] and tab.count(css("nav svg.won")) == 3
+  expect best(tab) == ["Your best is 33."] and wreaths_in_all(tab) == 3
 }
 
 test "coming back opens the first case that isn't won" {
@@ -57,7 +57,7 @@ test "walking out in the middle of a speech wins nothing" {
   wait(2s)
   tab.click(case_link(2))
   wait(3s)
-  expect verdict_shown(tab) == [] and tab.count(css("nav svg.won")) == 0
+  expect verdict_shown(tab) == [] and wreaths_in_all(tab) == 0
 }
 
 test "an address that names no case opens the first" {
@@ -74,9 +74,9 @@ test "a lot can be shared by its address, and won" {
   tab.click("Draw lots")
   lot = tab.address().cut('=').1 else panic("the address names no lot")
   expect heading(tab) == "Lot {lot}"
-  facts = tab.texts(css(".told .fact"))
+  facts = told(tab)
   tab.reload()
-  expect facts.size >= 5 and tab.texts(css(".told .fact")) == facts
+  expect facts.size >= 5 and told(tab) == facts
   plead(tab, ask_lysias(tab))
   tab.click("Next case")
   expect heading(tab).starts_with("Lot ") and heading(tab) != "Lot {lot}"
@@ -85,14 +85,14 @@ test "a lot can be shared by its address, and won" {
 // The page runs as JavaScript, and the tests of the rules as native code.
 test "a shared address deals in the browser just what the rules do" {
   tab = open_court("/?lot=451")
-  expect tab.texts(css(".told .fact"))[0] == "Doris gave my goat to Kleon."
-  expect tab.texts(css(".limit")) == ["77", "73", "70"]
+  expect told(tab)[0] == "Doris gave my goat to Kleon."
+  expect limits(tab) == ["77", "73", "70"]
   for lot in [1, 451, 999] {
     tab.visit("/?case=2&lot={lot}")
     case = case_for(lot)
     expect heading(tab) == "Lot {lot}" and tab.value("Your speech") == case.long_speech
-    expect tab.texts(css(".told .fact")) == case.trial.facts.map(told => told.sentence())
-    expect tab.texts(css(".limit")) == case.trial.wreath_limits().map(limit => "{limit}")
+    expect told(tab) == case.trial.facts.map(fact => fact.sentence())
+    expect limits(tab) == case.trial.wreath_limits().map(limit => "{limit}")
   }
 }
 
@@ -134,8 +134,8 @@ test "two tabs keep each other's wins, and leave each other's tablets alone" {
   plead(first, brief_speech)
   expect second.value("Your speech") == "Kleon"
   plead(second, plain_speech)
-  expect first.texts(css(".best")) == ["Your best is 33."]
-  expect second.texts(css(".best")) == ["Your best is 33."]
+  expect best(first) == ["Your best is 33."]
+  expect best(second) == ["Your best is 33."]
 }
 
 test "two tabs in different cases lose none of each other's wins or drafts" {
@@ -148,10 +148,10 @@ test "two tabs in different cases lose none of each other's wins or drafts" {
   second.click("Deliver the speech")
   wait(6s)
   first.reload()
-  expect first.texts(css(".best")) == ["Your best is 33."]
+  expect best(first) == ["Your best is 33."]
   expect first.value("Your speech") == brief_speech
   first.visit("/?case=2")
-  expect first.texts(css(".best")) == ["Your best is 47."]
+  expect best(first) == ["Your best is 47."]
   expect first.value("Your speech") == second_speech
 }
 

@@ -1,17 +1,13 @@
-import test_tabs { BrowserTab, css, wait }
-import ./helpers { ask_lysias, limits, open_court, plead, tally, verdict_shown }
+import test_tabs { css, wait }
+import ./helpers {
+  ask_lysias, best, brought_back, case_link, limits, open_court, plead, prize, remark, tally,
+  thoughts, verdict_shown, wreaths_in_all,
+}
 
 with test_tabs
 
 const at_35 = "Kleon stole my goat, it bit him. Doris saw him."
 const at_34 = "Kleon took my goat, it bit him. Doris saw him."
-
-fn best(tab: BrowserTab) -> List<Text> { tab.texts(css(".best")) }
-
-fn brought_back(tab: BrowserTab) -> Text {
-  tab.click("Bring it back")
-  tab.value("Your speech")
-}
 
 test "a winning speech can be brought back on another visit, and that can be undone" {
   tab = open_court("/?case=1")
@@ -42,7 +38,7 @@ test "a cheaper win replaces it, and a tie, a dearer win and a loss don't" {
   plead(tab, "Kleon took my goat.")
   expect best(tab) == ["Your best is 34."] and brought_back(tab) == at_34
   expect verdict_shown(tab) == [] and tally(tab) == "34 of 43 drops"
-  tab.click(css("nav a:nth-child(2)"))
+  tab.click(case_link(2))
   expect best(tab) == [] and tab.count("Bring it back") == 0
 }
 
@@ -52,7 +48,7 @@ test "a best from before speeches were kept has no button, until a win matches i
   earlier = `{"drafts":{"The Stolen Goat":"Kleon took"},"bests":{"The Stolen Goat":34}}`
   tab.store(:local, "progress", earlier)
   tab.reload()
-  expect best(tab) == ["Your best is 34."] and tab.count(css("nav svg.won")) == 2
+  expect best(tab) == ["Your best is 34."] and wreaths_in_all(tab) == 2
   expect tab.value("Your speech") == "Kleon took" and tab.count("Bring it back") == 0
   plead(tab, at_35)
   expect best(tab) == ["Your best is 34."] and tab.count("Bring it back") == 0
@@ -77,7 +73,7 @@ test "a kept speech that's now heard differently has no button, until a win matc
   plead(tab, geese_saw_too)
   expect verdict_shown(tab)
     == ["The jury finds against you.", "The jury has it wrong. It thinks: “The geese saw Kleon.”"]
-  expect best(tab) == ["Your best is 70."] and tab.count(css("nav svg.won")) == 3
+  expect best(tab) == ["Your best is 70."] and wreaths_in_all(tab) == 3
   expect tab.count("Bring it back") == 0
   plead(tab, guards_saw)
   expect verdict_shown(tab)[1] == "You took 70 drops, and beat Lysias by 1!"
@@ -127,8 +123,6 @@ test "two tabs that plead at once keep the cheaper speech, whichever ends first"
 const at_39 = "Kleon stole my goat. Doris saw Kleon. It bit Kleon."
 const at_40 = "Kleon took my goat. Doris saw Kleon. My goat bit him."
 
-fn prize(tab: BrowserTab) -> Text { tab.name_of(css(".outcome .wreaths")) }
-
 test "a cracked pot's last drop wins the wreath that it would with a sound one" {
   tab = open_court("/?case=1&pot=cracked")
   tab.type("Your speech", at_39)
@@ -147,14 +141,14 @@ test "a letter more than the cracked pot holds loses, and then wins with the sou
   tab = open_court("/?case=1&pot=cracked")
   tab.type("Your speech", at_40)
   expect tally(tab) == "40 of 39 drops" and tab.texts(css(".dry")) == ["m", "."]
-  expect tab.texts(css(".remark")) == ["The speech is 1 letter too long."]
+  expect remark(tab) == "The speech is 1 letter too long."
   tab.click("Deliver the speech")
   wait(1s + 90ms * 38 + 45ms)
   expect tally(tab) == "39 of 39 drops"
-  expect tab.texts(css(".thoughts li")) == ["Kleon stole goat", "Doris saw Kleon"]
+  expect thoughts(tab) == ["Kleon stole goat", "Doris saw Kleon"]
   wait(90ms)
   expect verdict_shown(tab) == ["The water ran out.", "The speech is 1 letter too long."]
-  expect tab.texts(css(".thoughts li")) == ["Kleon stole goat", "Doris saw Kleon"]
+  expect thoughts(tab) == ["Kleon stole goat", "Doris saw Kleon"]
   expect best(tab) == []
   tab.click("Cracked pot")
   expect verdict_shown(tab) == [] and tab.value("Your speech") == at_40
@@ -168,10 +162,10 @@ test "a best that the cracked pot can't hold stands, with its wreath and its spe
   plead(tab, at_40)
   tab.click("Cracked pot")
   expect verdict_shown(tab) == [] and tab.is_focused("Cracked pot")
-  expect best(tab) == ["Your best is 40."] and tab.count(css("nav svg.won")) == 1
+  expect best(tab) == ["Your best is 40."] and wreaths_in_all(tab) == 1
   tab.click("Wipe")
   expect brought_back(tab) == at_40
-  expect tab.texts(css(".remark")) == ["The speech is 1 letter too long."]
+  expect remark(tab) == "The speech is 1 letter too long."
   briefer = "Kleon took my goat. Doris saw him. It bit him."
   plead(tab, briefer)
   expect prize(tab) == "2 of 3 wreaths"

@@ -1,10 +1,7 @@
 import test_tabs { BrowserTab, css, wait }
-import ./helpers { open_court, tally }
+import ./helpers { labels, open_court, remark, tally, thoughts, told }
 
 with test_tabs
-
-fn told(tab: BrowserTab) -> List<Text> { tab.texts(css(".told .fact")) }
-fn remark(tab: BrowserTab) -> Text { tab.texts(css(".remark")).join("") }
 
 test "the long speech tells everything, and is far too long" {
   tab = open_court()
@@ -27,7 +24,7 @@ test "facts are ticked off as they're typed" {
 test "each pronoun is labeled with the jury's choice, and a wrong one is spelled out" {
   tab = open_court()
   tab.type("Your speech", "Kleon took my goat. Doris saw him and a dog. It bit her.")
-  expect tab.texts(css(".marked small")) == ["Kleon", "dog", "Doris"]
+  expect labels(tab) == ["Kleon", "dog", "Doris"]
   expect tab.texts(css(".mistaken .fact")) == ["Doris saw the dog.", "The dog bit Doris."]
   expect remark(tab) == "The jury has it wrong. It thinks: “Doris saw the dog.”"
 }
@@ -35,8 +32,8 @@ test "each pronoun is labeled with the jury's choice, and a wrong one is spelled
 test "a group's label names every member, and each is tagged in a bubble of his own" {
   tab = open_court()
   tab.type("Your speech", "Kleon and Timon took my goat. It bit them.")
-  expect tab.texts(css(".marked small")) == ["goat", "Kleon, Timon"]
-  expect tab.texts(css(".thoughts li")) == [
+  expect labels(tab) == ["goat", "Kleon, Timon"]
+  expect thoughts(tab) == [
     "Kleon stole goat",
     "Timon stole goat (wrong)",
     "goat bit Kleon, “it” = goat, “them” = Kleon",
@@ -76,7 +73,7 @@ test "neither a true belief nor a repeated one is counted among the rest" {
 test "each label stands right over its pronoun, even one in the wrong form or without water" {
   tab = open_court()
   tab.type("Your speech", "Kleon took my goat. It bit he. Doris caught sight of him, hit it.")
-  expect tab.texts(css(".marked small")) == ["goat", "Kleon", "Kleon", "goat"]
+  expect labels(tab) == ["goat", "Kleon", "Kleon", "goat"]
   words = tab.bounding_boxes(css(".marked span:has(small)"))
   for index, label in tab.bounding_boxes(css(".marked small")) {
     word = words[index]
@@ -86,11 +83,11 @@ test "each label stands right over its pronoun, even one in the wrong form or wi
 }
 
 fn expect_legible_labels(tab: BrowserTab) {
-  labels = tab.bounding_boxes(css(".marked small"))
+  boxes = tab.bounding_boxes(css(".marked small"))
   words = tab.bounding_boxes(css(".marked span:has(small)"))
   (page, tablet) = (tab.bounding_box(css("html")), tab.bounding_box(css(".tablet")))
-  for label in labels {
-    expect labels.count(other => other.overlaps(label)) == 1
+  for label in boxes {
+    expect boxes.count(other => other.overlaps(label)) == 1
     expect not words.any(word => word.overlaps(label))
     expect label.y >= tablet.y and label.x >= 0.0 and label.x + label.width <= page.width
   }
@@ -118,8 +115,7 @@ test "a group's label can be read in full wherever it falls, on a phone too" {
   tab = open_court()
   tab.resize(each(1280, 390, 320), 800)
   tab.type("Your speech", "{five_of_them} They saw them.")
-  expect tab.texts(css(".marked small"))
-    == List.filled(2, Text("Kleon, Timon, Doris, Myrto, guards"))
+  expect labels(tab) == List.filled(2, Text("Kleon, Timon, Doris, Myrto, guards"))
   expect_legible_labels(tab)
   tab.type(
     "Your speech",

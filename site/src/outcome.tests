@@ -1,12 +1,9 @@
-import test_tabs { BrowserTab, css, wait }
-import ./helpers { open_court, plead, tally, verdict_shown }
+import test_tabs { css, wait }
+import ./helpers { labels, open_court, plead, prize, tally, thoughts, told, verdict_shown }
 
 with test_tabs
 
 const good_speech = "Kleon took my goat. Doris saw him. It bit him."
-
-fn thoughts(tab: BrowserTab) -> List<Text> { tab.texts(css(".thoughts li")) }
-fn wreaths(tab: BrowserTab) -> Text { tab.name_of(css(".outcome .wreaths")) }
 
 test "a speech is given a drop at a time, and the jury follows as it goes" {
   tab = open_court()
@@ -18,24 +15,24 @@ test "a speech is given a drop at a time, and the jury follows as it goes" {
   expect tab.texts(css(".marked .dry"))[..2] == ["t", "."]
   wait(90ms)
   expect tally(tab) == "15 of 43 drops" and thoughts(tab) == ["Kleon stole goat"]
-  expect tab.texts(css(".told .fact")) == ["Kleon stole my goat."]
+  expect told(tab) == ["Kleon stole my goat."]
   wait(2s)
   expect verdict_shown(tab)
     == ["The jury finds for you!", "You took 34 drops. Lysias can do it in 33."]
-  expect wreaths(tab) == "2 of 3 wreaths"
+  expect prize(tab) == "2 of 3 wreaths"
 }
 
 test "matching Lysias earns every wreath" {
   tab = open_court()
   plead(tab, "Doris saw Kleon. He took my goat. It bit him.")
   expect verdict_shown(tab)[1] == "You took 33 drops, just as Lysias would."
-  expect wreaths(tab) == "3 of 3 wreaths"
+  expect prize(tab) == "3 of 3 wreaths"
 }
 
 test "the very last drop is enough, and one more letter isn't" {
   tab = open_court()
   plead(tab, "Kleon stole my goat. Doris saw Kleon. My goat bit Kleon.")
-  expect verdict_shown(tab)[0] == "The jury finds for you!" and wreaths(tab) == "1 of 3 wreaths"
+  expect verdict_shown(tab)[0] == "The jury finds for you!" and prize(tab) == "1 of 3 wreaths"
   plead(tab, "Kleon stole my goat. Doris saw Kleon. The goat bit Kleon.")
   expect verdict_shown(tab) == ["The water ran out.", "The speech is 1 letter too long."]
   expect thoughts(tab) == ["Kleon stole goat", "Doris saw Kleon"]
@@ -111,8 +108,8 @@ test "a list of doers after “, and” can win the banquet" {
   )
   expect verdict_shown(tab)
     == ["The jury finds for you!", "You took 74 drops, and beat Lysias by 9!"]
-  expect wreaths(tab) == "3 of 3 wreaths"
-  expect tab.texts(css(".marked small")) == ["Timon", "goat", "goat"]
+  expect prize(tab) == "3 of 3 wreaths"
+  expect labels(tab) == ["Timon", "goat", "goat"]
 }
 
 test "“who” and “which” can win the first case" {
@@ -120,8 +117,8 @@ test "“who” and “which” can win the first case" {
   plead(tab, "Doris saw Kleon, who took my goat, which bit him.")
   expect verdict_shown(tab)
     == ["The jury finds for you!", "You took 37 drops. Lysias can do it in 33."]
-  expect wreaths(tab) == "2 of 3 wreaths"
-  expect tab.texts(css(".marked small")) == ["Kleon", "goat", "Kleon"]
+  expect prize(tab) == "2 of 3 wreaths"
+  expect labels(tab) == ["Kleon", "goat", "Kleon"]
 }
 
 test "borrowed articles cost nothing" {
@@ -133,5 +130,5 @@ test "borrowed articles cost nothing" {
   )
   expect verdict_shown(tab)
     == ["The jury finds for you!", "You took 72 drops, and beat Lysias by 11!"]
-  expect wreaths(tab) == "3 of 3 wreaths"
+  expect prize(tab) == "3 of 3 wreaths"
 }

@@ -1,5 +1,5 @@
 import test_tabs { BrowserTab, css }
-import ./helpers { open_court, plead }
+import ./helpers { case_link, open_court, plead }
 
 with test_tabs
 
@@ -15,7 +15,7 @@ fn write_the_work(tab: BrowserTab, origin: Origin) {
   writer = if origin == :this_tab { tab } else { open_court("/?case=1") }
   writer.type("Your speech", work)
   if origin == :another_tab_before_coming_back {
-    tab.click(css("nav a:nth-child(2)"))
+    tab.click(case_link(2))
     tab.back()
     expect tab.value("Your speech") == work
   }
@@ -65,7 +65,7 @@ test "a tab's own drafts are never taken for another's, even if they couldn't be
   tab.hide()
   tab.show()
   tab.type("Your speech", work)
-  tab.click(css("nav a:nth-child(2)"))
+  tab.click(case_link(2))
   tab.back()
   expect tab.value("Your speech") == work and tab.count("Undo") == 0
   tab.click("Wipe")

@@ -1,6 +1,6 @@
 import test_tabs { BrowserTab, TestColor, css, wait }
 import ./art/layout { Layout }
-import ./helpers { open_court }
+import ./helpers { open_court, thoughts }
 import ./rules/facts { Thing }
 
 with test_tabs
@@ -104,7 +104,7 @@ test "a true thought is ivory, a false one is pink, and an idle juror has none" 
     TestColor { r: 221, g: 138, b: 74, a: 255 },
   ]
 
-  expect tab.texts(css(".thoughts li"))
+  expect thoughts(tab)
     == ["Doris saw Kleon", "Kleon saw Doris, “he” = Kleon, “her” = Doris (wrong)"]
 }
 

@@ -1,5 +1,5 @@
 import test_tabs { css }
-import ./helpers { open_court, tally }
+import ./helpers { case_link, open_court, tally }
 
 with test_tabs
 
@@ -34,7 +34,7 @@ test "an undo that comes after changing case goes to the case that was wiped" {
   tab = open_court()
   tab.type("Your speech", "Kleon took")
   tab.click("Wipe")
-  tab.click(css("nav a:nth-child(2)"))
+  tab.click(case_link(2))
   tab.click("Undo")
   expect tab.value("Your speech").starts_with("In broad daylight")
   tab.back()
@@ -45,7 +45,7 @@ test "and it shows at once if that case has been opened again" {
   tab = open_court()
   tab.type("Your speech", "Kleon took")
   tab.click("Wipe")
-  tab.click(css("nav a:nth-child(2)"))
+  tab.click(case_link(2))
   tab.back()
   tab.click("Undo")
   expect tab.value("Your speech") == "Kleon took"
