@@ -3,15 +3,13 @@ import ./helpers {
   ask_lysias, best, case_link, heading, limits, open_court, plead, tally, told, verdict_shown,
   wreaths_in_all,
 }
+import ./rules/case_one { at_33, at_43 }
 
 with test_tabs
 
-const brief_speech = "Doris saw Kleon. He took my goat. It bit him."
-const plain_speech = "Kleon stole my goat. Doris saw Kleon. My goat bit Kleon."
-
 test "a win leads on to the next case, which has its own facts, pot and targets" {
   tab = open_court()
-  plead(tab, brief_speech)
+  plead(tab, at_33)
   expect heading(tab) == "The Stolen Goat"
   tab.click("Next case")
   expect heading(tab) == "The Crooked Sale" and verdict_shown(tab) == []
@@ -24,17 +22,17 @@ test "the best win is kept, and a loss isn't" {
   tab = open_court()
   plead(tab, "I hit Kleon.")
   expect best(tab) == [] and tab.count("Next case") == 0
-  plead(tab, plain_speech)
+  plead(tab, at_43)
   expect tab.name_of(case_link(1)) == "Case 1: The Stolen Goat, 1 of 3 wreaths"
   expect wreaths_in_all(tab) == 1
-  plead(tab, brief_speech)
-  plead(tab, plain_speech)
+  plead(tab, at_33)
+  plead(tab, at_43)
   expect best(tab) == ["Your best is 33."] and wreaths_in_all(tab) == 3
 }
 
 test "coming back opens the first case that isn't won" {
   tab = open_court()
-  plead(tab, plain_speech)
+  plead(tab, at_43)
   tab.reload()
   expect heading(tab) == "The Crooked Sale"
 }
@@ -52,7 +50,7 @@ test "each case keeps its own draft, even an empty one" {
 
 test "walking out in the middle of a speech wins nothing" {
   tab = open_court()
-  tab.type("Your speech", brief_speech)
+  tab.type("Your speech", at_33)
   tab.click("Deliver the speech")
   wait(2s)
   tab.click(case_link(2))
@@ -124,16 +122,16 @@ test "every case can be reached on a phone" {
 test "the game can be played when the browser's storage is full" {
   tab = open_court()
   tab.set_storage_full(true)
-  plead(tab, brief_speech)
+  plead(tab, at_33)
   expect verdict_shown(tab)[0] == "The jury finds for you!"
 }
 
 test "two tabs keep each other's wins, and leave each other's tablets alone" {
   (first, second) = (open_court("/?case=1"), open_court("/?case=1"))
   second.type("Your speech", "Kleon")
-  plead(first, brief_speech)
+  plead(first, at_33)
   expect second.value("Your speech") == "Kleon"
-  plead(second, plain_speech)
+  plead(second, at_43)
   expect best(first) == ["Your best is 33."]
   expect best(second) == ["Your best is 33."]
 }
@@ -142,14 +140,14 @@ test "two tabs in different cases lose none of each other's wins or drafts" {
   set_time_limit(120s)
   (first, second) = (open_court("/?case=1"), open_court("/?case=2"))
   second_speech = "Kleon sold my goat to Doris. It bit her. She saw me. She hit him."
-  first.type("Your speech", brief_speech)
+  first.type("Your speech", at_33)
   second.type("Your speech", second_speech)
   first.click("Deliver the speech")
   second.click("Deliver the speech")
   wait(6s)
   first.reload()
   expect best(first) == ["Your best is 33."]
-  expect first.value("Your speech") == brief_speech
+  expect first.value("Your speech") == at_33
   first.visit("/?case=2")
   expect best(first) == ["Your best is 47."]
   expect first.value("Your speech") == second_speech
@@ -186,7 +184,7 @@ test "the switch writes the case into the address, even if it wasn't there" {
 
 test "the next case has a sound pot, which the keyboard can crack, and a reload leaves so" {
   tab = open_court("/?case=1&pot=cracked")
-  plead(tab, brief_speech)
+  plead(tab, at_33)
   tab.click("Next case")
   expect heading(tab) == "The Crooked Sale" and tally(tab).ends_with(" of 49 drops")
   expect not tab.is_checked("Cracked pot")

@@ -3,11 +3,9 @@ import ./helpers {
   ask_lysias, best, brought_back, case_link, limits, open_court, plead, prize, remark, tally,
   thoughts, verdict_shown, wreaths_in_all,
 }
+import ./rules/case_one { at_34, at_34_with_stops, at_35, at_38, at_39, at_40, at_41 }
 
 with test_tabs
-
-const at_35 = "Kleon stole my goat, it bit him. Doris saw him."
-const at_34 = "Kleon took my goat, it bit him. Doris saw him."
 
 test "a winning speech can be brought back on another visit, and that can be undone" {
   tab = open_court("/?case=1")
@@ -26,11 +24,7 @@ test "a cheaper win replaces it, and a tie, a dearer win and a loss don't" {
   set_time_limit(120s)
   tab = open_court("/?case=1")
   plead(tab, at_35)
-  for speech in [
-    at_34,
-    "Kleon took my goat. It bit him. Doris saw him.",
-    "Kleon stole my goat. My goat bit Kleon. Doris saw him.",
-  ] {
+  for speech in [at_34, at_34_with_stops, at_41] {
     plead(tab, speech)
     expect verdict_shown(tab)[0] == "The jury finds for you!"
   }
@@ -120,9 +114,6 @@ test "two tabs that plead at once keep the cheaper speech, whichever ends first"
   expect best(dearer) == ["Your best is 34."] and brought_back(dearer) == at_34
 }
 
-const at_39 = "Kleon stole my goat. Doris saw Kleon. It bit Kleon."
-const at_40 = "Kleon took my goat. Doris saw Kleon. My goat bit him."
-
 test "a cracked pot's last drop wins the wreath that it would with a sound one" {
   tab = open_court("/?case=1&pot=cracked")
   tab.type("Your speech", at_39)
@@ -131,7 +122,7 @@ test "a cracked pot's last drop wins the wreath that it would with a sound one" 
   expect prize(tab) == "1 of 3 wreaths"
   tab.click("Cracked pot")
   expect limits(tab) == ["43", "38", "33"] and best(tab) == ["Your best is 39."]
-  plead(tab, "Kleon took my goat. Doris saw Kleon. It bit Kleon.")
+  plead(tab, at_38)
   tab.click("Cracked pot")
   plead(tab, tab.value("Your speech"))
   expect best(tab) == ["Your best is 38."] and prize(tab) == "2 of 3 wreaths"
@@ -166,12 +157,11 @@ test "a best that the cracked pot can't hold stands, with its wreath and its spe
   tab.click("Wipe")
   expect brought_back(tab) == at_40
   expect remark(tab) == "The speech is 1 letter too long."
-  briefer = "Kleon took my goat. Doris saw him. It bit him."
-  plead(tab, briefer)
+  plead(tab, at_34_with_stops)
   expect prize(tab) == "2 of 3 wreaths"
   for _ in 0..2 {
     tab.type("Your speech", "")
-    expect best(tab) == ["Your best is 34."] and brought_back(tab) == briefer
+    expect best(tab) == ["Your best is 34."] and brought_back(tab) == at_34_with_stops
     tab.click("Cracked pot")
   }
 }
@@ -211,7 +201,7 @@ test "two tabs that plead at once each go by their own pot, and keep their own d
   set_time_limit(120s)
   (sound, cracked) = (open_court("/?case=1"), open_court("/?case=1"))
   cracked.type("Your speech", at_40)
-  sound.type("Your speech", "Kleon stole my goat. My goat bit Kleon. Doris saw him.")
+  sound.type("Your speech", at_41)
   cracked.click("Cracked pot")
   expect cracked.value("Your speech") == at_40 and not sound.is_checked("Cracked pot")
   sound.click("Deliver the speech")

@@ -1,5 +1,6 @@
 import test_tabs { BrowserTab, css, wait }
 import ./helpers { labels, open_court, remark, tally, thoughts, told }
+import ./rules/case_one { at_43 }
 
 with test_tabs
 
@@ -143,7 +144,7 @@ test "a hyphen is heard as a dash, and a link that's said twice is marked and ex
 
 test "the letters that there's no water for are marked" {
   tab = open_court()
-  tab.type("Your speech", "Kleon stole my goat. Doris saw Kleon. My goat bit Kleon.")
+  tab.type("Your speech", at_43)
   expect tally(tab) == "43 of 43 drops" and tab.count(css(".dry")) == 0
   expect tab.count(css(".tally.over")) == 0
   tab.type("Your speech", "Kleon stole my goat. Doris saw Kleon. The goat bit Kleon")

@@ -1,13 +1,12 @@
 import test_tabs { css, wait }
 import ./helpers { labels, open_court, plead, prize, tally, thoughts, told, verdict_shown }
+import ./rules/case_one { at_33, at_34_with_stops, at_43 }
 
 with test_tabs
 
-const good_speech = "Kleon took my goat. Doris saw him. It bit him."
-
 test "a speech is given a drop at a time, and the jury follows as it goes" {
   tab = open_court()
-  tab.type("Your speech", good_speech)
+  tab.type("Your speech", at_34_with_stops)
   tab.click("Deliver the speech")
   expect tally(tab) == "0 of 43 drops" and thoughts(tab) == []
   wait(1s + 90ms * 13 + 45ms)
@@ -24,14 +23,14 @@ test "a speech is given a drop at a time, and the jury follows as it goes" {
 
 test "matching Lysias earns every wreath" {
   tab = open_court()
-  plead(tab, "Doris saw Kleon. He took my goat. It bit him.")
+  plead(tab, at_33)
   expect verdict_shown(tab)[1] == "You took 33 drops, just as Lysias would."
   expect prize(tab) == "3 of 3 wreaths"
 }
 
 test "the very last drop is enough, and one more letter isn't" {
   tab = open_court()
-  plead(tab, "Kleon stole my goat. Doris saw Kleon. My goat bit Kleon.")
+  plead(tab, at_43)
   expect verdict_shown(tab)[0] == "The jury finds for you!" and prize(tab) == "1 of 3 wreaths"
   plead(tab, "Kleon stole my goat. Doris saw Kleon. The goat bit Kleon.")
   expect verdict_shown(tab) == ["The water ran out.", "The speech is 1 letter too long."]
@@ -70,7 +69,7 @@ test "saying nothing loses" {
 
 test "writing during the delivery calls it off" {
   tab = open_court()
-  tab.type("Your speech", good_speech)
+  tab.type("Your speech", at_34_with_stops)
   tab.click("Deliver the speech")
   wait(2s)
   tab.type("Your speech", "Kleon")
@@ -87,10 +86,10 @@ test "a double click neither skips the speech nor gives it twice" {
 
 test "the verdict doesn't hold against a speech what the water cut off" {
   tab = open_court()
-  plead(tab, "Kleon stole my goat. Doris saw Kleon. My goat bit Kleon. I ate Doris. Zonk.")
+  plead(tab, "{at_43} I ate Doris. Zonk.")
   expect tab.count(css(".mistaken")) == 0 and thoughts(tab).size == 3
   expect verdict_shown(tab) == ["The water ran out.", "The speech is 13 letters too long."]
-  plead(tab, "I ate Doris. Zonk. Kleon stole my goat. Doris saw Kleon. My goat bit Kleon.")
+  plead(tab, "I ate Doris. Zonk. {at_43}")
   expect verdict_shown(tab) == [
     "The water ran out.",
     "The jury doesn't know the word “Zonk”.",

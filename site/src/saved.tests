@@ -1,5 +1,6 @@
 import test_tabs { BrowserTab, css }
 import ./helpers { case_link, open_court, plead }
+import ./rules/case_one { at_33 }
 
 with test_tabs
 
@@ -33,7 +34,7 @@ test "a draft can always be got back, unless the player was editing it" {
   set_time_limit(120s)
   (origin, overwrite) = (each(Origin.all), each(Overwrite.all))
   tab = open_court("/?case=1")
-  if overwrite == :bringing_back { plead(tab, "Doris saw Kleon. He took my goat. It bit him.") }
+  if overwrite == :bringing_back { plead(tab, at_33) }
   tab.type("Your speech", "Kleon purloined")
   if overwrite == :undoing { tab.click("Wipe") }
   write_the_work(tab, origin)

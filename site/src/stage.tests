@@ -1,6 +1,7 @@
 import test_tabs { BrowserTab, TestColor, css, wait }
 import ./art/layout { Layout }
 import ./helpers { open_court, thoughts }
+import ./rules/case_one { at_39 }
 import ./rules/facts { Thing }
 
 with test_tabs
@@ -56,7 +57,7 @@ test "only a cracked pot has a crack, be it empty or full, on a phone too" {
 
 test "a speech that leaves a little in the sound pot drains the cracked one" {
   tab = open_court()
-  tab.type("Your speech", "Kleon stole my goat. Doris saw Kleon. It bit Kleon.")
+  tab.type("Your speech", at_39)
   wait(2s)
   expect paint_at(tab, 108.0, 220.5) == water_blue
   tab.click("Cracked pot")

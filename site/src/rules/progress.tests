@@ -1,4 +1,5 @@
 import json
+import ./case_one { at_33, at_34, at_34_untidy, at_35, at_41 }
 import ./docket { story_cases }
 import ./jury { hear }
 import ./lots { case_for }
@@ -6,14 +7,14 @@ import ./lots { case_for }
 const title = "The Stolen Goat"
 
 // Speeches for the first case, each with its cost if it wins.
-table Plea   | speech: Str                                       | cost: Int? {
-  briefest   | "Doris saw Kleon. He took my goat. It bit him."   | 33
-  brief      | "Kleon took my goat, it bit him. Doris saw him."  | 34
-  as_brief   | "  KLEON took my goat —\nit bit him!\tDoris saw “him”…\n" | 34
-  dearer     | "Kleon stole my goat, it bit him. Doris saw him." | 35
-  dearest    | "Kleon stole my goat. My goat bit Kleon. Doris saw him." | 41
-  unfinished | "Kleon took my goat."                             | none
-  untrue     | "Kleon took my goat, it bit her. Doris saw him."  | none
+table Plea     | speech: Str           | cost: Int? {
+  at_33        | at_33                 | 33
+  at_34        | at_34                 | 34
+  at_34_untidy | at_34_untidy          | 34
+  at_35        | at_35                 | 35
+  at_41        | at_41                 | 41
+  unfinished   | "Kleon took my goat." | none
+  untrue       | "Kleon took my goat, it bit her. Doris saw him." | none
 }
 
 // This is just what the page saved before it kept speeches.
@@ -45,12 +46,12 @@ test "the kept speech is the first of the cheapest wins, unless an older best be
 test "a speech is kept only for the case that it won, be that a story case or a lot" {
   (story, lot) = (story_cases()[0], case_for(451))
   var progress = Progress()
-  progress.record_verdict(lot, hear(Plea.brief.speech))
+  progress.record_verdict(lot, hear(at_34))
   expect progress.speeches.is_empty() and progress.bests.is_empty()
-  progress.record_verdict(story, hear(Plea.brief.speech))
+  progress.record_verdict(story, hear(at_34))
   progress.record_verdict(lot, hear(lot.trial.checked))
   expect progress.speeches.keys() == [title, "Lot 451"]
-  expect progress.speeches.values() == [Text(Plea.brief.speech), lot.trial.checked]
+  expect progress.speeches.values() == [Text(at_34), lot.trial.checked]
 }
 
 test "a kept speech that no longer wins is treated just as if its best had none" (
@@ -93,7 +94,7 @@ test "with a cracked pot, a speech is recorded as usual if it fits, and otherwis
   var progress = Progress(), all_sound = Progress()
   for (plea, is_cracked) in pleas {
     progress.record_verdict(if is_cracked { case.cracked() } else { case }, hear(plea.speech))
-    if not is_cracked or plea != :dearest { all_sound.record_verdict(case, hear(plea.speech)) }
+    if not is_cracked or plea != :at_41 { all_sound.record_verdict(case, hear(plea.speech)) }
     expect progress == all_sound
     expect progress.kept_speech(case.cracked()) == all_sound.speeches.get(title)
     expect progress.wreaths(case.cracked()) == all_sound.wreaths(case)
@@ -103,7 +104,7 @@ test "with a cracked pot, a speech is recorded as usual if it fits, and otherwis
 test "a speech that's too long for the cracked pot is still kept, and still has its wreath" {
   case = story_cases()[0]
   var progress = Progress()
-  progress.record_verdict(case, hear(Plea.dearest.speech))
-  expect progress.kept_speech(case.cracked()) == Plea.dearest.speech
+  progress.record_verdict(case, hear(at_41))
+  expect progress.kept_speech(case.cracked()) == at_41
   expect progress.wreaths(case.cracked()) == 1
 }
