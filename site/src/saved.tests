@@ -1,6 +1,9 @@
+// Drafts and bests in the browser's storage, and saves that this version didn't write.
 import test_tabs { BrowserTab, css }
-import ./helpers { case_link, open_court, plead }
-import ./rules/case_one { at_33 }
+import ./helpers {
+  best, brought_back, case_link, heading, open_court, plead, tally, verdict_shown, wreaths_in_all,
+}
+import ./rules/case_one { at_33, at_34, at_35, at_43 }
 
 with test_tabs
 
@@ -11,6 +14,12 @@ type Origin = this_tab | another_tab | another_tab_before_coming_back
 
 // Every way in which the page writes a draft.
 type Overwrite = typing | swapping | wiping | starting_over | bringing_back | undoing
+
+const geese_saw_too = "Myrto sold Kleon my goat. He rode it, woke the geese, fled them and the "
+  + "guards. They saw him."
+
+const guards_saw = "Myrto sold Kleon my goat. He rode it, woke the geese, fled them, fled the "
+  + "guards, who saw him."
 
 fn write_the_work(tab: BrowserTab, origin: Origin) {
   writer = if origin == :this_tab { tab } else { open_court("/?case=1") }
@@ -28,6 +37,17 @@ fn undo_the_oldest(tab: BrowserTab) -> Bool {
   if tab.count(button) == 0 { return false }
   tab.click(button)
   true
+}
+
+test "each case keeps its own draft, even an empty one" {
+  tab = open_court()
+  tab.type("Your speech", "Kleon took")
+  tab.click(case_link(3))
+  tab.type("Your speech", "")
+  tab.reload()
+  expect heading(tab) == "The Goat in the Jar" and tab.value("Your speech") == ""
+  tab.back()
+  expect tab.value("Your speech") == "Kleon took" and tally(tab) == "9 of 43 drops"
 }
 
 test "a draft can always be got back, unless the player was editing it" {
@@ -71,4 +91,57 @@ test "a tab's own drafts are never taken for another's, even if they couldn't be
   expect tab.value("Your speech") == work and tab.count("Undo") == 0
   tab.click("Wipe")
   expect tab.count("Undo") == 1
+}
+
+test "the best win is kept, and a loss isn't" {
+  tab = open_court()
+  plead(tab, "I hit Kleon.")
+  expect best(tab) == [] and tab.count("Next case") == 0
+  plead(tab, at_43)
+  expect tab.name_of(case_link(1)) == "Case 1: The Stolen Goat, 1 of 3 wreaths"
+  expect wreaths_in_all(tab) == 1
+  plead(tab, at_33)
+  plead(tab, at_43)
+  expect best(tab) == ["Your best is 33."] and wreaths_in_all(tab) == 3
+}
+
+test "the game can be played when the browser's storage is full" {
+  tab = open_court()
+  tab.set_storage_full(true)
+  plead(tab, at_33)
+  expect verdict_shown(tab)[0] == "The jury finds for you!"
+}
+
+test "a best from before speeches were kept has no button, until a win matches it" {
+  set_time_limit(120s)
+  tab = open_court("/?case=1")
+  earlier = `{"drafts":{"The Stolen Goat":"Kleon took"},"bests":{"The Stolen Goat":34}}`
+  tab.store(:local, "progress", earlier)
+  tab.reload()
+  expect best(tab) == ["Your best is 34."] and wreaths_in_all(tab) == 2
+  expect tab.value("Your speech") == "Kleon took" and tab.count("Bring it back") == 0
+  plead(tab, at_35)
+  expect best(tab) == ["Your best is 34."] and tab.count("Bring it back") == 0
+  plead(tab, at_34)
+  tab.click("Revise it")
+  tab.click("Wipe")
+  expect best(tab) == ["Your best is 34."] and brought_back(tab) == at_34
+}
+
+test "a kept speech that's now heard differently has no button, until a win matches its best" {
+  set_time_limit(120s)
+  tab = open_court("/?case=6")
+  earlier = `{"drafts":{},"bests":{"The Sacred Geese":70},"speeches":{"The Sacred Geese":"SPEECH"}}`
+  tab.store(:local, "progress", earlier.replace("SPEECH", geese_saw_too))
+  tab.reload()
+  plead(tab, geese_saw_too)
+  expect verdict_shown(tab)
+    == ["The jury finds against you.", "The jury has it wrong. It thinks: “The geese saw Kleon.”"]
+  expect best(tab) == ["Your best is 70."] and wreaths_in_all(tab) == 3
+  expect tab.count("Bring it back") == 0
+  plead(tab, guards_saw)
+  expect verdict_shown(tab)[1] == "You took 70 drops, and beat Lysias by 1!"
+  tab.type("Your speech", "")
+  tab.reload()
+  expect best(tab) == ["Your best is 70."] and brought_back(tab) == guards_saw
 }
