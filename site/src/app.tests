@@ -1,7 +1,5 @@
-import test_tabs { css, wait }
-import ./helpers {
-  ask_lysias, case_link, heading, limits, open_court, plead, told, verdict_shown, wreaths_in_all,
-}
+import test_tabs { css }
+import ./helpers { ask_lysias, case_link, heading, limits, open_court, plead, told, verdict_shown }
 import ./rules/case_one { at_33, at_43 }
 
 with test_tabs
@@ -32,16 +30,6 @@ test "coming back opens the first case that isn't won" {
   plead(tab, at_43)
   tab.reload()
   expect heading(tab) == "The Crooked Sale"
-}
-
-test "walking out in the middle of a speech wins nothing" {
-  tab = open_court()
-  tab.type("Your speech", at_33)
-  tab.click("Deliver the speech")
-  wait(2s)
-  tab.click(case_link(2))
-  wait(3s)
-  expect verdict_shown(tab) == [] and wreaths_in_all(tab) == 0
 }
 
 test "an address that names no case opens the first" {

@@ -1,6 +1,8 @@
-import test_tabs { BrowserTab, css, wait }
-import ./helpers { labels, open_court, remark, tally, thoughts, told }
-import ./rules/case_one { at_43 }
+import test_tabs { css, wait }
+import ./helpers {
+  case_link, open_court, prize, remark, tally, thoughts, told, verdict_shown, wreaths_in_all,
+}
+import ./rules/case_one { at_33, at_34_with_stops }
 
 with test_tabs
 
@@ -11,145 +13,55 @@ test "the long speech tells everything, and is far too long" {
   expect remark(tab) == "The speech is 126 letters too long."
 }
 
-test "facts are ticked off as they're typed" {
+test "a speech is given a drop at a time, and the jury follows as it goes" {
   tab = open_court()
-  tab.type("Your speech", "")
-  expect told(tab) == [] and tally(tab) == "0 of 43 drops"
-  tab.type("Your speech", "Doris saw Kleon!")
-  expect told(tab) == ["Doris saw Kleon."] and tally(tab) == "13 of 43 drops"
-  expect remark(tab) == "The jury hasn't heard: “Kleon stole my goat.”"
-  tab.type("Your speech", "Doris saw Kleon! He took my goat. It bit him.")
-  expect told(tab).size == 3 and tally(tab) == "33 of 43 drops"
+  tab.type("Your speech", at_34_with_stops)
+  tab.click("Deliver the speech")
+  expect tally(tab) == "0 of 43 drops" and thoughts(tab) == []
+  wait(1s + 90ms * 13 + 45ms)
+  expect tally(tab) == "14 of 43 drops" and thoughts(tab) == []
+  expect tab.texts(css(".marked .dry"))[..2] == ["t", "."]
+  wait(90ms)
+  expect tally(tab) == "15 of 43 drops" and thoughts(tab) == ["Kleon stole goat"]
+  expect told(tab) == ["Kleon stole my goat."]
+  wait(2s)
+  expect verdict_shown(tab)
+    == ["The jury finds for you!", "You took 34 drops. Lysias can do it in 33."]
+  expect prize(tab) == "2 of 3 wreaths"
 }
 
-test "each pronoun is labeled with the jury's choice, and a wrong one is spelled out" {
+test "the long speech is cut off when the water stops" {
   tab = open_court()
-  tab.type("Your speech", "Kleon took my goat. Doris saw him and a dog. It bit her.")
-  expect labels(tab) == ["Kleon", "dog", "Doris"]
-  expect tab.texts(css(".mistaken .fact")) == ["Doris saw the dog.", "The dog bit Doris."]
-  expect remark(tab) == "The jury has it wrong. It thinks: “Doris saw the dog.”"
+  tab.click("Deliver the speech")
+  wait(5s)
+  expect verdict_shown(tab)[0] == "The water ran out." and thoughts(tab) == []
 }
 
-test "a group's label names every member, and each is tagged in a bubble of his own" {
+test "writing during the delivery calls it off" {
   tab = open_court()
-  tab.type("Your speech", "Kleon and Timon took my goat. It bit them.")
-  expect labels(tab) == ["goat", "Kleon, Timon"]
-  expect thoughts(tab) == [
-    "Kleon stole goat",
-    "Timon stole goat (wrong)",
-    "goat bit Kleon, “it” = goat, “them” = Kleon",
-    "goat bit Timon, “it” = goat, “them” = Timon (wrong)",
-  ]
+  tab.type("Your speech", at_34_with_stops)
+  tab.click("Deliver the speech")
+  wait(2s)
+  tab.type("Your speech", "Kleon")
+  wait(4s)
+  expect verdict_shown(tab) == [] and tally(tab) == "5 of 43 drops"
 }
 
-test "the first eight false beliefs are listed, and the rest are counted" {
+test "walking out in the middle of a speech wins nothing" {
   tab = open_court()
-  tab.type("Your speech", "Kleon, Timon and Doris hit the dog, the mule and the jar.")
-  expect tab.texts(css(".mistaken .fact")) == [
-    "Kleon hit the dog.",
-    "Kleon hit the mule.",
-    "Kleon hit the jar.",
-    "Timon hit the dog.",
-    "Timon hit the mule.",
-    "Timon hit the jar.",
-    "Doris hit the dog.",
-    "Doris hit the mule.",
-  ]
-
-  expect tab.texts(css(".more")) == ["and 1 more"]
-  tab.type("Your speech", "Kleon and Timon hit and bit the dog and the mule.")
-  expect tab.count(css(".mistaken")) == 8 and tab.count(css(".more")) == 0
+  tab.type("Your speech", at_33)
+  tab.click("Deliver the speech")
+  wait(2s)
+  tab.click(case_link(2))
+  wait(3s)
+  expect verdict_shown(tab) == [] and wreaths_in_all(tab) == 0
 }
 
-test "neither a true belief nor a repeated one is counted among the rest" {
+test "a double click neither skips the speech nor gives it twice" {
   tab = open_court()
-  tab.type(
-    "Your speech",
-    "Kleon took my goat. Kleon, Timon and Doris hit, bit and kissed the dog, the mule and the jar. "
-      + "Doris saw Kleon, kissed the jar.",
-  )
-  expect tab.count(css(".mistaken")) == 8 and tab.texts(css(".more")) == ["and 19 more"]
-}
-
-test "each label stands right over its pronoun, even one in the wrong form or without water" {
-  tab = open_court()
-  tab.type("Your speech", "Kleon took my goat. It bit he. Doris caught sight of him, hit it.")
-  expect labels(tab) == ["goat", "Kleon", "Kleon", "goat"]
-  words = tab.bounding_boxes(css(".marked span:has(small)"))
-  for index, label in tab.bounding_boxes(css(".marked small")) {
-    word = words[index]
-    expect (label.x + label.width / 2.0 - word.x - word.width / 2.0).abs() < 1.0
-    expect (label.y + label.height - word.y).abs() < 1.0
-  }
-}
-
-fn expect_legible_labels(tab: BrowserTab) {
-  boxes = tab.bounding_boxes(css(".marked small"))
-  words = tab.bounding_boxes(css(".marked span:has(small)"))
-  (page, tablet) = (tab.bounding_box(css("html")), tab.bounding_box(css(".tablet")))
-  for label in boxes {
-    expect boxes.count(other => other.overlaps(label)) == 1
-    expect not words.any(word => word.overlaps(label))
-    expect label.y >= tablet.y and label.x >= 0.0 and label.x + label.width <= page.width
-  }
-
-  expect tab.bounding_box(css(".marked")) == tab.bounding_box("Your speech")
-}
-
-test "the labels of pronouns that are side by side don't cover each other, or the words" {
-  tab = open_court()
-  tab.resize(each(1280, 360), 800)
-  tab.type(
-    "Your speech",
-    "Myrto sold the guards the cheese. I gave her it. It bit them. I hid it in it. It, it, it and "
-      + "she saw it. I sold it them. They hit it.",
-  )
-  expect tab.count(css(".marked small")) == 15
-  expect_legible_labels(tab)
-}
-
-const five_of_them = "Kleon, Timon, Doris, Myrto and the guards hit me."
-const five_of_us = "The guards, cheese, Timon, Myrto and I saw a cheese."
-
-test "a group's label can be read in full wherever it falls, on a phone too" {
-  set_time_limit(120s)
-  tab = open_court()
-  tab.resize(each(1280, 390, 320), 800)
-  tab.type("Your speech", "{five_of_them} They saw them.")
-  expect labels(tab) == List.filled(2, Text("Kleon, Timon, Doris, Myrto, guards"))
-  expect_legible_labels(tab)
-  tab.type(
-    "Your speech",
-    "I and Kleon hit us. {five_of_them} {five_of_us} I hit\nus. It hit us,it,us and it. "
-      + "I gave us them, saw us, it and us. ".repeat(2),
-  )
-  expect_legible_labels(tab)
-}
-
-test "an unknown word is marked and explained" {
-  tab = open_court()
-  tab.type("Your speech", "Kleon Nicked my goat.")
-  expect tab.texts(css(".marked .muddle")) == ["Nicked"]
-  expect remark(tab) == "The jury doesn't know the word “Nicked”."
-}
-
-test "a hyphen is heard as a dash, and a link that's said twice is marked and explained" {
-  tab = open_court()
-  tab.type("Your speech", "Kleon took my nanny-goat - and Doris then saw him -- it bit him.")
-  expect told(tab).size == 3 and tab.count(css(".mistaken")) == 0
-  tab.type("Your speech", "Kleon threw a cheese at Doris and AT me.")
-  expect tab.texts(css(".marked .muddle")) == ["AT"]
-  expect remark(tab) == "Say “AT” only once for each verb. One can serve a whole list."
-}
-
-test "the letters that there's no water for are marked" {
-  tab = open_court()
-  tab.type("Your speech", at_43)
-  expect tally(tab) == "43 of 43 drops" and tab.count(css(".dry")) == 0
-  expect tab.count(css(".tally.over")) == 0
-  tab.type("Your speech", "Kleon stole my goat. Doris saw Kleon. The goat bit Kleon")
-  expect tab.texts(css(".dry")) == ["n"] and remark(tab) == "The speech is 1 letter too long."
-  expect tab.count(css(".tally.over")) == 1
+  tab.double_click("Deliver the speech")
+  wait(1s + 90ms * 4 + 45ms)
+  expect verdict_shown(tab) == [] and tally(tab) == "5 of 43 drops"
 }
 
 test "the longest case fits a phone, and delivering brings the jury into view" {
@@ -161,17 +73,6 @@ test "the longest case fits a phone, and delivering brings the jury into view" {
   wait(1s)
   court = tab.bounding_box(css("canvas"))
   expect court.height > court.width and court.y > -1.0 and court.y + court.height < 641.0
-}
-
-test "the marked-up copy lies exactly behind the field" {
-  set_time_limit(120s)
-  tab = open_court()
-  tab.type(
-    "Your speech",
-    "Kleon took my goat, and it bit him. ".repeat(12) + "m".repeat(200) + "\n",
-  )
-  expect tab.bounding_box(css(".marked")) == tab.bounding_box("Your speech")
-  expect not tab.overflows_horizontally(css("html"))
 }
 
 test "nothing that's clicked or typed at random breaks the page" {

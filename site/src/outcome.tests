@@ -1,30 +1,47 @@
 import test_tabs { css, wait }
-import ./helpers { labels, open_court, plead, prize, tally, thoughts, told, verdict_shown }
-import ./rules/case_one { at_33, at_34_with_stops, at_43 }
+import ./helpers { labels, open_court, plead, prize, tally, thoughts, verdict_shown }
+import ./rules/case_one { at_33, at_43 }
 
 with test_tabs
-
-test "a speech is given a drop at a time, and the jury follows as it goes" {
-  tab = open_court()
-  tab.type("Your speech", at_34_with_stops)
-  tab.click("Deliver the speech")
-  expect tally(tab) == "0 of 43 drops" and thoughts(tab) == []
-  wait(1s + 90ms * 13 + 45ms)
-  expect tally(tab) == "14 of 43 drops" and thoughts(tab) == []
-  expect tab.texts(css(".marked .dry"))[..2] == ["t", "."]
-  wait(90ms)
-  expect tally(tab) == "15 of 43 drops" and thoughts(tab) == ["Kleon stole goat"]
-  expect told(tab) == ["Kleon stole my goat."]
-  wait(2s)
-  expect verdict_shown(tab)
-    == ["The jury finds for you!", "You took 34 drops. Lysias can do it in 33."]
-  expect prize(tab) == "2 of 3 wreaths"
-}
 
 test "matching Lysias earns every wreath" {
   tab = open_court()
   plead(tab, at_33)
   expect verdict_shown(tab)[1] == "You took 33 drops, just as Lysias would."
+  expect prize(tab) == "3 of 3 wreaths"
+}
+
+test "“who” and “which” can win the first case" {
+  tab = open_court()
+  plead(tab, "Doris saw Kleon, who took my goat, which bit him.")
+  expect verdict_shown(tab)
+    == ["The jury finds for you!", "You took 37 drops. Lysias can do it in 33."]
+  expect prize(tab) == "2 of 3 wreaths"
+  expect labels(tab) == ["Kleon", "goat", "Kleon"]
+}
+
+test "a list of doers after “, and” can win the banquet" {
+  tab = open_court("/?case=7")
+  plead(
+    tab,
+    "Kleon gave Timon my goat, and he and Myrto kissed it. It ate my figs, broke a jar, a lyre and "
+      + "a cart.",
+  )
+  expect verdict_shown(tab)
+    == ["The jury finds for you!", "You took 74 drops, and beat Lysias by 9!"]
+  expect prize(tab) == "3 of 3 wreaths"
+  expect labels(tab) == ["Timon", "goat", "goat"]
+}
+
+test "borrowed articles cost nothing" {
+  tab = open_court("/?case=7")
+  plead(
+    tab,
+    "Kleon gave Timon my goat, and he and Myrto kissed it. It ate my figs, broke a jar, lyre and "
+      + "cart.",
+  )
+  expect verdict_shown(tab)
+    == ["The jury finds for you!", "You took 72 drops, and beat Lysias by 11!"]
   expect prize(tab) == "3 of 3 wreaths"
 }
 
@@ -36,13 +53,6 @@ test "the very last drop is enough, and one more letter isn't" {
   expect verdict_shown(tab) == ["The water ran out.", "The speech is 1 letter too long."]
   expect thoughts(tab) == ["Kleon stole goat", "Doris saw Kleon"]
   expect tab.texts(css(".untold .fact")) == ["My goat bit Kleon."]
-}
-
-test "the long speech is cut off when the water stops" {
-  tab = open_court()
-  tab.click("Deliver the speech")
-  wait(5s)
-  expect verdict_shown(tab)[0] == "The water ran out." and thoughts(tab) == []
 }
 
 test "a brief speech loses if the jury misunderstands it" {
@@ -67,23 +77,6 @@ test "saying nothing loses" {
   expect verdict_shown(tab)[0] == "The jury finds against you."
 }
 
-test "writing during the delivery calls it off" {
-  tab = open_court()
-  tab.type("Your speech", at_34_with_stops)
-  tab.click("Deliver the speech")
-  wait(2s)
-  tab.type("Your speech", "Kleon")
-  wait(4s)
-  expect verdict_shown(tab) == [] and tally(tab) == "5 of 43 drops"
-}
-
-test "a double click neither skips the speech nor gives it twice" {
-  tab = open_court()
-  tab.double_click("Deliver the speech")
-  wait(1s + 90ms * 4 + 45ms)
-  expect verdict_shown(tab) == [] and tally(tab) == "5 of 43 drops"
-}
-
 test "the verdict doesn't hold against a speech what the water cut off" {
   tab = open_court()
   plead(tab, "{at_43} I ate Doris. Zonk.")
@@ -96,38 +89,4 @@ test "the verdict doesn't hold against a speech what the water cut off" {
     "The jury has it wrong. It thinks: “I ate Doris.”",
     "The speech is 13 letters too long.",
   ]
-}
-
-test "a list of doers after “, and” can win the banquet" {
-  tab = open_court("/?case=7")
-  plead(
-    tab,
-    "Kleon gave Timon my goat, and he and Myrto kissed it. It ate my figs, broke a jar, a lyre and "
-      + "a cart.",
-  )
-  expect verdict_shown(tab)
-    == ["The jury finds for you!", "You took 74 drops, and beat Lysias by 9!"]
-  expect prize(tab) == "3 of 3 wreaths"
-  expect labels(tab) == ["Timon", "goat", "goat"]
-}
-
-test "“who” and “which” can win the first case" {
-  tab = open_court()
-  plead(tab, "Doris saw Kleon, who took my goat, which bit him.")
-  expect verdict_shown(tab)
-    == ["The jury finds for you!", "You took 37 drops. Lysias can do it in 33."]
-  expect prize(tab) == "2 of 3 wreaths"
-  expect labels(tab) == ["Kleon", "goat", "Kleon"]
-}
-
-test "borrowed articles cost nothing" {
-  tab = open_court("/?case=7")
-  plead(
-    tab,
-    "Kleon gave Timon my goat, and he and Myrto kissed it. It ate my figs, broke a jar, lyre and "
-      + "cart.",
-  )
-  expect verdict_shown(tab)
-    == ["The jury finds for you!", "You took 72 drops, and beat Lysias by 11!"]
-  expect prize(tab) == "3 of 3 wreaths"
 }
