@@ -1,63 +1,6 @@
-import random
+import random { Rng }
 import ./english
 import ./facts { fact }
-
-expect hear("Kleon stole my goat. It bit him.").beliefs()
-  == [fact(:kleon, :steal, :goat), fact(:goat, :bite, :kleon)]
-
-test "a careless pronoun is pictured just as it was said" {
-  expect hear("Kleon hid the cheese in the cart and ate it.").beliefs()[1]
-    == fact(:kleon, :eat, :cart)
-  expect hear("Kleon hit him.").beliefs() == [fact(:kleon, :hit, :kleon)]
-}
-
-test "a joined clause keeps a doer that a pronoun would lose" {
-  expect hear("Kleon woke Timon. He took a jar.").beliefs()[1] == fact(:timon, :steal, :jar)
-  expect hear("Kleon woke Timon and took a jar.").beliefs()[1] == fact(:kleon, :steal, :jar)
-}
-
-test "a pronoun that stands for nothing loses its clause, and is reported once" {
-  hearing = hear("Doris saw HIM. I hit her. It")
-  expect hearing.beliefs() == [fact(:speaker, :hit, :doris)]
-  expect hearing.muddles.map(muddle => hearing.advice_on(muddle))
-    == ["Nothing that fits “HIM” has been named yet.", "Nothing that fits “It” has been named yet."]
-}
-
-test "muddles come in the order of the speech, so the advice is for the first" {
-  hearing = hear("Zonk. I saw him.")
-  expect hearing.muddles.map(muddle => hearing.typed(muddle.at)) == ["Zonk", "him"]
-}
-
-expect hear("I saw Kleon. I observed him.").beliefs() == [fact(:speaker, :see, :kleon)]
-
-const babble: List<Text> = [
-  "Kleon", "Doris", "I", "me", "my goat", "a dog", "the geese", "he", "him", "her", "it", "them",
-  "hit", "fled", "sold", "got", "hid", "to", "from", "in", "and", ",", ".", "alas", "the", "zonk",
-  "we", "us", "who", "which", "mule",
-]
-
-// Most babble is muddled, so this starts each speech off well and tries a great many.
-test "a speech that the jury follows has no noun left out of its thoughts" {
-  var rng = random.new(1), followed = 0
-  for _ in 0..10000 {
-    tail = rng.sample(babble, 1 + rng.below(6)).join(" ")
-    hearing = hear("Kleon saw my goat {tail}")
-    if not hearing.muddles.is_empty() { continue }
-    followed += 1
-    roles = hearing.thoughts.flat_map(thought => thought.roles())
-    for at, word in hearing.words {
-      expect word.meaning is not :unknown
-      if word.meaning is :name(_) | :pronoun(_) { expect roles.any(role => role.at == at) }
-    }
-  }
-
-  expect followed > 100
-}
-
-test "any text at all can be heard and advised on" (speech: Text) {
-  hearing = hear(speech)
-  for muddle in hearing.muddles { expect not hearing.advice_on(muddle).is_empty() }
-}
 
 fn thinks(speech: Str) -> List<Text> { hear(speech).thoughts.map(it => it.fact().sentence()) }
 
@@ -66,56 +9,16 @@ fn advice_for(speech: Str) -> List<Text> {
   hearing.muddles.map(muddle => hearing.advice_on(muddle))
 }
 
-test "a list of doers can follow “, and”" {
-  pair = "Kleon took my goat, and Doris and I saw him."
-  expect thinks(pair) == ["Kleon stole my goat.", "Doris saw Kleon.", "I saw Kleon."]
-  three = "Kleon took my goat, and Doris, Myrto, and I saw him."
-  expect thinks(three)
-    == ["Kleon stole my goat.", "Doris saw Kleon.", "Myrto saw Kleon.", "I saw Kleon."]
-  expect advice_for(pair) == [] and advice_for(three) == []
+fn say_once(link: Str) -> Text {
+  "Say “{link}” only once for each verb. One can serve a whole list."
 }
 
-test "the last “, and” begins the clause, but not if it would leave half a list" {
-  expect thinks("Kleon took my goat, and the jar, and Doris saw him.")
-    == ["Kleon stole my goat.", "Kleon stole the jar.", "Doris saw Kleon."]
-  expect thinks("Kleon hit me, Timon, and Doris and Myrto saw him.")
-    == ["Kleon hit me.", "Kleon hit Timon.", "Kleon hit Doris.", "Myrto saw Timon."]
-}
+fn leave_out(link: Str) -> Text { "The jury can't use “{link}” here. Leave that part out." }
 
-test "the jury goes by the comma, and not by sense" {
-  expect thinks("Kleon took my goat and Doris and Myrto saw him.")
-    == ["Kleon stole my goat.", "Kleon stole Doris.", "Myrto saw Kleon."]
-  expect thinks("Kleon took my goat, and the jar and Doris saw him.")
-    == ["Kleon stole my goat.", "The jar saw Kleon.", "Doris saw Kleon."]
-}
+fn only_doer(word: Str) -> Text { "“{word}” has to be the only doer, so put its verb next." }
 
-test "“then” doesn't part the doers after “, and” from their verb" {
-  speech = "Kleon took my goat, and Doris and I then saw him."
-  expect thinks(speech) == ["Kleon stole my goat.", "Doris saw Kleon.", "I saw Kleon."]
-  expect advice_for(speech) == []
-}
-
-test "where nothing else shows a new doer, “then” is a comma, and the old one carries on" {
-  (goat, jar, figs) = ("Kleon stole my goat.", "Kleon stole the jar.", "Kleon ate my figs.")
-  expect thinks("Kleon took my goat and the jar then ate the figs.") == [goat, jar, figs]
-  expect thinks("Kleon took my goat, and the jar, then ate the figs.") == [goat, jar, figs]
-  expect thinks("Kleon took my goat, the jar, and the lyre then ate the figs.")
-    == [goat, jar, "Kleon stole the lyre.", figs]
-  expect thinks("Kleon took my goat and Doris then saw him.")
-    == [goat, "Kleon stole Doris.", "Kleon saw Kleon."]
-}
-
-test "a part that the clause has no place for is to be left out" {
-  speech = each("Kleon stole my goat from me.", "Kleon stole my goat, from me.")
-  expect thinks(speech) == ["Kleon stole my goat."]
-  expect advice_for(speech) == ["The jury can't use “from” here. Leave that part out."]
-  expect advice_for("Kleon hit me in the cart.")
-    == ["The jury can't use “in” here. Leave that part out."]
-}
-
-test "a clause that isn't complete still asks for its own link" {
-  expect advice_for("Kleon sold my goat from Doris.")
-    == ["At “from”, the jury is waiting for “to” and a name."]
+fn no_a_for(noun: Str) -> Text {
+  "“{noun}” can't take “a” or “an” here. They're only for one new thing that isn't yours."
 }
 
 // One for each way in which a clause can end.
@@ -137,61 +40,52 @@ const complete_clauses: List<Text> = [
   "Kleon ran from the dog",
 ]
 
-fn say_once(link: Str) -> Text {
-  "Say “{link}” only once for each verb. One can serve a whole list."
+const joints: List<Text> = ["", ",", " and", ", and", " but", " then", " alas", ", alas,"]
+
+const four_hit_a_dog = "Kleon, Timon, Doris and Myrto hit a dog."
+
+const babble: List<Text> = [
+  "Kleon", "Doris", "I", "me", "my goat", "a dog", "the geese", "he", "him", "her", "it", "them",
+  "hit", "fled", "sold", "got", "hid", "to", "from", "in", "and", ",", ".", "alas", "the", "zonk",
+  "we", "us", "who", "which", "mule",
+]
+
+// Most babble is muddled, so this starts the speech off well, and a test has to try a great many.
+fn babbled(edit rng: Rng) -> Text {
+  "Kleon saw my goat {rng.sample(babble, 1 + rng.below(6)).join(" ")}"
 }
 
-fn leave_out(link: Str) -> Text { "The jury can't use “{link}” here. Leave that part out." }
+// Pronouns, and the order of muddles.
 
-test "any link after any complete clause is to be left out, unless that clause has just used it" {
-  clause = each(complete_clauses)
-  link = each("to", "from", "in", "at", "FROM")
-  expected = if clause.contains(" {link.lower_ascii()} ") {
-    say_once(link)
-  } else {
-    leave_out(link)
-  }
+expect hear("Kleon stole my goat. It bit him.").beliefs()
+  == [fact(:kleon, :steal, :goat), fact(:goat, :bite, :kleon)]
 
-  expect advice_for(clause) == []
-  for joint in ["", ",", " and", ", and", " but", " then", " alas", ", alas,"] {
-    for rest in ["", " Timon", " the cart, Myrto hit me"] {
-      speech = "{clause}{joint} {link}{rest}."
-      expect advice_for(speech) == [expected]
-      expect thinks(speech) == thinks(clause)
-    }
-  }
+expect hear("I saw Kleon. I observed him.").beliefs() == [fact(:speaker, :see, :kleon)]
 
-  expect advice_for("{clause}. {link} me.")
-    == ["At “{link}”, the jury is waiting to hear who did it."]
-
-  // Neither an earlier clause's link counts, nor the same word in a flourish.
-  expect advice_for("{clause}, hit Doris in broad daylight, needless to say, {link} me.")
-    == [leave_out(link)]
+test "a careless pronoun is pictured just as it was said" {
+  expect hear("Kleon hid the cheese in the cart and ate it.").beliefs()[1]
+    == fact(:kleon, :eat, :cart)
+  expect hear("Kleon hit him.").beliefs() == [fact(:kleon, :hit, :kleon)]
 }
 
-test "whatever the verb, a link is to be said once just where that would mend the speech" {
-  verb = each(english.verbs + english.turned_verbs).0
-  for link in ["to", "from", "in", "at"] {
-    opening = if verb.ends_with(" {link}") { "I {verb}" } else { "I {verb} the jar {link}" }
-    is_mended = advice_for("{opening} Doris and Myrto.") == []
-    expect (advice_for("{opening} Doris and {link} Myrto.") == [say_once(link)]) == is_mended
-  }
+test "a joined clause keeps a doer that a pronoun would lose" {
+  expect hear("Kleon woke Timon. He took a jar.").beliefs()[1] == fact(:timon, :steal, :jar)
+  expect hear("Kleon woke Timon and took a jar.").beliefs()[1] == fact(:kleon, :steal, :jar)
 }
 
-test "the nouns after a link run on into the next doers just as targets do" {
-  expect thinks("Kleon threw a jar at Doris and Myrto saw him.")
-    == ["Kleon threw the jar at Doris.", "Myrto saw Kleon."]
-  expect thinks("Kleon threw a jar at Doris and Myrto, and I saw him.")
-    == ["Kleon threw the jar at Doris.", "Kleon threw the jar at Myrto.", "I saw Kleon."]
+test "a pronoun that stands for nothing loses its clause, and is reported once" {
+  speech = "Doris saw HIM. I hit her. It"
+  expect hear(speech).beliefs() == [fact(:speaker, :hit, :doris)]
+  expect advice_for(speech)
+    == ["Nothing that fits “HIM” has been named yet.", "Nothing that fits “It” has been named yet."]
 }
 
-test "the advice for an item that can't borrow its article" {
-  expect advice_for("Kleon took my goat and jar.")
-    == ["You can't say “my jar” of what isn't yours."]
-  speech = each("Kleon hit the dog and mule bit him.", "Kleon hit the dog, Doris and mule.")
-  expect advice_for(speech) == ["“mule” needs a word such as “the” in front of it."]
-  expect thinks(speech) == ["Kleon hit the dog."]
+test "muddles come in the order of the speech, so the advice is for the first" {
+  hearing = hear("Zonk. I saw him.")
+  expect hearing.muddles.map(muddle => hearing.typed(muddle.at)) == ["Zonk", "him"]
 }
+
+// Groups.
 
 test "what's said of a group is thought of each member" {
   expect thinks("Kleon and Timon took my goat. It bit them.")
@@ -227,8 +121,6 @@ test "groups and things take their turns as the most recent" {
   expect thinks("The geese bit Kleon and him. They saw me.")[2..] == ["The geese saw me."]
 }
 
-const four_hit_a_dog = "Kleon, Timon, Doris and Myrto hit a dog."
-
 test "a list can stand for five different things, and no more" {
   five = "{four_hit_a_dog} They and the geese saw it."
   expect advice_for(five) == []
@@ -260,6 +152,56 @@ test "a list of six things loses the jury just as one of six items does" {
     and advice_for(in_its_place) == advice_for(by_items)
 }
 
+// Where a new clause begins.
+
+test "a list of doers can follow “, and”" {
+  pair = "Kleon took my goat, and Doris and I saw him."
+  expect thinks(pair) == ["Kleon stole my goat.", "Doris saw Kleon.", "I saw Kleon."]
+  three = "Kleon took my goat, and Doris, Myrto, and I saw him."
+  expect thinks(three)
+    == ["Kleon stole my goat.", "Doris saw Kleon.", "Myrto saw Kleon.", "I saw Kleon."]
+  expect advice_for(pair) == [] and advice_for(three) == []
+}
+
+test "the last “, and” begins the clause, but not if it would leave half a list" {
+  expect thinks("Kleon took my goat, and the jar, and Doris saw him.")
+    == ["Kleon stole my goat.", "Kleon stole the jar.", "Doris saw Kleon."]
+  expect thinks("Kleon hit me, Timon, and Doris and Myrto saw him.")
+    == ["Kleon hit me.", "Kleon hit Timon.", "Kleon hit Doris.", "Myrto saw Timon."]
+}
+
+test "the jury goes by the comma, and not by sense" {
+  expect thinks("Kleon took my goat and Doris and Myrto saw him.")
+    == ["Kleon stole my goat.", "Kleon stole Doris.", "Myrto saw Kleon."]
+  expect thinks("Kleon took my goat, and the jar and Doris saw him.")
+    == ["Kleon stole my goat.", "The jar saw Kleon.", "Doris saw Kleon."]
+}
+
+test "the nouns after a link run on into the next doers just as targets do" {
+  expect thinks("Kleon threw a jar at Doris and Myrto saw him.")
+    == ["Kleon threw the jar at Doris.", "Myrto saw Kleon."]
+  expect thinks("Kleon threw a jar at Doris and Myrto, and I saw him.")
+    == ["Kleon threw the jar at Doris.", "Kleon threw the jar at Myrto.", "I saw Kleon."]
+}
+
+test "“then” doesn't part the doers after “, and” from their verb" {
+  speech = "Kleon took my goat, and Doris and I then saw him."
+  expect thinks(speech) == ["Kleon stole my goat.", "Doris saw Kleon.", "I saw Kleon."]
+  expect advice_for(speech) == []
+}
+
+test "where nothing else shows a new doer, “then” is a comma, and the old one carries on" {
+  (goat, jar, figs) = ("Kleon stole my goat.", "Kleon stole the jar.", "Kleon ate my figs.")
+  expect thinks("Kleon took my goat and the jar then ate the figs.") == [goat, jar, figs]
+  expect thinks("Kleon took my goat, and the jar, then ate the figs.") == [goat, jar, figs]
+  expect thinks("Kleon took my goat, the jar, and the lyre then ate the figs.")
+    == [goat, jar, "Kleon stole the lyre.", figs]
+  expect thinks("Kleon took my goat and Doris then saw him.")
+    == [goat, "Kleon stole Doris.", "Kleon saw Kleon."]
+}
+
+// “Who” and “which”.
+
 test "“who” and “which” mean the latest that fits, and carry on to later verbs" {
   expect thinks("Kleon hid my goat in a jar, which bit him.")[1..] == ["The jar bit Kleon."]
   expect thinks("Kleon hid my goat in a jar, who bit him.")[1..] == ["My goat bit Kleon."]
@@ -272,7 +214,7 @@ test "“who” and “which” mean the latest that fits, and carry on to later
 
 test "“who” can follow any complete clause, however it's joined, and leaves that clause as it was" {
   clause = each(complete_clauses)
-  for joint in ["", ",", " and", ", and", " but", " then", " alas", ", alas,"] {
+  for joint in joints {
     speech = "{clause}{joint} who woke me."
     told = thinks(clause)
     expect advice_for(speech) == [] and thinks(speech)[..told.size] == told
@@ -280,7 +222,7 @@ test "“who” can follow any complete clause, however it's joined, and leaves 
   }
 }
 
-test "anywhere else it's out of place, whether or not anything fits it" {
+test "anywhere else “who” is out of place, whether or not anything fits it" {
   word = each("who", "which", "Who")
   opening = each("", "I saw my goat. ")
   for speech in [
@@ -309,14 +251,11 @@ test "a “who” that's in its place waits for its verb like any doer" {
 
 test "a “who” that's in its place, but has a noun next, is told to be the only doer" {
   cheese = "Doris and I kissed my goat. Kleon took it, rode it, threw a cheese at us, which we ate."
-  expect advice_for(cheese) == ["“which” has to be the only doer, so put its verb next."]
-  expect advice_for("I saw Kleon, who and Doris hit me.")
-    == ["“who” has to be the only doer, so put its verb next."]
-  expect advice_for("Kleon, who took my goat, hit me.")
-    == ["Use “who” only straight after a complete clause."]
+  expect advice_for(cheese) == [only_doer("which")]
+  expect advice_for("I saw Kleon, who and Doris hit me.") == [only_doer("who")]
 }
 
-test "it has to be the only doer before any noun or pronoun, whether or not anything fits it" {
+test "“who” has to be the only doer before any noun or pronoun, whether or not anything fits it" {
   clause = each(complete_clauses)
   word = each("who", "which", "Who")
   for next in [
@@ -324,7 +263,7 @@ test "it has to be the only doer before any noun or pronoun, whether or not anyt
     "the poor dog", "my dog", "a goat", "the Kleon",
   ] {
     speech = "{clause}, {word} {next} saw him."
-    expect advice_for(speech)[0] == "“{word}” has to be the only doer, so put its verb next."
+    expect advice_for(speech)[0] == only_doer(word)
     expect thinks(speech) == thinks(clause)
   }
 }
@@ -332,7 +271,7 @@ test "it has to be the only doer before any noun or pronoun, whether or not anyt
 test "a “who” is never told that it's out of place where a verb next would have done" {
   var rng = random.new(2), told = 0
   for _ in 0..10000 {
-    hearing = hear("Kleon saw my goat {rng.sample(babble, 1 + rng.below(6)).join(" ")}")
+    hearing = hear(babbled(edit rng))
     muddle = hearing.muddles.first() else continue
     if not hearing.advice_on(muddle).ends_with("after a complete clause.") { continue }
     told += 1
@@ -342,20 +281,71 @@ test "a “who” is never told that it's out of place where a verb next would h
   expect told > 20
 }
 
-test "a link that's said twice is told to be said once, and not to be left out" {
-  twice = "Kleon threw a cheese at Doris and at me."
-  expect advice_for(twice) == ["Say “at” only once for each verb. One can serve a whole list."]
-  expect thinks(twice) == ["Kleon threw the cheese at Doris."]
-  expect advice_for("Kleon bought a jar from Doris and from Timon.")
-    == ["Say “from” only once for each verb. One can serve a whole list."]
-  expect advice_for("Kleon took my goat from me.")
-    == ["The jury can't use “from” here. Leave that part out."]
-  expect advice_for("Kleon threw a cheese at Doris in a cart.")
-    == ["The jury can't use “in” here. Leave that part out."]
+// The advice on links.
+
+test "a clause that isn't complete still asks for its own link" {
+  expect advice_for("Kleon sold my goat from Doris.")
+    == ["At “from”, the jury is waiting for “to” and a name."]
 }
 
-fn no_a_for(noun: Str) -> Text {
-  "“{noun}” can't take “a” or “an” here. They're only for one new thing that isn't yours."
+test "a part that the clause has no place for is to be left out" {
+  speech = each("Kleon took my goat from me.", "Kleon stole my goat, from me.")
+  expect thinks(speech) == ["Kleon stole my goat."]
+  expect advice_for(speech) == [leave_out("from")]
+  expect advice_for("Kleon hit me in the cart.") == [leave_out("in")]
+  expect advice_for("Kleon threw a cheese at Doris in a cart.") == [leave_out("in")]
+}
+
+test "a link that's said twice is told to be said once, and not to be left out" {
+  twice = "Kleon threw a cheese at Doris and at me."
+  expect advice_for(twice) == [say_once("at")]
+  expect thinks(twice) == ["Kleon threw the cheese at Doris."]
+  expect advice_for("Kleon bought a jar from Doris and from Timon.") == [say_once("from")]
+}
+
+test "any link after any complete clause is to be left out, unless that clause has just used it" {
+  clause = each(complete_clauses)
+  link = each("to", "from", "in", "at", "FROM")
+  expected = if clause.contains(" {link.lower_ascii()} ") {
+    say_once(link)
+  } else {
+    leave_out(link)
+  }
+
+  expect advice_for(clause) == []
+  for joint in joints {
+    for rest in ["", " Timon", " the cart, Myrto hit me"] {
+      speech = "{clause}{joint} {link}{rest}."
+      expect advice_for(speech) == [expected]
+      expect thinks(speech) == thinks(clause)
+    }
+  }
+
+  expect advice_for("{clause}. {link} me.")
+    == ["At “{link}”, the jury is waiting to hear who did it."]
+
+  // Neither an earlier clause's link counts, nor the same word in a flourish.
+  expect advice_for("{clause}, hit Doris in broad daylight, needless to say, {link} me.")
+    == [leave_out(link)]
+}
+
+test "whatever the verb, a link is to be said once just where that would mend the speech" {
+  verb = each(english.verbs + english.turned_verbs).0
+  for link in ["to", "from", "in", "at"] {
+    opening = if verb.ends_with(" {link}") { "I {verb}" } else { "I {verb} the jar {link}" }
+    is_mended = advice_for("{opening} Doris and Myrto.") == []
+    expect (advice_for("{opening} Doris and {link} Myrto.") == [say_once(link)]) == is_mended
+  }
+}
+
+// The advice on articles.
+
+test "the advice for an item that can't borrow its article" {
+  expect advice_for("Kleon took my goat and jar.")
+    == ["You can't say “my jar” of what isn't yours."]
+  speech = each("Kleon hit the dog and mule bit him.", "Kleon hit the dog, Doris and mule.")
+  expect advice_for(speech) == ["“mule” needs a word such as “the” in front of it."]
+  expect thinks(speech) == ["Kleon hit the dog."]
 }
 
 test "the advice on “a” quotes only the noun" {
@@ -372,6 +362,29 @@ test "that advice is the same for every noun and either article, typed or borrow
       expect advice_for("I saw the {name}. I hit {lead} {noun}.") == [no_a_for(noun)]
     }
   }
+}
+
+// Any speech at all.
+
+test "a speech that the jury follows has no noun left out of its thoughts" {
+  var rng = random.new(1), followed = 0
+  for _ in 0..10000 {
+    hearing = hear(babbled(edit rng))
+    if not hearing.muddles.is_empty() { continue }
+    followed += 1
+    roles = hearing.thoughts.flat_map(thought => thought.roles())
+    for at, word in hearing.words {
+      expect word.meaning is not :unknown
+      if word.meaning is :name(_) | :pronoun(_) { expect roles.any(role => role.at == at) }
+    }
+  }
+
+  expect followed > 100
+}
+
+test "any text at all can be heard and advised on" (speech: Text) {
+  hearing = hear(speech)
+  for muddle in hearing.muddles { expect not hearing.advice_on(muddle).is_empty() }
 }
 
 // Lists of groups multiply one another, and this is about as far as the tablet lets that go.
