@@ -1,5 +1,7 @@
 import test_tabs { css }
-import ./helpers { ask_lysias, case_link, heading, limits, open_court, plead, told, verdict_shown }
+import ./helpers {
+  ask_lysias, case_link, heading, limits, open_court, plead, told, verdict_shown, wreaths_in_all,
+}
 import ./rules/case_one { at_33, at_43 }
 
 with test_tabs
@@ -32,6 +34,14 @@ test "coming back opens the first case that isn't won" {
   expect heading(tab) == "The Crooked Sale"
 }
 
+test "once every case is won, coming back opens the first" {
+  tab = open_court()
+  bests = story_cases().map(case => "\"{case.title}\":{case.trial.pot}").join(",")
+  tab.store(:local, "progress", `{"bests":{BESTS}}`.replace("BESTS", bests))
+  tab.reload()
+  expect wreaths_in_all(tab) == 11 and heading(tab) == "The Stolen Goat"
+}
+
 test "an address that names no case opens the first" {
   tab = open_court("/?case=12")
   expect heading(tab) == "The Stolen Goat"
@@ -39,6 +49,12 @@ test "an address that names no case opens the first" {
     tab.visit(address)
     expect heading(tab) == "The Stolen Goat"
   }
+}
+
+test "a lot that there isn't gives way to the case, which names the tab" {
+  tab = open_court("/?lot=1000&case=3")
+  expect heading(tab) == "The Goat in the Jar"
+  expect tab.title() == "The Goat in the Jar · Before the Water Runs Out"
 }
 
 test "a lot can be shared by its address, and won" {

@@ -13,6 +13,18 @@ test "the long speech tells everything, and is far too long" {
   expect remark(tab) == "The speech is 126 letters too long."
 }
 
+test "a line break ends a sentence, even after a comma" {
+  tab = open_court("/?case=1")
+  tab.type("Your speech", "Kleon took my goat, which bit him. Doris saw him.")
+  expect tally(tab) == "37 of 43 drops" and remark(tab) == "It fits, and the jury has it all."
+  expect tab.is_visible("There's no briefer word to offer just now.")
+  tab.type("Your speech", "Kleon took my goat,\nwhich bit him. Doris saw him.")
+  expect tally(tab) == "37 of 43 drops"
+  expect remark(tab) == "Use “which” only straight after a complete clause."
+  tab.type("Your speech", "Kleon took my goat\nit bit him\nDoris saw him")
+  expect tally(tab) == "34 of 43 drops" and remark(tab) == "It fits, and the jury has it all."
+}
+
 test "a speech is given a drop at a time, and the jury follows as it goes" {
   tab = open_court()
   tab.type("Your speech", at_34_with_stops)

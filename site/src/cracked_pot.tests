@@ -104,6 +104,11 @@ test "a lot's address can crack its pot, and any other value of pot is ignored" 
   }
 }
 
+test "an address can crack the pot without naming a case" {
+  tab = open_court("/?pot=cracked")
+  expect heading(tab) == "The Stolen Goat" and tally(tab) == "169 of 39 drops"
+}
+
 test "the switch writes the case into the address, even if it wasn't there" {
   (opened, sound) = each(("/", "/?case=1"), ("/?case=2&lot=11&pot=banana", "/?lot=11"))
   tab = open_court(opened)

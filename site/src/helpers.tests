@@ -46,3 +46,8 @@ pub fn verdict_shown(tab: BrowserTab) -> List<Text> { tab.texts(css(".outcome :i
 // The wreaths that come with the verdict, and those that show among all the case links.
 pub fn prize(tab: BrowserTab) -> Text { tab.name_of(css(".outcome .wreaths")) }
 pub fn wreaths_in_all(tab: BrowserTab) -> Int { tab.count(css("nav svg.won")) }
+
+// The newest comes first.
+pub fn notices(tab: BrowserTab) -> List<Text> {
+  tab.texts(css(".toast")).map(notice => Text(notice.cut_text("Undo").0.trim()))
+}

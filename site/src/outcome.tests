@@ -90,3 +90,22 @@ test "the verdict doesn't hold against a speech what the water cut off" {
     "The speech is 13 letters too long.",
   ]
 }
+
+test "a mistake past the water's cut can take back a fact from before it" {
+  tab = open_court("/?case=1")
+  plead(tab, "Kleon took my goat. Doris saw him. Alas, it bit him, Doris and he.")
+  expect thoughts(tab).size == 2
+    and verdict_shown(tab) == [
+      "The water ran out.",
+      "The speech is 5 letters too long.",
+      "The jury hasn't heard: “My goat bit Kleon.”",
+    ]
+
+  plead(tab, "Kleon took my goat. Doris saw him. Alas, it bit him, Doris and me.")
+  expect thoughts(tab).size == 4
+    and verdict_shown(tab) == [
+      "The water ran out.",
+      "The jury has it wrong. It thinks: “My goat bit Doris.”",
+      "The speech is 5 letters too long.",
+    ]
+}

@@ -1,9 +1,11 @@
 // Drafts and bests in the browser's storage, and saves that this version didn't write.
-import test_tabs { BrowserTab, css }
+import test_tabs { BrowserTab, css, role }
 import ./helpers {
-  best, brought_back, case_link, heading, open_court, plead, tally, verdict_shown, wreaths_in_all,
+  best, brought_back, case_link, heading, notices, open_court, plead, tally, verdict_shown,
+  wreaths_in_all,
 }
-import ./rules/case_one { at_33, at_34, at_35, at_43 }
+import ./rules/case_one { at_33, at_34, at_34_with_stops, at_35, at_43 }
+import ./rules/docket { story_cases }
 
 with test_tabs
 
@@ -37,6 +39,16 @@ fn undo_the_oldest(tab: BrowserTab) -> Bool {
   if tab.count(button) == 0 { return false }
   tab.click(button)
   true
+}
+
+// Opens case 1 from a save whose kept speech costs 34.
+fn open_with_best(spent: Int) -> BrowserTab {
+  save = `{"drafts":{"The Stolen Goat":"Kleon took"},"speeches":{"The Stolen Goat":"SPEECH"},`
+    + `"bests":{"The Stolen Goat":BEST,"The Crooked Sale":47}}`
+  tab = open_court("/?case=1")
+  tab.store(:local, "progress", save.replace("SPEECH", at_34_with_stops).replace("BEST", "{spent}"))
+  tab.reload()
+  tab
 }
 
 test "each case keeps its own draft, even an empty one" {
@@ -144,4 +156,16 @@ test "a kept speech that's now heard differently has no button, until a win matc
   tab.type("Your speech", "")
   tab.reload()
   expect best(tab) == ["Your best is 70."] and brought_back(tab) == guards_saw
+}
+
+test "a sound save opens with its draft, its best and its wreaths" {
+  tab = open_with_best(34)
+  expect tab.value("Your speech") == "Kleon took" and best(tab) == ["Your best is 34."]
+  expect wreaths_in_all(tab) == 3
+}
+
+test "one damaged entry in a save hides all progress, with no notice" {
+  tab = open_with_best(33)
+  expect tab.value("Your speech") == story_cases()[0].long_speech and best(tab) == []
+  expect wreaths_in_all(tab) == 0 and notices(tab) == [] and tab.count(role(:alert)) == 0
 }

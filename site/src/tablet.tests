@@ -105,6 +105,22 @@ test "the letters that there's no water for are marked" {
   expect tab.count(css(".tally.over")) == 1
 }
 
+test "the tablet holds 1,000 characters, whether they're pasted or typed" {
+  set_time_limit(120s)
+  tab = open_court("/?case=1")
+  pasted = "I saw Kleon. ".repeat(80)
+  tab.press_in("Your speech", "control+a")
+  tab.paste("Your speech", pasted)
+  expect tab.value("Your speech") == pasted[..1000] and tally(tab) == "693 of 43 drops"
+  tab.press("x")
+  expect tab.value("Your speech") == pasted[..1000] and tally(tab) == "693 of 43 drops"
+
+  // The same key is taken once there's room.
+  tab.press("backspace")
+  tab.press("x")
+  expect tab.value("Your speech") == pasted[..999] + "x"
+}
+
 test "the marked-up copy lies exactly behind the field" {
   set_time_limit(120s)
   tab = open_court()

@@ -1,5 +1,7 @@
 import test_tabs { css }
-import ./helpers { case_link, open_court, tally }
+import ./helpers { brought_back, case_link, notices, open_court, plead, tally }
+import ./rules/case_one { at_34 }
+import ./rules/docket { story_cases }
 
 with test_tabs
 
@@ -60,4 +62,19 @@ test "undoing a wipe doesn't lose what's been written since" {
   expect tab.value("Your speech") == "Kleon took"
   tab.click("Undo")
   expect tab.value("Your speech") == "Doris saw Kleon."
+}
+
+test "each change of speech says what it did, unless there was nothing to lose" {
+  tab = open_court("/?case=1")
+  plead(tab, at_34)
+  tab.click("Revise it")
+  tab.click("Wipe")
+  expect notices(tab) == ["The tablet is wiped."]
+  tab.click("Start over")
+  expect notices(tab) == ["The tablet is wiped."]
+  expect brought_back(tab) == at_34
+  expect notices(tab) == ["Your best speech is back.", "The tablet is wiped."]
+  tab.click(css(".toast:first-child button", text: "Undo"))
+  expect tab.value("Your speech") == story_cases()[0].long_speech
+  expect notices(tab) == ["The earlier draft is back.", "The tablet is wiped."]
 }

@@ -249,6 +249,11 @@ test "a “who” that's in its place waits for its verb like any doer" {
   expect advice_for("Kleon hit Doris, who zonked") == ["The jury doesn't know the word “zonked”."]
 }
 
+test "a “which” that's in its place can fit nothing, and lose the jury at its verb as well" {
+  expect advice_for("Kleon hit Doris, which zonked.")
+    == ["Nothing that fits “which” has been named yet.", "The jury doesn't know the word “zonked”."]
+}
+
 test "a “who” that's in its place, but has a noun next, is told to be the only doer" {
   cheese = "Doris and I kissed my goat. Kleon took it, rode it, threw a cheese at us, which we ate."
   expect advice_for(cheese) == [only_doer("which")]
@@ -301,6 +306,12 @@ test "a link that's said twice is told to be said once, and not to be left out" 
   expect advice_for(twice) == [say_once("at")]
   expect thinks(twice) == ["Kleon threw the cheese at Doris."]
   expect advice_for("Kleon bought a jar from Doris and from Timon.") == [say_once("from")]
+}
+
+test "a link that's said again after half a list finds the jury waiting for a verb" {
+  speech = "Kleon threw a cheese at Doris, Timon and at me."
+  expect thinks(speech) == ["Kleon threw the cheese at Doris."]
+  expect advice_for(speech) == ["At “at”, the jury is waiting to hear what was done."]
 }
 
 test "any link after any complete clause is to be left out, unless that clause has just used it" {
@@ -362,6 +373,22 @@ test "that advice is the same for every noun and either article, typed or borrow
       expect advice_for("I saw the {name}. I hit {lead} {noun}.") == [no_a_for(noun)]
     }
   }
+}
+
+test "the advice for an article that isn't wanted, or that has no noun" {
+  expect advice_for("The Kleon saw me.") == ["“Kleon” needs no word such as “the” in front of it."]
+  expect advice_for("I saw the.") == ["“the” needs a noun after it."]
+}
+
+// The advice on missing words.
+
+test "the advice for a missing target, joint or “and”, and for an “and” that leads nowhere" {
+  expect advice_for("Kleon stole.") == ["At “stole”, the jury is waiting to hear whom, or what."]
+  expect advice_for("I saw Kleon he hit me.")
+    == ["“he” needs a full stop, a comma or “and” before it."]
+  expect advice_for("Kleon, Doris hit me.")
+    == ["A list needs an “and” before its last item, “Doris”."]
+  expect advice_for("I saw Kleon and.") == ["The jury is waiting for something after “and”."]
 }
 
 // Any speech at all.
