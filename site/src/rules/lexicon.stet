@@ -30,6 +30,8 @@ pub fn Verb.link(self) -> Link? {
   if @is_turned and @deed.link is not none { :from } else { @deed.link }
 }
 
+// "But" is like the conjunction "and", except that it never joins nouns. "Then" is like a comma,
+// except that it can stand between a doer and his verb.
 pub type Meaning =
   | name(Thing)
   | pronoun(Pronoun)
@@ -37,10 +39,16 @@ pub type Meaning =
   | article(Article)
   | link(Link)
   | conjunction
+  | but
   | comma
+  | then
   | stop
   | flourish
   | unknown
+
+// All that the grammar knows of a phrase, since it never looks at the spelling. `place` is the only
+// one that its form allows, if any, and `ends_in` is the link that's its last word.
+pub data Sense { meaning: Meaning, place: Place? = none, ends_in: Link? = none }
 
 // Each list of synonyms runs from the longest to the briefest.
 pub table names_for(thing: Thing) -> List<Text> {
@@ -61,6 +69,13 @@ pub table names_for(thing: Thing) -> List<Text> {
   :lyre    => ["stringed instrument", "kithara", "lyre"]
   :cart    => ["wheeled conveyance", "wagon", "cart"]
   :coins   => ["silver drachmas", "drachmas", "coins"]
+}
+
+// These names change with their place, as pronouns do.
+table place_of(name: Str) -> Place? {
+  "I"  => :subject
+  "me" => :object
+  else => none
 }
 
 table plain_verbs_for(deed: Deed) -> List<Text> {
@@ -88,6 +103,13 @@ table turned_verbs_for(deed: Deed) -> List<Text> {
   else   => []
 }
 
+// These verbs have just said a link, so "ran from the dog and from the geese" says it twice.
+table link_ending(verb: Str) -> Link? {
+  "gave chase to" or "dealt a blow to" => :to
+  "took flight from" or "ran from"     => :from
+  else                                 => none
+}
+
 // This is empty for a deed that can't be turned round.
 pub fn Verb.synonyms(self) -> List<Text> {
   if @is_turned { turned_verbs_for(@deed) } else { plain_verbs_for(@deed) }
@@ -109,32 +131,45 @@ const dictionary = build_dictionary()
 pub const longest_phrase = 4
 
 // The phrase has to be in lower case, with single spaces.
-pub fn meaning_of(phrase: Str) -> Meaning? { dictionary.get(phrase) }
+pub fn look_up(phrase: Str) -> Sense? { dictionary.get(phrase) }
 
-fn build_dictionary() -> Map<Text, Meaning> {
-  Map.of(entries(), ((phrase, meaning)) => (phrase.lower_ascii(), meaning))
+fn build_dictionary() -> Map<Text, Sense> {
+  Map.of(entries(), ((phrase, sense)) => (phrase.lower_ascii(), sense))
 }
 
-fn entries() -> List<(Text, Meaning)> {
-  var entries: List<(Text, Meaning)> = [
-    ("an", :article(:a)),
-    ("and", :conjunction),
-    ("but", :conjunction),
-    ("then", :comma),
+fn entries() -> List<(Text, Sense)> {
+  var entries: List<(Text, Sense)> = [
+    ("an", Sense { meaning: :article(:a) }),
+    ("and", Sense { meaning: :conjunction }),
+    ("but", Sense { meaning: :but }),
+    ("then", Sense { meaning: :then }),
   ]
   for thing in Thing.all {
-    for name in names_for(thing) { entries.push((name, :name(thing))) }
+    for name in names_for(thing) {
+      entries.push((name, Sense { meaning: :name(thing), place: place_of(name) }))
+    }
   }
 
   for deed in Deed.all {
     for verb in [Verb { deed }, Verb { deed, is_turned: true }] {
-      for synonym in verb.synonyms() { entries.push((synonym, :verb(verb))) }
+      for synonym in verb.synonyms() {
+        entries.push((synonym, Sense { meaning: :verb(verb), ends_in: link_ending(synonym) }))
+      }
     }
   }
 
-  for pronoun in Pronoun.all { entries.push((pronoun.name, :pronoun(pronoun))) }
-  for article in Article.all { entries.push((article.name, :article(article))) }
-  for link in Link.all { entries.push((link.word(), :link(link))) }
-  for flourish in flourishes { entries.push((flourish, :flourish)) }
+  for pronoun in Pronoun.all {
+    entries.push((pronoun.name, Sense { meaning: :pronoun(pronoun), place: pronoun.place }))
+  }
+
+  for article in Article.all {
+    entries.push((article.name, Sense { meaning: :article(article) }))
+  }
+
+  for link in Link.all {
+    entries.push((link.word(), Sense { meaning: :link(link), ends_in: link }))
+  }
+
+  for flourish in flourishes { entries.push((flourish, Sense { meaning: :flourish })) }
   entries
 }

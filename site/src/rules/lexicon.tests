@@ -1,6 +1,8 @@
 import ./english
 import ./water { drops }
 
+fn meaning_of(phrase: Str) -> Meaning? { look_up(phrase)?.meaning }
+
 test "no phrase has two meanings" { expect dictionary.size == entries().size }
 
 test "every phrase is short enough to be looked for" {
@@ -34,7 +36,7 @@ fn in_english() -> List<(Text, Meaning)> {
     ("he", :pronoun(:he)), ("her", :pronoun(:her)), ("him", :pronoun(:him)), ("it", :pronoun(:it)),
     ("she", :pronoun(:she)), ("them", :pronoun(:them)), ("they", :pronoun(:they)),
     ("us", :pronoun(:us)), ("we", :pronoun(:we)), ("which", :pronoun(:which)),
-    ("who", :pronoun(:who)), ("and", :conjunction), ("but", :conjunction), ("then", :comma),
+    ("who", :pronoun(:who)), ("and", :conjunction), ("but", :but), ("then", :then),
   ]
   for (name, thing) in english.names { known.push((name.lower_ascii(), :name(thing))) }
   for (verb, deed) in english.verbs { known.push((verb, :verb(Verb { deed }))) }
@@ -55,4 +57,20 @@ test "each word means what it does in English" {
 test "the jury knows no word whose meaning hasn't been checked" {
   checked = in_english().map(((phrase, _)) => phrase)
   expect dictionary.keys().filter(phrase => not checked.has(phrase)) == []
+}
+
+fn tied_to(place: Place) -> List<Text> {
+  dictionary.filter((_, sense) => sense.place == some(place)).keys().sorted()
+}
+
+test "only these words are tied to a place by their form" {
+  expect tied_to(:subject) == ["he", "i", "she", "they", "we", "which", "who"]
+  expect tied_to(:object) == ["her", "him", "me", "them", "us"]
+}
+
+test "a phrase is said to end in a link just when that's its last word" {
+  for phrase, sense in dictionary {
+    link = Link.all.first_where(it => " {phrase}".ends_with(" {it.word()}"))
+    expect (phrase, sense.ends_in) == (phrase, link)
+  }
 }

@@ -6,8 +6,7 @@ import ./muddles { Trouble }
 import ./words { Word }
 
 // An aside is a flourish between commas. It can do for a comma, but parts nothing that belongs
-// together. "Then" with no comma beside it is like a comma, except that it can follow a doer.
-// "But" is like "and", except that it never joins nouns.
+// together. "Then" is a joint of its own only where there's no comma beside it.
 pub type Joint = tight | aside | comma | then | conjunction(follows_comma: Bool) | but
 
 // A noun is a name or a pronoun, and holds the place that its form ties it to, if any. But "who"
@@ -91,24 +90,24 @@ fn parts_of(words: [Word], start: Int) -> List<Part> {
   var parts = List<Part>(), gap_start = start, article: Article? = none
   for at in start..words.size {
     sort: Sort = match words[at].meaning {
-      :flourish | :comma | :stop => continue
-      :conjunction if leads_on(words[at + 1..]) => continue
+      :flourish | :comma | :then | :stop => continue
+      :conjunction | :but if leads_on(words[at + 1..]) => continue
       :article(given) if next_meant(words[at + 1..])?.meaning is some(:name(_) | :unknown) => {
         article = given
         continue
       }
-      :conjunction => :broken(:and_dangling)
+      :conjunction | :but => :broken(:and_dangling)
       :article(_) => :broken(:article_dangling)
-      :name(thing) => name_sort(words[..at], words[at].text, thing, article)
+      :name(thing) => name_sort(words[..at], words[at].place, thing, article)
       :pronoun(:who | :which) => :relative
-      :pronoun(pronoun) => :noun(pronoun.place)
+      :pronoun(_) => :noun(words[at].place)
       :verb(verb) => :verb(verb)
       :link(link) => :link(link)
       :unknown => :broken(:unknown_word)
     }
 
     bare = if article is none { as_bare(words, at) } else { none }
-    ends_in = final_link(words[at].text)
+    ends_in = words[at].ends_in
     parts.push(Part { at, sort, joint: joint_in(words[gap_start..at]), article, bare, ends_in })
     gap_start = at + 1
     article = none
@@ -120,19 +119,20 @@ fn parts_of(words: [Word], start: Int) -> List<Part> {
 // The gap is the words between two parts. A comma after an article joins nothing.
 fn joint_in(gap: [Word]) -> Joint {
   lead = gap[..gap.find_where(word => word.meaning is :article(_)) else gap.size]
-  if lead.any(word => word.text == "but") { return :but }
+  if lead.any(word => word.meaning == :but) { return :but }
   if lead.find_where(word => word.meaning == :conjunction) is some(at) {
-    return :conjunction(follows_comma: lead[..at].any(word => word.meaning == :comma))
+    return :conjunction(follows_comma: lead[..at].any(word => word.meaning is :comma | :then))
   }
 
-  first_comma = lead.find_where(word => word.meaning == :comma) else return :tight
-  if lead.all(word => word.meaning != :comma or word.text == "then") { return :then }
-  if is_aside(lead[first_comma..]) { :aside } else { :comma }
+  has_then = lead.any(word => word.meaning == :then)
+  match lead.find_where(word => word.meaning == :comma) {
+    some(at) => if not has_then and is_aside(lead[at..]) { :aside } else { :comma }
+    none => if has_then { :then } else { :tight }
+  }
 }
 
 // The words begin with a comma. There has to be another, and each has to close a flourish.
 fn is_aside(words: [Word]) -> Bool {
-  if words.any(word => word.text == "then") { return false }
   for at in 1..words.size {
     if words[at].meaning == :comma and words[at - 1].meaning != :flourish { return false }
   }
@@ -140,15 +140,10 @@ fn is_aside(words: [Word]) -> Bool {
   words.count(word => word.meaning == :comma) > 1
 }
 
-fn final_link(phrase: Str) -> Link? {
-  last_word = phrase.cut_last(' ').1 else phrase
-  Link.all.first_where(link => link.word() == last_word)
-}
-
 fn leads_on(words: [Word]) -> Bool { next_meant(words) is not none }
 
 fn next_meant(words: [Word]) -> Word? {
-  words.first_where(word => word.meaning is not :flourish | :comma)
+  words.first_where(word => word.meaning is not :flourish | :comma | :then)
 }
 
 fn as_bare(words: [Word], at: Int) -> Bare? {
@@ -160,17 +155,13 @@ fn is_unnamed(earlier: [Word], thing: Thing) -> Bool {
   not earlier.any(word => word.meaning == :name(thing))
 }
 
-fn name_sort(earlier: [Word], text: Str, thing: Thing, article: Article?) -> Sort {
+fn name_sort(earlier: [Word], place: Place?, thing: Thing, article: Article?) -> Sort {
   if article is not none
       and article_trouble(thing, article, is_unnamed(earlier, thing)) is some(trouble) {
     return :broken(trouble)
   }
 
-  match text {
-    "i" => :noun(:subject)
-    "me" => :noun(:object)
-    else => :noun(none)
-  }
+  :noun(place)
 }
 
 fn article_trouble(thing: Thing, article: Article?, is_new: Bool) -> Trouble? {

@@ -38,7 +38,9 @@ pub fn with_swap(hearing: Hearing, swap: Swap) -> Text {
 fn briefer_word(hearing: Hearing, at: Int) -> Text? {
   word = hearing.words[at]
   briefest = try synonyms(word.meaning).last()
-  if word.text == "me" or drops(briefest) >= drops(word.text) { return none }
+
+  // A form such as "me" is tied to its place, where the briefer "I" wouldn't do.
+  if word.place is not none or drops(briefest) >= drops(word.text) { return none }
   if word.meaning != :name(:speaker) { return briefest }
 
   // Only the grammar can tell whether the speaker is "I" or "me" here, and not while it's lost.

@@ -1,10 +1,18 @@
 // Cuts a speech into the words and phrases of the lexicon.
 import unicode
-import ./lexicon { Meaning, longest_phrase, meaning_of }
+import ./facts { Link }
+import ./lexicon { Meaning, Place, Sense, longest_phrase, look_up }
 
 // A word, a known phrase or a punctuation mark. It was typed at the bytes from..to, and `text` is
-// what's there, in lower case and with single spaces.
-pub data Word { from: Int, to: Int, text: Text, meaning: Meaning }
+// what's there, in lower case and with single spaces. The rest is its `Sense` in the lexicon.
+pub data Word {
+  from: Int,
+  to: Int,
+  text: Text,
+  meaning: Meaning,
+  place: Place? = none,
+  ends_in: Link? = none,
+}
 
 // Each word is a stretch of the speech that isn't empty, and comes after the one before.
 pub spec fn lie_in_order(words: [Word], size: Int) -> Bool {
@@ -54,9 +62,9 @@ fn longest_match(tokens: [Word]) -> (Word, Int) {
 
   for length in reverse 1..=min(longest_phrase, tokens.size) {
     text = tokens[..length].map(token => token.text).join(" ")
-    if meaning_of(text) is some(meaning) {
-      return (Word { from: tokens[0].from, to: tokens[length - 1].to, text, meaning }, length)
-    }
+    Sense { meaning, place, ends_in } = look_up(text) else continue
+    (from, to) = (tokens[0].from, tokens[length - 1].to)
+    return (Word { from, to, text, meaning, place, ends_in }, length)
   }
 
   (tokens[0], 1)
