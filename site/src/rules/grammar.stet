@@ -6,6 +6,7 @@
 import ./facts { Deed, Link }
 import ./lexicon { Place, Verb }
 import ./muddles { Muddle, Trouble }
+import ./nouns { Noun }
 import ./parts { Part }
 
 part proofs/grammar
@@ -23,7 +24,8 @@ pub spec fn Clause.mentions(self, at: Int) -> Bool {
 // The part hasn't been passed over. A link only says where the third party is.
 pub spec fn is_used(part: Part, clauses: [Clause]) -> Bool {
   match part.sort {
-    :noun(_) | :relative => any clause in clauses { clause.mentions(part.at) }
+    :noun(noun) => noun.misfit is none and any clause in clauses { clause.mentions(part.at) }
+    :relative => any clause in clauses { clause.mentions(part.at) }
     :verb(verb) => any clause in clauses { clause.deed == verb.deed }
     :link(_) => true
     :broken(_) => false
@@ -92,8 +94,7 @@ fn Reader.read_sentence(edit self) {
   loop {
     // Each part that's been read is in a clause, or is a doer that's waiting for its verb.
     invariant every i in 0..@next {
-      is_used(@parts[i], @clauses)
-        or (@parts[i].sort is :noun(_) | :relative and doers.has(@parts[i].at))
+      is_used(@parts[i], @clauses) or (is_sound_noun(@parts[i]) and doers.has(@parts[i].at))
     }
 
     @read_predicate(doers)
@@ -128,7 +129,7 @@ fn Reader.read_doers(edit self) -> List<Int> {
 
 // "Who" or "which" has to be the only doer.
 fn Reader.read_relative(edit self) -> Int {
-  if @parts.get(@next + 1) is some(following) and following.sort.is_name_or_pronoun() {
+  if @parts.get(@next + 1) is some(following) and following.sort is :noun(_) | :relative {
     fail Muddle { at: @parts[@next].at, trouble: :not_only_doer }
   }
 
@@ -298,7 +299,8 @@ fn Reader.read_objects(edit self) -> List<Int> {
 fn Reader.ends_in_doer(self, start: Int, end: Int) -> Bool {
   @is_verb(end) and match @parts[end].joint {
     :tight | :aside => true
-    :then => @clause_at_comma(start, end) is not none or @parts[end - 1].sort == :noun(:subject)
+    :then => @clause_at_comma(start, end) is not none
+      or (@parts[end - 1].sort is :noun(noun) and noun.place == some(:subject))
     else => false
   }
 }
@@ -311,25 +313,17 @@ fn Reader.first_snag(self, start: Int, end: Int) -> (Int, Muddle)? {
   claim if result is some((at, _)) { start < at <= end }
 
   whole = @end_of_whole(start, end)
-  is_cut_short = @is_broken_item(end) and @parts[whole..end].any(part => part.bare is not none)
+  is_cut_short = @is_broken_item(end) and @parts[whole..end].any(part => part.is_bare())
   for at in start + 1..if is_cut_short { end + 1 } else { whole } {
-    if @trouble_in_list(start, at) is some(trouble) {
-      return (at, Muddle { at: @parts[at].at, trouble })
-    }
+    if @parts[at].flaw() is some(trouble) { return (at, Muddle { at: @parts[at].at, trouble }) }
   }
 
   none
 }
 
 fn Reader.is_broken_item(self, at: Int) -> Bool {
-  @parts.get(at)?.sort is some(:broken(trouble)) and (trouble == :and_dangling or @is_joined_on(at))
-}
-
-// A bare name borrows the article that the item before it has or borrowed.
-fn Reader.trouble_in_list(self, start: Int, at: Int) -> Trouble? {
-  if @parts[at].sort is :broken(own) { return own }
-  bare = try @parts[at].bare
-  bare.trouble_with(@parts[start..at].last_where(part => part.bare is none)?.article)
+  part = @parts.get(at) else return false
+  part.is_always_flawed() and (part.sort == :broken(:and_dangling) or @is_joined_on(at))
 }
 
 // The noun after the last ", and" that leaves each side whole.
@@ -379,11 +373,10 @@ fn Reader.read_nouns(edit self, end: Int, place: Place) -> List<Int> {
 
   nouns = @parts[@next..end]
   for index, noun in nouns {
-    if @trouble_in_list(@next, @next + index) is some(trouble) {
-      fail Muddle { at: noun.at, trouble }
-    }
+    flaw = if index == 0 { flaw_alone(noun) } else { noun.flaw() }
+    if flaw is some(trouble) { fail Muddle { at: noun.at, trouble } }
 
-    if noun.sort is :noun(some(form)) and form != place {
+    if noun.sort is :noun(Noun { place: some(form), .. }) and form != place {
       fail Muddle { at: noun.at, trouble: :wrong_form }
     }
   }
@@ -415,7 +408,7 @@ fn Reader.end_of_run(self, start: Int) -> Int {
   end
 }
 
-fn Reader.is_noun(self, at: Int) -> Bool { @parts.get(at)?.sort is some(:noun(_)) }
+fn Reader.is_noun(self, at: Int) -> Bool { @parts.get(at) is some(part) and part.can_be_listed() }
 fn Reader.is_relative(self, at: Int) -> Bool { @parts.get(at)?.sort is some(:relative) }
 fn Reader.is_verb(self, at: Int) -> Bool { @parts.get(at)?.sort is some(:verb(_)) }
 fn Reader.is_joined_on(self, at: Int) -> Bool { @parts[at].joint is not :tight | :but }
@@ -426,6 +419,11 @@ fn Reader.follows_and(self) -> Bool { @parts.get(@next)?.joint is some(:conjunct
 fn Reader.muddle(self, trouble: Trouble) -> Muddle {
   if @snag is some(snag) { return snag }
   part = @parts.get(@next) else return Muddle { at: @parts[@parts.size - 1].at, trouble }
-  if part.sort == :relative { return Muddle { at: part.at, trouble: :out_of_place } }
-  Muddle { at: part.at, trouble: @trouble_in_list(@next, @next) else trouble }
+  Muddle { at: part.at, trouble: flaw_alone(part) else trouble }
+}
+
+// What's wrong with a part that has no earlier item of a list to borrow from.
+fn flaw_alone(part: Part) -> Trouble? {
+  if part.sort == :relative { return :out_of_place }
+  if part.is_bare() { :article_missing } else { part.flaw() }
 }

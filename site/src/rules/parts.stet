@@ -1,34 +1,37 @@
 // The first half of the grammar. It boils each sentence down to its nouns, verbs and links, and
 // notes how each is joined to the one before.
-import ./facts { Link, Thing }
-import ./lexicon { Article, Place, Verb }
+import ./facts { Link }
+import ./lexicon { Article, Verb }
 import ./muddles { Trouble }
+import ./nouns { Noun, noun_for }
 import ./words { Word }
 
 // An aside is a flourish between commas. It can do for a comma, but parts nothing that belongs
 // together. "Then" is a joint of its own only where there's no comma beside it.
 pub type Joint = tight | aside | comma | then | conjunction(follows_comma: Bool) | but
 
-// A noun is a name or a pronoun, and holds the place that its form ties it to, if any. But "who"
-// and "which" are relatives, which are never in a list.
-pub type Sort = noun(Place?) | relative | verb(Verb) | link(Link) | broken(Trouble)
+// A noun is a name or a pronoun. But "who" and "which" are relatives, which are never in a list.
+pub type Sort = noun(Noun) | relative | verb(Verb) | link(Link) | broken(Trouble)
 
-// That includes a relative, and a name that's broken by its article.
-pub fn Sort.is_name_or_pronoun(self) -> Bool {
-  self is :noun(_) | :relative | :broken(:article_unwanted | :not_mine | :not_just_any)
+// `at` is the position of the part's main word. `ends_in` is the link that it is, or that a verb
+// such as "ran from" has for its last word.
+pub data Part { at: Int, sort: Sort, joint: Joint, ends_in: Link? }
+
+// What's wrong with the part in itself, supposing that a bare name may borrow its article.
+pub fn Part.flaw(self) -> Trouble? {
+  match @sort {
+    :noun(noun) => noun.misfit
+    :broken(trouble) => trouble
+    else => none
+  }
 }
 
-// A name that needs an article and has none. Only the grammar can tell whether it's in a list, and
-// so whether it can borrow one.
-pub data Bare { thing: Thing, is_new: Bool }
+pub fn Part.is_bare(self) -> Bool { @sort is :noun(noun) and noun.is_bare }
 
-pub fn Bare.trouble_with(self, borrowed: Article?) -> Trouble? {
-  article_trouble(@thing, borrowed, @is_new)
-}
+// It's flawed wherever it stands, whereas a bare name's flaw depends on the list that it's in.
+pub fn Part.is_always_flawed(self) -> Bool { @flaw() is not none and not @is_bare() }
 
-// `at` is the position of the part's main word, and `article` is the one that was typed before it.
-// `ends_in` is the link that it is, or that a verb such as "ran from" has for its last word.
-pub data Part { at: Int, sort: Sort, joint: Joint, article: Article?, bare: Bare?, ends_in: Link? }
+pub fn Part.can_be_listed(self) -> Bool { @sort is :noun(_) and not @is_always_flawed() }
 
 // The other words only join or introduce these, or say nothing.
 pub spec fn has_substance(word: Word) -> Bool {
@@ -87,30 +90,30 @@ fn parts_of(words: [Word], start: Int) -> List<Part> {
     }
   }
 
-  var parts = List<Part>(), gap_start = start, article: Article? = none
+  var parts = List<Part>(), gap_start = start
+  var typed: Article? = none, on_loan: Article? = none
   for at in start..words.size {
     sort: Sort = match words[at].meaning {
       :flourish | :comma | :then | :stop => continue
       :conjunction | :but if leads_on(words[at + 1..]) => continue
       :article(given) if next_meant(words[at + 1..])?.meaning is some(:name(_) | :unknown) => {
-        article = given
+        typed = given
         continue
       }
       :conjunction | :but => :broken(:and_dangling)
       :article(_) => :broken(:article_dangling)
-      :name(thing) => name_sort(words[..at], words[at].place, thing, article)
+      :name(thing) => :noun(noun_for(thing, words[..at + 1], typed, on_loan))
       :pronoun(:who | :which) => :relative
-      :pronoun(_) => :noun(words[at].place)
+      :pronoun(_) => :noun(Noun { place: words[at].place })
       :verb(verb) => :verb(verb)
       :link(link) => :link(link)
       :unknown => :broken(:unknown_word)
     }
 
-    bare = if article is none { as_bare(words, at) } else { none }
-    ends_in = words[at].ends_in
-    parts.push(Part { at, sort, joint: joint_in(words[gap_start..at]), article, bare, ends_in })
+    on_loan = if sort is :noun(noun) { noun.article } else { none }
+    parts.push(Part { at, sort, joint: joint_in(words[gap_start..at]), ends_in: words[at].ends_in })
     gap_start = at + 1
-    article = none
+    typed = none
   }
 
   parts
@@ -144,32 +147,4 @@ fn leads_on(words: [Word]) -> Bool { next_meant(words) is not none }
 
 fn next_meant(words: [Word]) -> Word? {
   words.first_where(word => word.meaning is not :flourish | :comma | :then)
-}
-
-fn as_bare(words: [Word], at: Int) -> Bare? {
-  :name(thing) = words[at].meaning else return none
-  if thing.needs_article() { Bare { thing, is_new: is_unnamed(words[..at], thing) } } else { none }
-}
-
-fn is_unnamed(earlier: [Word], thing: Thing) -> Bool {
-  not earlier.any(word => word.meaning == :name(thing))
-}
-
-fn name_sort(earlier: [Word], place: Place?, thing: Thing, article: Article?) -> Sort {
-  if article is not none
-      and article_trouble(thing, article, is_unnamed(earlier, thing)) is some(trouble) {
-    return :broken(trouble)
-  }
-
-  :noun(place)
-}
-
-fn article_trouble(thing: Thing, article: Article?, is_new: Bool) -> Trouble? {
-  given = article else return if thing.needs_article() { :article_missing } else { none }
-  if not thing.needs_article() { return :article_unwanted }
-  match given {
-    :my if not thing.is_mine => :not_mine
-    :a if not (is_new and thing.can_take_a()) => :not_just_any
-    else => none
-  }
 }

@@ -1,11 +1,15 @@
 // The steps from a predicate's lists to its clauses.
 part of grammar
 
+spec fn is_sound_noun(part: Part) -> Bool {
+  part.sort == :relative or (part.sort is :noun(noun) and noun.misfit is none)
+}
+
 // The parts from `start` to `end` are nouns, and these are the positions of their words.
 spec fn are_nouns(parts: [Part], start: Int, end: Int, positions: [Int]) -> Bool {
   0 <= start < end <= parts.size
     and not positions.is_empty()
-    and (every i in start..end { parts[i].sort is :noun(_) and positions.has(parts[i].at) })
+    and (every i in start..end { is_sound_noun(parts[i]) and positions.has(parts[i].at) })
     and every at in positions { has_noun_at(parts, at) }
 }
 
