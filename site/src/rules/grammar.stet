@@ -5,6 +5,7 @@
 //     predicate = verbs targets [link thirds]  |  verbs thirds targets
 import ./facts { Deed, Link }
 import ./lexicon { Place, Verb }
+import ./lists { Objects, first_thirds_size, objects_in, run_size }
 import ./muddles { Muddle, Trouble }
 import ./nouns { Noun }
 import ./parts { Part }
@@ -71,15 +72,13 @@ pub fn lists_in(sentences: [List<Part>]) -> Map<Int, Int> {
   lists
 }
 
-// `snag` is a muddle that cut the last list short. The jury finishes that clause before it gives
-// up.
+// Goes through a sentence from left to right, and fails with a Muddle where the jury gets lost.
 type Reader {
   parts: [Part],
   too_long: [Int],
   next: Int = 0,
   clauses: List<Clause> = [],
   lists: List<(Int, Int)> = [],
-  snag: Muddle? = none,
 }
 
 fn Reader.read_sentence(edit self) {
@@ -98,7 +97,6 @@ fn Reader.read_sentence(edit self) {
     }
 
     @read_predicate(doers)
-    if @snag is some(snag) { fail snag }
     if @next == @parts.size { return }
     if @parts[@next].sort is :link(link) {
       fail @muddle(if @has_just_used(link) { :link_repeated } else { :link_unwanted })
@@ -122,7 +120,7 @@ fn Reader.has_just_used(self, link: Link) -> Bool {
 
 fn Reader.read_doers(edit self) -> List<Int> {
   if not @is_noun(@next) { fail @muddle(:doer_missing) }
-  doers = @read_nouns(@end_of_run(@next), :subject)
+  doers = @read_nouns(run_size(@rest()), :subject)
   @check_for_verb()
   doers
 }
@@ -162,35 +160,25 @@ fn Reader.read_predicate(edit self, doers: [Int]) {
   link = verbs[verbs.size - 1].link()
   var thirds = List<Int>()
 
-  if link == some(:to) and @end_of_first_thirds() is some(end) {
-    thirds = @read_nouns(end, :object)
+  if link == some(:to) and @is_at_objects() and first_thirds_size(@rest()) is some(size) {
+    thirds = @read_nouns(size, :object)
   }
 
-  targets = @read_objects()
-  if thirds.is_empty() and link is some(needed) { thirds = @read_thirds(needed) }
+  var last_list = @find_objects()
+  targets = @read_nouns(last_list.size, :object)
+  if thirds.is_empty() and link is some(needed) {
+    check_uncut(last_list)
+    @read_link(needed)
+    last_list = @find_objects()
+    thirds = @read_nouns(last_list.size, :object)
+  }
+
   found = combinations(doers, verbs, targets, thirds)
   proof nothing_is_left_out(@parts, doers, verbs, targets, thirds, found)
   @clauses.extend(found)
-}
 
-// In "sold Doris and me the goat", the third parties come first and need no "to". They end where a
-// noun follows them with nothing between, or with only an aside. But an aside can instead be a
-// comma in a list that "to" follows, if two more nouns come before that.
-fn Reader.end_of_first_thirds(self) -> Int? {
-  claim if result is some(end) {
-    @next < end and every i in @next..end { @is_noun(i) }
-  }
-
-  if not @is_noun(@next) or @follows_and() { return none }
-  end = @end_of_run(@next)
-  if @is_noun(end) and @parts[end].joint == :tight and @is_whole(@next, end) { return end }
-  is_before_to = @parts.get(end)?.sort == some(:link(:to))
-  for at in @next + 1..end {
-    if @parts[at].joint != :aside or not @is_whole(@next, at) { continue }
-    return if is_before_to and end - at >= 2 { none } else { at }
-  }
-
-  none
+  // A clause is complete even if its last list was cut short, so the jury keeps it.
+  check_uncut(last_list)
 }
 
 // Each doer does each deed to each target, and with each third party if the deed has one.
@@ -273,118 +261,43 @@ fn Reader.read_verbs(edit self) -> List<Verb> {
   verbs
 }
 
-// The targets, or the third parties after a link, run as far as the last "and". But if a verb comes
-// right after the nouns, some of them are its doers. A comma can say which, and otherwise the list
-// only stops short of the last noun, so in "Kleon hit me and Doris saw him", Doris isn't hit.
-fn Reader.read_objects(edit self) -> List<Int> {
-  claim @parts == old @parts and @clauses == old @clauses
-  claim if succeeds { are_nouns(@parts, old @next, @next, result) }
-
-  if not @is_noun(@next) or @follows_and() { fail @muddle(:target_missing) }
-  var end = @end_of_run(@next)
-  if end > @next + 1 and @ends_in_doer(@next, end) {
-    end = @clause_at_comma(@next, end) else (end - 1)
-  }
-
-  if @first_snag(@next, end) is some((at, snag)) {
-    @snag = snag
-    end = at
-  }
-
-  @read_nouns(@end_of_whole(@next, end), :object)
-}
-
-// A verb follows these nouns, and isn't parted from them. "Then" parts it, unless a ", and" or a
-// form such as "he" shows that there's a new doer.
-fn Reader.ends_in_doer(self, start: Int, end: Int) -> Bool {
-  @is_verb(end) and match @parts[end].joint {
-    :tight | :aside => true
-    :then => @clause_at_comma(start, end) is not none
-      or (@parts[end - 1].sort is :noun(noun) and noun.place == some(:subject))
-    else => false
-  }
-}
-
-// The first item that can't borrow an article ends the list, as it would if that had been typed. A
-// broken part can also end it before its "and", and then the bare items that are left over aren't
-// to blame.
-fn Reader.first_snag(self, start: Int, end: Int) -> (Int, Muddle)? {
-  proved require start < end
-  claim if result is some((at, _)) { start < at <= end }
-
-  whole = @end_of_whole(start, end)
-  is_cut_short = @is_broken_item(end) and @parts[whole..end].any(part => part.is_bare())
-  for at in start + 1..if is_cut_short { end + 1 } else { whole } {
-    if @parts[at].flaw() is some(trouble) { return (at, Muddle { at: @parts[at].at, trouble }) }
-  }
-
-  none
-}
-
-fn Reader.is_broken_item(self, at: Int) -> Bool {
-  part = @parts.get(at) else return false
-  part.is_always_flawed() and (part.sort == :broken(:and_dangling) or @is_joined_on(at))
-}
-
-// The noun after the last ", and" that leaves each side whole.
-fn Reader.clause_at_comma(self, start: Int, end: Int) -> Int? {
-  for at in reverse start + 1..end {
-    if @parts[at].joint != :conjunction(follows_comma: true) { continue }
-    if @is_whole(start, at) and @is_whole(at, end) { return at }
-  }
-
-  none
-}
-
-// There's just one noun, or a list that has "and" before its last.
-fn Reader.is_whole(self, start: Int, end: Int) -> Bool {
-  end == start + 1 or @parts[end - 1].joint is :conjunction(_)
-}
-
-fn Reader.end_of_whole(self, start: Int, limit: Int) -> Int {
-  proved require start < limit
-  claim start < result <= limit
-
-  var end = limit
-  while not @is_whole(start, end) { end -= 1 }
-  end
-}
-
-fn Reader.read_thirds(edit self, link: Link) -> List<Int> {
-  claim @parts == old @parts and @clauses == old @clauses
-  claim if succeeds {
-    are_nouns(@parts, old @next + 1, @next, result)
-      and 0 <= old @next
-      and @parts[old @next].sort is :link(_)
-  }
-
+fn Reader.read_link(edit self, link: Link) {
   if @parts.get(@next)?.sort != some(:link(link)) or @follows_and() {
     fail @muddle(:link_missing(link))
   }
 
   @next += 1
-  @read_objects()
 }
 
-fn Reader.read_nouns(edit self, end: Int, place: Place) -> List<Int> {
-  proved require @next < end and every i in @next..end { @is_noun(i) }
+fn Reader.find_objects(self) -> Objects {
+  if not @is_at_objects() { fail @muddle(:target_missing) }
+  objects_in(@rest())
+}
+
+fn check_uncut(objects: Objects) {
+  if objects.cut_by is some(part) and part.flaw() is some(trouble) {
+    fail Muddle { at: part.at, trouble }
+  }
+}
+
+fn Reader.read_nouns(edit self, size: Int, place: Place) -> List<Int> {
+  proved require size >= 1 and every i in @next..@next + size { @is_noun(i) }
   claim @parts == old @parts and @clauses == old @clauses
   claim if succeeds { are_nouns(@parts, old @next, @next, result) }
 
-  nouns = @parts[@next..end]
+  nouns = @parts[@next..@next + size]
   for index, noun in nouns {
     flaw = if index == 0 { flaw_alone(noun) } else { noun.flaw() }
     if flaw is some(trouble) { fail Muddle { at: noun.at, trouble } }
-
     if noun.sort is :noun(Noun { place: some(form), .. }) and form != place {
       fail Muddle { at: noun.at, trouble: :wrong_form }
     }
   }
 
-  @check_list(@next, end)
+  @check_list(@next, @next + size)
   positions = nouns.map(noun => noun.at)
-  if positions.size > 1 { @lists.push((positions[0], positions[positions.size - 1])) }
-  @next = end
+  if size > 1 { @lists.push((positions[0], positions[size - 1])) }
+  @next += size
   positions
 }
 
@@ -399,25 +312,16 @@ fn Reader.check_list(self, start: Int, end: Int) {
   }
 }
 
-// Where the nouns that are joined on to the one at `start` come to an end.
-fn Reader.end_of_run(self, start: Int) -> Int {
-  claim result > start and every i in start + 1..result { @is_noun(i) }
-
-  var end = start + 1
-  while @is_noun(end) and @is_joined_on(end) { end += 1 }
-  end
-}
-
+fn Reader.rest(self) -> [Part] { @parts[@next..] }
+fn Reader.is_at_objects(self) -> Bool { @is_noun(@next) and not @follows_and() }
 fn Reader.is_noun(self, at: Int) -> Bool { @parts.get(at) is some(part) and part.can_be_listed() }
 fn Reader.is_relative(self, at: Int) -> Bool { @parts.get(at)?.sort is some(:relative) }
 fn Reader.is_verb(self, at: Int) -> Bool { @parts.get(at)?.sort is some(:verb(_)) }
-fn Reader.is_joined_on(self, at: Int) -> Bool { @parts[at].joint is not :tight | :but }
 fn Reader.follows_and(self) -> Bool { @parts.get(@next)?.joint is some(:conjunction(_) | :but) }
 
 // Blames the next part, or the last if the sentence has run out. A part that's broken in itself
 // gives the better explanation, and so does a relative, or a bare name that no list has taken in.
 fn Reader.muddle(self, trouble: Trouble) -> Muddle {
-  if @snag is some(snag) { return snag }
   part = @parts.get(@next) else return Muddle { at: @parts[@parts.size - 1].at, trouble }
   Muddle { at: part.at, trouble: flaw_alone(part) else trouble }
 }
