@@ -1,19 +1,17 @@
 // The second half of the grammar, which finds the clauses in a sentence. It deals only in the
-// positions of words, so it has no say in what a pronoun means.
+// positions of words, so it has no say in what a pronoun means. It asks `lists` where a list ends,
+// and `blame` what's wrong where it can't go on.
 //
 //     sentence  = doers predicate (joint [doers] predicate  |  [joint] relative predicate)*
 //     predicate = verbs targets [link thirds]  |  verbs thirds targets
+import ./blame { blame, check_list, check_nouns, check_relative, check_uncut }
 import ./facts { Deed, Link }
 import ./lexicon { Place, Verb }
 import ./lists { Objects, first_thirds_size, objects_in, run_size }
 import ./muddles { Muddle, Trouble }
-import ./nouns { Noun }
 import ./parts { Part }
 
 part proofs/grammar
-
-// Lists multiply one another, so this also keeps a short speech from making millions of clauses.
-pub const longest_list = 5
 
 // The doer, the target and the third party are positions of words.
 pub data Clause { doer: Int, deed: Deed, target: Int, third: Int? }
@@ -99,45 +97,37 @@ fn Reader.read_sentence(edit self) {
     @read_predicate(doers)
     if @next == @parts.size { return }
     if @parts[@next].sort is :link(link) {
-      fail @muddle(if @has_just_used(link) { :link_repeated } else { :link_unwanted })
+      trouble: Trouble = if @has_just_used(link) { :link_repeated } else { :link_unwanted }
+      fail Muddle { at: @parts[@next].at, trouble }
     }
 
     // Where no new doer is named, the last one carries on.
     if @is_relative(@next) {
       doers = [@read_relative()]
     } else if @parts[@next].joint == :tight {
-      fail @muddle(:join_missing)
+      fail @blame_next(otherwise: :join_missing)
     } else if not @is_verb(@next) {
       doers = @read_doers()
     }
   }
 }
 
-// The clause that has just been read said this word with its last verb.
-fn Reader.has_just_used(self, link: Link) -> Bool {
-  @parts[..@next].last_where(part => part.sort is :verb(_) | :link(_))?.ends_in == some(link)
-}
-
 fn Reader.read_doers(edit self) -> List<Int> {
-  if not @is_noun(@next) { fail @muddle(:doer_missing) }
+  if not @is_noun(@next) { fail @blame_next(otherwise: :doer_missing) }
   doers = @read_nouns(run_size(@rest()), :subject)
   @check_for_verb()
   doers
 }
 
-// "Who" or "which" has to be the only doer.
 fn Reader.read_relative(edit self) -> Int {
-  if @parts.get(@next + 1) is some(following) and following.sort is :noun(_) | :relative {
-    fail Muddle { at: @parts[@next].at, trouble: :not_only_doer }
-  }
-
+  check_relative(@parts[@next], @parts.get(@next + 1))
   @next += 1
   @check_for_verb()
   @parts[@next - 1].at
 }
 
 fn Reader.check_for_verb(self) {
-  if not @is_verb(@next) or @follows_and() { fail @muddle(:verb_missing) }
+  if not @is_verb(@next) or @follows_and() { fail @blame_next(otherwise: :verb_missing) }
 }
 
 fn Reader.read_predicate(edit self, doers: [Int]) {
@@ -180,6 +170,73 @@ fn Reader.read_predicate(edit self, doers: [Int]) {
   // A clause is complete even if its last list was cut short, so the jury keeps it.
   check_uncut(last_list)
 }
+
+// Verbs can share their targets, as in "stole and sold it". One that needs a link has to be last.
+fn Reader.read_verbs(edit self) -> List<Verb> {
+  claim @parts == old @parts and @clauses == old @clauses
+  claim if succeeds { @next == old @next + result.size }
+  claim if succeeds and not result.is_empty() {
+    0 <= old @next
+      and @next <= @parts.size
+      and every i in old @next..@next { @parts[i].sort == :verb(result[i - old @next]) }
+  }
+
+  // Only the last can need a link.
+  claim if succeeds {
+    every i in 0..result.size - 1 { result[i].deed.link is none }
+  }
+
+  var verbs = List<Verb>()
+  start = @next
+  while @parts.get(@next)?.sort is some(:verb(verb)) {
+    verbs.push(verb)
+    @next += 1
+    if verb.link() is not none { break }
+  }
+
+  check_list(@parts[start..@next], @too_long)
+  verbs
+}
+
+fn Reader.read_link(edit self, link: Link) {
+  if @parts.get(@next)?.sort != some(:link(link)) or @follows_and() {
+    fail @blame_next(otherwise: :link_missing(link))
+  }
+
+  @next += 1
+}
+
+fn Reader.find_objects(self) -> Objects {
+  if not @is_at_objects() { fail @blame_next(otherwise: :target_missing) }
+  objects_in(@rest())
+}
+
+fn Reader.read_nouns(edit self, size: Int, place: Place) -> List<Int> {
+  proved require size >= 1 and every i in @next..@next + size { @is_noun(i) }
+  claim @parts == old @parts and @clauses == old @clauses
+  claim if succeeds { are_nouns(@parts, old @next, @next, result) }
+
+  nouns = @parts[@next..@next + size]
+  check_nouns(nouns, place)
+  check_list(nouns, @too_long)
+  positions = nouns.map(noun => noun.at)
+  if size > 1 { @lists.push((positions[0], positions[size - 1])) }
+  @next += size
+  positions
+}
+
+// The clause that has just been read said this word with its last verb.
+fn Reader.has_just_used(self, link: Link) -> Bool {
+  @parts[..@next].last_where(part => part.sort is :verb(_) | :link(_))?.ends_in == some(link)
+}
+
+fn Reader.rest(self) -> [Part] { @parts[@next..] }
+fn Reader.is_at_objects(self) -> Bool { @is_noun(@next) and not @follows_and() }
+fn Reader.is_noun(self, at: Int) -> Bool { @parts.get(at) is some(part) and part.can_be_listed() }
+fn Reader.is_relative(self, at: Int) -> Bool { @parts.get(at)?.sort is some(:relative) }
+fn Reader.is_verb(self, at: Int) -> Bool { @parts.get(at)?.sort is some(:verb(_)) }
+fn Reader.follows_and(self) -> Bool { @parts.get(@next)?.joint is some(:conjunction(_) | :but) }
+fn Reader.blame_next(self, otherwise: Trouble) -> Muddle { blame(@parts, @next, otherwise) }
 
 // Each doer does each deed to each target, and with each third party if the deed has one.
 fn combinations(doers: [Int], verbs: [Verb], targets: [Int], thirds: [Int]) -> List<Clause> {
@@ -232,102 +289,4 @@ fn clause(subject: Int, verb: Verb, object: Int, third: Int?) -> Clause {
     some(source) => Clause { doer: source, deed, target: object, third: subject }
     none => Clause { doer: object, deed, target: subject, third: none }
   }
-}
-
-// Verbs can share their targets, as in "stole and sold it". One that needs a link has to be last.
-fn Reader.read_verbs(edit self) -> List<Verb> {
-  claim @parts == old @parts and @clauses == old @clauses
-  claim if succeeds { @next == old @next + result.size }
-  claim if succeeds and not result.is_empty() {
-    0 <= old @next
-      and @next <= @parts.size
-      and every i in old @next..@next { @parts[i].sort == :verb(result[i - old @next]) }
-  }
-
-  // Only the last can need a link.
-  claim if succeeds {
-    every i in 0..result.size - 1 { result[i].deed.link is none }
-  }
-
-  var verbs = List<Verb>()
-  start = @next
-  while @parts.get(@next)?.sort is some(:verb(verb)) {
-    verbs.push(verb)
-    @next += 1
-    if verb.link() is not none { break }
-  }
-
-  @check_list(start, @next)
-  verbs
-}
-
-fn Reader.read_link(edit self, link: Link) {
-  if @parts.get(@next)?.sort != some(:link(link)) or @follows_and() {
-    fail @muddle(:link_missing(link))
-  }
-
-  @next += 1
-}
-
-fn Reader.find_objects(self) -> Objects {
-  if not @is_at_objects() { fail @muddle(:target_missing) }
-  objects_in(@rest())
-}
-
-fn check_uncut(objects: Objects) {
-  if objects.cut_by is some(part) and part.flaw() is some(trouble) {
-    fail Muddle { at: part.at, trouble }
-  }
-}
-
-fn Reader.read_nouns(edit self, size: Int, place: Place) -> List<Int> {
-  proved require size >= 1 and every i in @next..@next + size { @is_noun(i) }
-  claim @parts == old @parts and @clauses == old @clauses
-  claim if succeeds { are_nouns(@parts, old @next, @next, result) }
-
-  nouns = @parts[@next..@next + size]
-  for index, noun in nouns {
-    flaw = if index == 0 { flaw_alone(noun) } else { noun.flaw() }
-    if flaw is some(trouble) { fail Muddle { at: noun.at, trouble } }
-    if noun.sort is :noun(Noun { place: some(form), .. }) and form != place {
-      fail Muddle { at: noun.at, trouble: :wrong_form }
-    }
-  }
-
-  @check_list(@next, @next + size)
-  positions = nouns.map(noun => noun.at)
-  if size > 1 { @lists.push((positions[0], positions[size - 1])) }
-  @next += size
-  positions
-}
-
-fn Reader.check_list(self, start: Int, end: Int) {
-  last = @parts[end - 1]
-  if end - start > longest_list or @too_long.has(last.at) {
-    fail Muddle { at: last.at, trouble: :list_too_long }
-  }
-
-  if end - start > 1 and last.joint is not :conjunction(_) | :but {
-    fail Muddle { at: last.at, trouble: :and_missing }
-  }
-}
-
-fn Reader.rest(self) -> [Part] { @parts[@next..] }
-fn Reader.is_at_objects(self) -> Bool { @is_noun(@next) and not @follows_and() }
-fn Reader.is_noun(self, at: Int) -> Bool { @parts.get(at) is some(part) and part.can_be_listed() }
-fn Reader.is_relative(self, at: Int) -> Bool { @parts.get(at)?.sort is some(:relative) }
-fn Reader.is_verb(self, at: Int) -> Bool { @parts.get(at)?.sort is some(:verb(_)) }
-fn Reader.follows_and(self) -> Bool { @parts.get(@next)?.joint is some(:conjunction(_) | :but) }
-
-// Blames the next part, or the last if the sentence has run out. A part that's broken in itself
-// gives the better explanation, and so does a relative, or a bare name that no list has taken in.
-fn Reader.muddle(self, trouble: Trouble) -> Muddle {
-  part = @parts.get(@next) else return Muddle { at: @parts[@parts.size - 1].at, trouble }
-  Muddle { at: part.at, trouble: flaw_alone(part) else trouble }
-}
-
-// What's wrong with a part that has no earlier item of a list to borrow from.
-fn flaw_alone(part: Part) -> Trouble? {
-  if part.sort == :relative { return :out_of_place }
-  if part.is_bare() { :article_missing } else { part.flaw() }
 }

@@ -2,6 +2,9 @@
 // from the list's first noun, and a size is how many of those parts the list has.
 import ./parts { Part }
 
+// Lists multiply one another, so this also keeps a short speech from making millions of clauses.
+pub const longest_list = 5
+
 // A run is all the nouns that are joined on to one another, which may be more than one list.
 pub fn run_size(rest: [Part]) -> Int {
   claim result >= 1 and every i in 1..result { i < rest.size and rest[i].can_be_listed() }

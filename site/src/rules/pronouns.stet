@@ -1,7 +1,7 @@
 // How jurors decide who or what a word stands for.
 import ./facts { Thing }
-import ./grammar { longest_list }
 import ./lexicon { Pronoun }
+import ./lists { longest_list }
 import ./words { Word }
 
 part proofs/pronouns
