@@ -17,7 +17,7 @@ pub fn blame(sentence: [Part], at: Int, otherwise: Trouble) -> Muddle {
 // "Who" or "which" has to be the only doer.
 pub fn check_relative(relative: Part, next: Part?) {
   if next?.sort is some(:noun(_) | :relative) {
-    fail Muddle { at: relative.at, trouble: :not_only_doer }
+    fail Muddle { at: relative.at, trouble: :relative_misused(:not_only_doer) }
   }
 }
 
@@ -56,6 +56,6 @@ pub fn check_uncut(objects: Objects) {
 
 // What's wrong with a part that follows no other item of a list, and begins no relative clause.
 fn flaw_alone(part: Part) -> Trouble? {
-  if part.sort == :relative { return :out_of_place }
+  if part.sort == :relative { return :relative_misused(:out_of_place) }
   if part.is_bare() { :article_missing } else { part.flaw() }
 }

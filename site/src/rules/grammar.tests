@@ -254,7 +254,7 @@ test "what comes first has to be a noun, with no “and” before it" {
   expect trouble("I sold to it") == some(("to", :target_missing))
   expect trouble("I sold and him it") == some(("him", :target_missing))
   expect trouble("I sold zonk it") == some(("zonk", :unknown_word))
-  expect trouble("I sold who it") == some(("who", :out_of_place))
+  expect trouble("I sold who it") == some(("who", :relative_misused(:out_of_place)))
 }
 
 test "an aside can be a comma in the list that comes first, or in the one before “to”" {

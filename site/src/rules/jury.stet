@@ -94,9 +94,9 @@ pub type Hearing {
   // A pronoun that stands for nothing always muddles the jury.
   claim every at in 0..@words.size {
     if is_stray(@words, @listed, at) {
-      @muddles.has(Muddle { at, trouble: :nobody_fits })
-        or @muddles.has(Muddle { at, trouble: :out_of_place })
-        or @muddles.has(Muddle { at, trouble: :not_only_doer })
+      any muddle in @muddles {
+        muddle.at == at and muddle.trouble is :nobody_fits | :relative_misused(_)
+      }
     }
   }
   // Whatever the grammar, nothing slips past a jury that isn't muddled.
@@ -151,9 +151,8 @@ pub fn hear(speech: Str) -> Hearing {
   words = split_words(speech)
   all_sentences = split_sentences(words)
   listed = list_things(words, lists_in(all_sentences))
-  var muddles = stray_pronouns(words, listed)
-  clauses = follow(all_sentences, too_long(listed), edit muddles)
-  muddles.sort_by(muddle => muddle.at)
+  (clauses, lost) = follow(all_sentences, too_long(listed))
+  muddles = one_for_each_word(stray_pronouns(words, listed), lost)
   thoughts = picture_all(clauses, words, listed)
   proof if muddles.is_empty() {
     nothing_slips_past(words, listed, all_sentences, clauses, thoughts)
@@ -162,48 +161,58 @@ pub fn hear(speech: Str) -> Hearing {
   Hearing { speech, words, listed, thoughts, muddles }
 }
 
-// Returns the sentences' clauses, and adds a muddle at each word where the jury gets lost, unless
-// there's one there already. But for a "who" that's misused, it's no matter that nothing fits.
-fn follow(sentences: [List<Part>], overlong: [Int], edit muddles: List<Muddle>) -> List<Clause> {
+// Returns the sentences' clauses, and a muddle for each sentence in which the jury gets lost.
+fn follow(sentences: [List<Part>], overlong: [Int]) -> (List<Clause>, List<Muddle>) {
   claim every sentence in sentences {
-    every clause in parse(sentence, overlong).0 { result.has(clause) }
+    every clause in parse(sentence, overlong).0 { result.0.has(clause) }
   }
 
-  claim every clause in result {
+  claim every clause in result.0 {
     any sentence in sentences { parse(sentence, overlong).0.has(clause) }
   }
 
   claim every sentence in sentences {
-    if parse(sentence, overlong).1 is some(lost) {
-      any muddle in muddles { muddle.at == lost.at }
-    }
+    if parse(sentence, overlong).1 is some(lost) { result.1.has(lost) }
   }
 
-  claim every muddle in old muddles {
-    muddles.has(muddle)
-      or muddles.has(Muddle { ..muddle, trouble: :out_of_place })
-      or muddles.has(Muddle { ..muddle, trouble: :not_only_doer })
+  claim every muddle in result.1 {
+    any sentence in sentences { parse(sentence, overlong).1 == muddle }
   }
 
-  claim every muddle in muddles {
-    (old muddles).has(muddle) or any sentence in sentences { parse(sentence, overlong).1 == muddle }
-  }
+  claim if result.1.is_empty() { use_every_part(result.0, sentences) }
 
-  claim if muddles.is_empty() { use_every_part(result, sentences) }
-
-  var clauses = List<Clause>()
+  var clauses = List<Clause>(), muddles = List<Muddle>()
   for sentence in sentences {
     (found, muddle) = parse(sentence, overlong)
     clauses.extend(found)
-    lost = muddle else continue
-    if lost.trouble is :out_of_place | :not_only_doer {
-      muddles.retain(other => other.at != lost.at)
-    }
-
-    if not muddles.any(other => other.at == lost.at) { muddles.push(lost) }
+    if muddle is some(lost) { muddles.push(lost) }
   }
 
-  clauses
+  (clauses, muddles)
+}
+
+// Puts the muddles in the order of the speech. Where the jury gets lost at a stray pronoun, the
+// advice is that nothing fits it, unless it's a misused relative, which no fit would mend.
+fn one_for_each_word(strays: [Muddle], lost: [Muddle]) -> List<Muddle> {
+  claim every stray in strays {
+    any muddle in result {
+      muddle == stray or (muddle.at == stray.at and muddle.trouble is :relative_misused(_))
+    }
+  }
+
+  claim every other in lost {
+    any muddle in result { muddle.at == other.at }
+  }
+
+  claim every muddle in result { strays.has(muddle) or lost.has(muddle) }
+
+  misused = lost.filter(muddle => muddle.trouble is :relative_misused(_))
+  kept = at_other_words(strays, misused)
+  (kept + at_other_words(lost, kept)).sorted_by(muddle => muddle.at)
+}
+
+fn at_other_words(muddles: [Muddle], taken: [Muddle]) -> List<Muddle> {
+  muddles.filter(muddle => not taken.any(other => other.at == muddle.at))
 }
 
 fn stray_pronouns(words: [Word], listed: Listed) -> List<Muddle> {
