@@ -21,12 +21,6 @@ pub fn Thought.fact(self) -> Fact {
   Fact { doer: @doer.thing, deed: @deed, target: @target.thing, third }
 }
 
-pub fn Thought.roles(self) -> List<Role> {
-  var roles: List<Role> = [@doer, @target]
-  if @third is some(third) { roles.push(third) }
-  roles
-}
-
 // The position of the word that completes the thought.
 pub fn Thought.last_word(self) -> Int {
   claim @doer.at <= result and @target.at <= result
@@ -54,12 +48,6 @@ spec fn comes_from(thought: Thought, clause: Clause) -> Bool {
 
 spec fn stands_for_something(words: [Word], listed: Listed, at: Int) -> Bool {
   any thing: Thing { stands_for(words, listed, at, thing) }
-}
-
-spec fn can_be_pictured(clause: Clause, words: [Word], listed: Listed) -> Bool {
-  stands_for_something(words, listed, clause.doer)
-    and stands_for_something(words, listed, clause.target)
-    and if clause.third is some(at) { stands_for_something(words, listed, at) }
 }
 
 // The word is a pronoun, and nothing that fits it has been named.
@@ -110,16 +98,8 @@ pub fn hear(speech: Str) -> Hearing {
   claim result.speech == speech and result.words == split_words(speech)
   claim is_listed_truly(result.words, lists_in(sentences), result.listed, result.words.size)
 
-  // The jury drops no clause that it can picture, true or false, and makes none up.
-  claim every sentence in sentences {
-    every clause in parse(sentence, overlong).0 {
-      if can_be_pictured(clause, result.words, result.listed) {
-        any thought in result.thoughts { comes_from(thought, clause) }
-      }
-    }
-  }
-
-  // What's said of a group, it thinks of each member.
+  // The jury pictures each clause, true or false, in every way that its words allow. So it drops
+  // none that it can picture, and what's said of a group, it thinks of each member.
   claim every sentence in sentences {
     every clause in parse(sentence, overlong).0 {
       every thought: Thought {
@@ -130,6 +110,7 @@ pub fn hear(speech: Str) -> Hearing {
     }
   }
 
+  // It makes none up.
   claim every thought in result.thoughts {
     any sentence in sentences {
       any clause in parse(sentence, overlong).0 { comes_from(thought, clause) }
@@ -243,12 +224,6 @@ fn picture_all(clauses: [Clause], words: [Word], listed: Listed) -> List<Thought
     }
   }
 
-  claim every clause in clauses {
-    if can_be_pictured(clause, words, listed) {
-      any thought in result { comes_from(thought, clause) }
-    }
-  }
-
   var thoughts = List<Thought>()
   for clause in clauses { thoughts.extend(picture(clause, words, listed)) }
   thoughts
@@ -262,10 +237,6 @@ fn picture(clause: Clause, words: [Word], listed: Listed) -> List<Thought> {
 
   claim every thought: Thought {
     if comes_from(thought, clause) and is_faithful(thought, words, listed) { result.has(thought) }
-  }
-
-  claim if can_be_pictured(clause, words, listed) {
-    any thought in result { comes_from(thought, clause) }
   }
 
   doers = roles_at(words, listed, clause.doer)

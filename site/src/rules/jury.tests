@@ -9,6 +9,10 @@ fn advice_for(speech: Str) -> List<Text> {
   hearing.muddles.map(muddle => hearing.advice_on(muddle))
 }
 
+fn roles_in(thought: Thought) -> List<Role> {
+  [some(thought.doer), some(thought.target), thought.third].filter_map(it => it)
+}
+
 fn say_once(link: Str) -> Text {
   "Say “{link}” only once for each verb. One can serve a whole list."
 }
@@ -399,7 +403,7 @@ test "a speech that the jury follows has no noun left out of its thoughts" {
     hearing = hear(babbled(edit rng))
     if not hearing.muddles.is_empty() { continue }
     followed += 1
-    roles = hearing.thoughts.flat_map(thought => thought.roles())
+    roles = hearing.thoughts.flat_map(thought => roles_in(thought))
     for at, word in hearing.words {
       expect word.meaning is not :unknown
       if word.meaning is :name(_) | :pronoun(_) { expect roles.any(role => role.at == at) }
