@@ -2,6 +2,7 @@
 import icons { Icon }
 import ./rules/cases { Case }
 import ./rules/facts { Fact }
+import ./rules/verdict { false_beliefs }
 import ./saved
 import ./wreaths { Wreaths }
 
@@ -9,7 +10,7 @@ const most_mistakes_listed = 8
 
 // The facts that the jury has to end up believing, and any that it mustn't.
 pub view Brief(facts: [Fact], beliefs: Set<Fact>) {
-  live mistaken = beliefs.keys().filter(belief => not facts.has(belief))
+  live mistaken = false_beliefs(beliefs.keys(), facts)
   live listed = min(@mistaken.size, most_mistakes_listed)
 
   <section class="brief">

@@ -2,10 +2,10 @@
 import ./facts { Fact }
 import ./jury { Hearing }
 import ./muddles { Muddle }
-import ./scene { is_heard }
+import ./scene { has_been_said, is_heard }
 import ./sitting { Phase, beliefs_so_far, bytes_heard }
 import ./trial { Trial }
-import ./verdict { Verdict, wins }
+import ./verdict { Verdict, false_beliefs, wins }
 import ./water { drops }
 
 pub type Fault = muddle(Muddle) | mistaken(Fact) | too_long(letters: Int) | untold(Fact)
@@ -43,22 +43,13 @@ pub fn faults(trial: Trial, hearing: Hearing, phase: Phase) -> List<Fault> {
 
   verdict = trial.judge(hearing)
   heard = bytes_heard(trial, hearing, phase)
-  beliefs = beliefs_so_far(trial, hearing, phase)
-  prove every fact: Fact {
-    if beliefs.has(fact) and not trial.facts.has(fact) { verdict.mistaken.has(fact) }
-  }
-
-  prove every fact in verdict.mistaken { not trial.facts.has(fact) }
-
+  mistaken = false_beliefs(beliefs_so_far(trial, hearing, phase).keys(), trial.facts)
   var found = List<Fault>()
-  if hearing.muddles.first_where(it => hearing.words[it.at].to <= heard) is some(muddle) {
+  if hearing.muddles.first_where(it => has_been_said(hearing, it.at, heard)) is some(muddle) {
     found.push(:muddle(muddle))
   }
 
-  if verdict.mistaken.first_where(it => beliefs.has(it)) is some(belief) {
-    found.push(:mistaken(belief))
-  }
-
+  if mistaken.first() is some(belief) { found.push(:mistaken(belief)) }
   if verdict.drops_left < 0 { found.push(:too_long(-verdict.drops_left)) }
   if verdict.untold.first() is some(fact) { found.push(:untold(fact)) }
   found

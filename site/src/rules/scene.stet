@@ -68,6 +68,13 @@ spec fn ideas_since(hearing: Hearing, from: Int, heard: Int) -> Int {
   ) + hearing.muddles.count(muddle => from <= muddle.at and is_heard(hearing, muddle.at, heard))
 }
 
+// Whether the word at this position ends within the bytes that have been heard.
+pub fn has_been_said(hearing: Hearing, at: Int, heard: Int) -> Bool {
+  claim result == is_heard(hearing, at, heard)
+
+  hearing.words[at].to <= heard
+}
+
 // What the jurors have in mind once they've heard this many bytes of the speech. If there are more
 // thoughts than jurors, they keep the latest.
 pub fn bubbles_for(hearing: Hearing, facts: [Fact], heard: Int) -> List<Bubble> {
@@ -112,7 +119,7 @@ fn ideas_heard(hearing: Hearing, facts: [Fact], heard: Int) -> List<(Int, Bubble
   }
 
   for muddle in hearing.muddles { found.push((muddle.at, :puzzle(hearing.typed(muddle.at)))) }
-  found.retain(((at, _)) => hearing.words[at].to <= heard)
+  found.retain(((at, _)) => has_been_said(hearing, at, heard))
   found
 }
 

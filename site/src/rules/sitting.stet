@@ -1,7 +1,7 @@
 // The course of a day in court, from writing the speech to hearing the verdict.
 import ./facts { Fact }
 import ./jury { Hearing }
-import ./scene { Mood, Scene, bubbles_for, is_heard }
+import ./scene { Mood, Scene, bubbles_for, has_been_said, is_heard }
 import ./trial { Trial }
 import ./verdict { wins }
 import ./water { drops, said_with }
@@ -49,7 +49,7 @@ pub fn beliefs_so_far(trial: Trial, hearing: Hearing, phase: Phase) -> Set<Fact>
   }
 
   heard = bytes_heard(trial, hearing, phase)
-  thoughts = hearing.thoughts.filter(thought => hearing.words[thought.last_word()].to <= heard)
+  thoughts = hearing.thoughts.filter(thought => has_been_said(hearing, thought.last_word(), heard))
   Set.of(thoughts.map(thought => thought.fact()))
 }
 

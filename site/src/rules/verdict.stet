@@ -46,6 +46,15 @@ pub fn Verdict.is_won(self) -> Bool {
   @drops_left >= 0 and @untold.is_empty() and @mistaken.is_empty() and not @is_muddled
 }
 
+// Those of the beliefs that aren't required facts, in the same order.
+pub fn false_beliefs(beliefs: [Fact], facts: [Fact]) -> List<Fact> {
+  claim every fact: Fact {
+    result.has(fact) == (beliefs.has(fact) and not facts.has(fact))
+  }
+
+  beliefs.filter(belief => not facts.has(belief))
+}
+
 pub fn judge(hearing: Hearing, facts: [Fact], pot: Size) -> Verdict {
   claim result.is_won() == wins(hearing, facts, pot)
   claim result.drops_left == pot - drops(hearing.speech)
@@ -60,7 +69,7 @@ pub fn judge(hearing: Hearing, facts: [Fact], pot: Size) -> Verdict {
   Verdict {
     drops_left: pot - drops(hearing.speech),
     untold: facts.filter(fact => not beliefs.has(fact)),
-    mistaken: beliefs.filter(belief => not facts.has(belief)),
+    mistaken: false_beliefs(beliefs, facts),
     is_muddled: not hearing.muddles.is_empty(),
   }
 }
