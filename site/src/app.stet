@@ -34,6 +34,15 @@ live open_case = if router.query("pot") == "cracked" {
   @chosen_case
 }
 
+fn Choice.address(self, is_cracked: Bool = false) -> Href {
+  match self {
+    :story(index) if is_cracked => "?case={index + 1}&pot=cracked"
+    :story(index) => "?case={index + 1}"
+    :lot(lot) if is_cracked => "?lot={lot}&pot=cracked"
+    :lot(lot) => "?lot={lot}"
+  }
+}
+
 fn choice_in_address() -> Choice? {
   if Lot.of(number_in_address("lot")) is some(lot) { return :lot(lot) }
   number = number_in_address("case")
@@ -45,25 +54,18 @@ fn number_in_address(name: Str) -> Int { (router.query(name) else "").to_int() e
 
 fn draw_lot() {
   lots = lots_to_draw(if @chosen is :lot(lot) { lot } else { none })
-  router.push("?lot={lots[Random.below(lots.size)]}")
+  router.push(Choice.lot(lots[Random.below(lots.size)]).address())
 }
 
 fn go_on() {
   match @chosen {
-    :story(index) if index + 1 < @cases.size => router.push("?case={index + 2}")
+    :story(index) if index + 1 < @cases.size => router.push(Choice.story(index + 1).address())
     else => draw_lot()
   }
 }
 
 // The address names the case even if it didn't before, or a friend would get his own first unwon.
-fn change_pot(is_cracked: Bool) {
-  router.replace(match @chosen {
-    :story(index) if is_cracked => "?case={index + 1}&pot=cracked"
-    :story(index) => "?case={index + 1}"
-    :lot(lot) if is_cracked => "?lot={lot}&pot=cracked"
-    :lot(lot) => "?lot={lot}"
-  })
-}
+fn change_pot(is_cracked: Bool) { router.replace(@chosen.address(is_cracked: is_cracked)) }
 
 view Page() {
   <div class="page dark">
@@ -94,7 +96,7 @@ view Docket() {
     for index, case in @cases key index {
       won = saved.progress.wreaths(case)
       <a
-        href="?case={index + 1}"
+        href={Choice.story(index).address()}
         title={case.title}
         aria-label="Case {index + 1}: {case.title}, {won} of 3 wreaths"
         aria-current={if @chosen == :story(index) { "page" }}

@@ -4,6 +4,7 @@ import ./rules/cases { Case }
 import ./rules/facts { Fact }
 import ./rules/verdict { false_beliefs }
 import ./saved
+import ./tools { start_from }
 import ./wreaths { Wreaths }
 
 const most_mistakes_listed = 8
@@ -43,11 +44,6 @@ pub view Brief(facts: [Fact], beliefs: Set<Fact>) {
 }
 
 pub view Targets(case: Case, on.crack: Bool) {
-  fn bring_back(speech: Str) {
-    saved.replace_draft(case, speech, "Your best speech is back.")
-    Window.focus("speech")
-  }
-
   <section>
     <h3>"Drops to aim for"</h3>
     <p class="targets">
@@ -59,7 +55,11 @@ pub view Targets(case: Case, on.crack: Bool) {
       <div class="record">
         <p class="best">"Your best is {spent}."</p>
         if saved.progress.kept_speech(case) is some(kept) {
-          <button class="small" disabled={kept == saved.draft(case)} on.click={bring_back(kept)}>
+          <button
+            class="small"
+            disabled={kept == saved.draft(case)}
+            on.click={start_from(case, kept, "Your best speech is back.")}
+          >
             <Icon name={icons.history}/>
             "Bring it back"
           </button>

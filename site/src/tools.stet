@@ -5,13 +5,14 @@ import ./rules/jury { Hearing }
 import ./rules/swaps { swaps_for, with_swap }
 import ./saved
 
+// Puts this speech on the tablet to be worked on, with a notice that offers the old one back.
+pub fn start_from(case: Case, speech: Str, notice: Str) {
+  saved.replace_draft(case, speech, notice)
+  Window.focus("speech")
+}
+
 pub view Tools(case: Case, hearing: Hearing) {
   live offered = swaps_for(hearing)
-
-  fn start_from(speech: Str, notice: Str) {
-    saved.replace_draft(case, speech, notice)
-    Window.focus("speech")
-  }
 
   <section class="tools" tabindex="-1">
     <header>
@@ -19,7 +20,7 @@ pub view Tools(case: Case, hearing: Hearing) {
       <button
         class="ghost small"
         disabled={hearing.speech.is_empty()}
-        on.click={start_from("", "The tablet is wiped.")}
+        on.click={start_from(case, "", "The tablet is wiped.")}
       >
         <Icon name={icons.eraser}/>
         "Wipe"
@@ -27,7 +28,7 @@ pub view Tools(case: Case, hearing: Hearing) {
       <button
         class="ghost small"
         disabled={hearing.speech == case.long_speech}
-        on.click={start_from(case.long_speech, "The long speech is back.")}
+        on.click={start_from(case, case.long_speech, "The long speech is back.")}
       >
         <Icon name={icons.rotate_ccw}/>
         "Start over"
