@@ -6,7 +6,7 @@ import ./rules/case_one { at_33, at_43 }
 
 with test_tabs
 
-test "a win leads on to the next case, which has its own facts, pot and targets" {
+test "a win leads on to the next case, which has its own facts, pot and limits" {
   tab = open_court()
   plead(tab, at_33)
   expect heading(tab) == "The Stolen Goat"

@@ -1,6 +1,7 @@
 // One day in court.
-import ./advice { Advice }
-import ./brief { Brief, Targets }
+import ./brief { Brief }
+import ./goals { Goals }
+import ./hints { Hints }
 import ./lectern { Lectern }
 import ./outcome { Outcome }
 import ./rules/cases { Case }
@@ -92,8 +93,8 @@ pub view Courtroom(case: Case, on.next, on.crack: Bool) {
     </div>
     <aside>
       <Brief facts={case.trial.facts} beliefs={beliefs_so_far(case.trial, @hearing, @phase)}/>
-      <Targets case={case} on.crack={on.crack(value)}/>
-      <Advice trial={case.trial}/>
+      <Goals case={case} on.crack={on.crack(value)}/>
+      <Hints trial={case.trial}/>
     </aside>
   </main>
 }

@@ -5,14 +5,14 @@ import ./rules/trial { Trial }
 import ./rules/water { drops }
 import ./scroll { Scroll }
 
-pub view Advice(trial: Trial) {
+pub view Hints(trial: Trial) {
   var shows_words = false
   var clauses_shown = 0
   live clauses = trial.checked.split_inclusive('.')
     .flat_map(part => part.split_inclusive(','))
     .map(clause => Text(clause))
 
-  <section class="advice">
+  <section class="hints">
     <div class="row">
       <button on.click={@shows_words = true}><Icon name={icons.book_open}/>"Word list"</button>
       <button disabled={@clauses_shown == @clauses.size} on.click={@clauses_shown += 1}>
