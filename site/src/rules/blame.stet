@@ -36,10 +36,10 @@ pub fn check_nouns(nouns: [Part], place: Place) {
   }
 }
 
-// A list of nouns or verbs can't be too long, and needs its "and". `too_long` is as for `parse`.
-pub fn check_list(items: [Part], too_long: [Int]) {
+// A list of nouns or verbs can't be too long, and needs its "and". `overlong` is as for `parse`.
+pub fn check_list(items: [Part], overlong: [Int]) {
   last = items[items.size - 1]
-  if items.size > longest_list or too_long.has(last.at) {
+  if items.size > longest_list or overlong.has(last.at) {
     fail Muddle { at: last.at, trouble: :list_too_long }
   }
 

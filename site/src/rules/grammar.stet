@@ -41,9 +41,9 @@ pub spec fn is_made_of_nouns(clause: Clause, parts: [Part]) -> Bool {
     and if clause.third is some(at) { has_noun_at(parts, at) }
 }
 
-// If the jury gets lost, it keeps the clauses that it had already followed. `too_long` has the
+// If the jury gets lost, it keeps the clauses that it had already followed. `overlong` has the
 // last item of each list that stands for too many things, which the grammar can't tell by itself.
-pub fn parse(sentence: [Part], too_long: [Int]) -> (List<Clause>, Muddle?) {
+pub fn parse(sentence: [Part], overlong: [Int]) -> (List<Clause>, Muddle?) {
   require not sentence.is_empty()
 
   // A sentence that the jury follows to its end has nothing left out of its clauses.
@@ -52,7 +52,7 @@ pub fn parse(sentence: [Part], too_long: [Int]) -> (List<Clause>, Muddle?) {
       and every clause in result.0 { is_made_of_nouns(clause, sentence) }
   }
 
-  var reader = Reader { parts: sentence, too_long }
+  var reader = Reader { parts: sentence, overlong }
   reader.read_sentence() catch muddle { return (reader.clauses, muddle) }
   (reader.clauses, none)
 }
@@ -62,7 +62,7 @@ pub fn parse(sentence: [Part], too_long: [Int]) -> (List<Clause>, Muddle?) {
 pub fn lists_in(sentences: [List<Part>]) -> Map<Int, Int> {
   var lists = Map<Int, Int>()
   for sentence in sentences {
-    var reader = Reader { parts: sentence, too_long: [] }
+    var reader = Reader { parts: sentence, overlong: [] }
     reader.read_sentence() catch _ {}  // `parse` reports the muddle.
     for (first, last) in reader.lists { lists[last] = first }
   }
@@ -73,7 +73,7 @@ pub fn lists_in(sentences: [List<Part>]) -> Map<Int, Int> {
 // Goes through a sentence from left to right, and fails with a Muddle where the jury gets lost.
 type Reader {
   parts: [Part],
-  too_long: [Int],
+  overlong: [Int],
   next: Int = 0,
   clauses: List<Clause> = [],
   lists: List<(Int, Int)> = [],
@@ -194,7 +194,7 @@ fn Reader.read_verbs(edit self) -> List<Verb> {
     if verb.link() is not none { break }
   }
 
-  check_list(@parts[start..@next], @too_long)
+  check_list(@parts[start..@next], @overlong)
   verbs
 }
 
@@ -218,7 +218,7 @@ fn Reader.read_nouns(edit self, size: Int, place: Place) -> List<Int> {
 
   nouns = @parts[@next..@next + size]
   check_nouns(nouns, place)
-  check_list(nouns, @too_long)
+  check_list(nouns, @overlong)
   positions = nouns.map(noun => noun.at)
   if size > 1 { @lists.push((positions[0], positions[size - 1])) }
   @next += size

@@ -3,7 +3,7 @@ import ./facts { Deed, Fact, Thing }
 import ./grammar { Clause, is_made_of_nouns, is_used, lists_in, parse }
 import ./muddles { Muddle, advice }
 import ./parts { Part, has_substance, matches_its_word, split_sentences }
-import ./pronouns { Listed, is_listed_truly, list_things, referents, stands_for, too_long }
+import ./pronouns { Listed, is_listed_truly, list_things, overlong_lists, referents, stands_for }
 import ./words { Word, lie_in_order, split_words }
 
 part proofs/jury
@@ -94,7 +94,7 @@ pub type Hearing {
 
 pub fn hear(speech: Str) -> Hearing {
   spec sentences = split_sentences(result.words)
-  spec overlong = too_long(result.listed)
+  spec overlong = overlong_lists(result.listed)
   claim result.speech == speech and result.words == split_words(speech)
   claim is_listed_truly(result.words, lists_in(sentences), result.listed, result.words.size)
 
@@ -132,7 +132,7 @@ pub fn hear(speech: Str) -> Hearing {
   words = split_words(speech)
   all_sentences = split_sentences(words)
   listed = list_things(words, lists_in(all_sentences))
-  (clauses, lost) = follow(all_sentences, too_long(listed))
+  (clauses, lost) = follow(all_sentences, overlong_lists(listed))
   muddles = one_for_each_word(stray_pronouns(words, listed), lost)
   thoughts = picture_all(clauses, words, listed)
   proof if muddles.is_empty() {

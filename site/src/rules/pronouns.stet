@@ -196,7 +196,7 @@ fn things_in(words: [Word], listed: Listed, first: Int, last: Int) -> Set<Thing>
 }
 
 // The last item of each list that stands for too many things.
-pub fn too_long(listed: Listed) -> List<Int> {
+pub fn overlong_lists(listed: Listed) -> List<Int> {
   claim every at: Int {
     result.has(at) == (listed.get(at) is some(things) and things.size > 5)
   }

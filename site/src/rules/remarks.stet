@@ -8,7 +8,7 @@ import ./trial { Trial }
 import ./verdict { Verdict, false_beliefs, wins }
 import ./water { drops }
 
-pub type Fault = muddle(Muddle) | mistaken(Fact) | too_long(letters: Int) | untold(Fact)
+pub type Fault = muddle(Muddle) | mistaken(Fact) | speech_too_long(letters: Int) | untold(Fact)
 
 // There's at most one fault of each kind, and the most pressing comes first.
 pub fn faults(trial: Trial, hearing: Hearing, phase: Phase) -> List<Fault> {
@@ -23,7 +23,7 @@ pub fn faults(trial: Trial, hearing: Hearing, phase: Phase) -> List<Fault> {
       :muddle(muddle) => hearing.muddles.has(muddle)
       :mistaken(fact) =>
         beliefs_so_far(trial, hearing, phase).has(fact) and not trial.facts.has(fact)
-      :too_long(letters) => 0 < letters == drops(hearing.speech) - trial.pot
+      :speech_too_long(letters) => 0 < letters == drops(hearing.speech) - trial.pot
       :untold(fact) => trial.facts.has(fact) and not beliefs_so_far(trial, hearing, phase).has(fact)
     }
   }
@@ -50,7 +50,7 @@ pub fn faults(trial: Trial, hearing: Hearing, phase: Phase) -> List<Fault> {
   }
 
   if mistaken.first() is some(belief) { found.push(:mistaken(belief)) }
-  if verdict.drops_left < 0 { found.push(:too_long(-verdict.drops_left)) }
+  if verdict.drops_left < 0 { found.push(:speech_too_long(-verdict.drops_left)) }
   if verdict.untold.first() is some(fact) { found.push(:untold(fact)) }
   found
 }
@@ -59,7 +59,7 @@ pub fn Fault.remark(self, hearing: Hearing) -> Text {
   match self {
     :muddle(muddle) => hearing.advice_on(muddle)
     :mistaken(belief) => "The jury has it wrong. It thinks: “{belief.sentence()}”"
-    :too_long(letters) => "The speech is {letters.with_noun("letter", "letters")} too long."
+    :speech_too_long(letters) => "The speech is {letters.with_noun("letter", "letters")} too long."
     :untold(fact) => "The jury hasn't heard: “{fact.sentence()}”"
   }
 }
