@@ -94,10 +94,7 @@ pub fn referents(words: [Word], listed: Listed, at: Int) -> List<Thing> {
           return members.keys()
         }
 
-        if words[earlier].meaning is :name(thing) and fits(pronoun, thing) {
-          prove names_a_fit(words[earlier], pronoun) and not ends_a_fit(listed, earlier, pronoun)
-          return [thing]
-        }
+        if words[earlier].meaning is :name(thing) and fits(pronoun, thing) { return [thing] }
       }
 
       []

@@ -46,12 +46,17 @@ proof fn nothing_is_left_out(
     any clause in found { clause.mentions(at) }
   }
 
-  // For each item, this is the clause that has it.
   spec last = verbs[verbs.size - 1]
   spec third = thirds.first()
+
+  // This is the clause that has each doer.
   prove every at in doers { found.has(clause(at, last, targets[0], third)) }
+
+  // This one has each target, and the next each third party.
   prove every at in targets { found.has(clause(doers[0], last, at, third)) }
   prove every at in thirds { found.has(clause(doers[0], last, targets[0], at)) }
+
+  // This one has each verb's deed.
   prove every verb in verbs {
     found.has(clause(doers[0], verb, targets[0], if verb.deed.link is none { none } else { third }))
   }
