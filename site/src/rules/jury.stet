@@ -193,7 +193,8 @@ fn one_for_each_word(strays: [Muddle], lost: [Muddle]) -> List<Muddle> {
 }
 
 fn at_other_words(muddles: [Muddle], taken: [Muddle]) -> List<Muddle> {
-  muddles.filter(muddle => not taken.any(other => other.at == muddle.at))
+  words = Set.of(taken.map(muddle => muddle.at))
+  muddles.filter(muddle => not words.has(muddle.at))
 }
 
 fn stray_pronouns(words: [Word], listed: Listed) -> List<Muddle> {
