@@ -73,7 +73,7 @@ A cracked pot is the same case with a tenth less water. The loss is rounded down
 
 ### What the page shows
 
-- The jury shows nothing past the water's cut, and doesn't picture a clause that it can't follow. If there are more thoughts and muddles than jurors, the bubbles show the last eight. No sleeping figure covers its caption.
+- In a delivery, the jury shows nothing past the water's cut. It never pictures a clause that it can't follow. If there are more thoughts and muddles than jurors, the bubbles show the last eight. No sleeping figure covers its caption.
 - "But it wrongly thinks" lists the first eight false beliefs, and counts the rest in one line, such as "and 19 more".
 - The tablet holds 1,000 characters. It labels every pronoun that stands for something, even one with no bubble. A group's members stand one above another, and a label goes higher if it would cover another.
 - In high contrast (forced colors), light or dark, the tablet takes the player's colors, and shows its labels, flourishes, muddles, dry text and edge on every line. The dry text has a line along its top.
